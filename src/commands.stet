@@ -1,0 +1,36 @@
+// Carries out each request, and words its reply.
+import ./broker { Broker }
+import ./protocol { Refusal, Request }
+
+// Returns the datagrams to send back.
+pub fn answer<Address: Key + Plain>(
+  edit broker: Broker<Address>,
+  sender: Address,
+  datagram: [u8],
+) -> List<List<u8>> {
+  {
+    request = protocol.parse(datagram) else return []
+    run(edit broker, sender, request)
+  } catch refusal {
+    reply(refusal.reply)
+  }
+}
+
+fn run<Address: Key + Plain>(
+  edit broker: Broker<Address>,
+  sender: Address,
+  request: Request,
+) -> List<List<u8>> fails Refusal {
+  match request {
+    :register(ring, size_limit) => {
+      broker.register(sender, ring, size_limit)
+      reply("+ring\n")
+    }
+    :forget(ring) => {
+      broker.forget(ring)
+      reply("+forget\n")
+    }
+  }
+}
+
+fn reply(text: Str) -> List<List<u8>> { [copy text.bytes] }

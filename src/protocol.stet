@@ -1,0 +1,38 @@
+// Reads requests. Each is one datagram, which holds one line.
+import ./terms { Name, SizeLimit }
+
+pub type Request = register(ring: Name, size_limit: SizeLimit) | forget(ring: Name)
+
+// Each reply has to fit the smallest size limit that a ring can have.
+pub table Refusal | reply: Str {
+  bad_request     | "-bad request\n"
+  no_such_ring    | "-no such ring\n"
+  address_in_use  | "-address in use\n"
+  size_differs    | "-size differs\n"
+  too_many_rings  | "-too many rings\n"
+}
+
+// Returns none if the datagram doesn't begin with a command. That gets no reply, since two servers
+// that refused each other's refusals would never stop.
+pub fn parse(datagram: [u8]) -> Request? fails Refusal {
+  (command, rest) = without_line_ending(datagram).cut(' ')
+  operands = rest else []
+  request = match try command.utf8() {
+    "ring" => parse_register(operands)
+    "forget" => parse_name(operands).map(ring => Request.forget(ring))
+    else => return none
+  }
+
+  request else fail :bad_request
+}
+
+fn without_line_ending(line: [u8]) -> [u8] {
+  line.strip_suffix("\r\n") else line.strip_suffix("\n") else line
+}
+
+fn parse_name(word: [u8]) -> Name? { Name.of(try word.utf8()) }
+
+fn parse_register(operands: [u8]) -> Request? {
+  [ring, size] = operands.split(' ').list()[..] else return none
+  :register(try parse_name(ring), try SizeLimit.of(try size.parse_digits(10)))
+}

@@ -1,0 +1,19 @@
+// The values that clients choose, and their ranges.
+
+const max_name_size = 32
+
+const name_characters =
+  ascii_set_where(c => c is 'a'..='z' | 'A'..='Z' | '0'..='9' | '_' | '-' | '.' | '/')
+
+pub const min_datagram_size = 20    // the payload of Bluetooth LE's smallest packet
+pub const max_datagram_size = 1472  // the most that UDP carries in one Ethernet frame
+
+// The name of a ring or a topic. It can't begin with `+` or `-`, as a reply does.
+pub type Name = Text where is_name(it)
+
+// The most bytes that a ring accepts in one datagram.
+pub type SizeLimit = Int where min_datagram_size <= it <= max_datagram_size
+
+pub fn is_name(text: Str) -> Bool {
+  1 <= text.size <= max_name_size and text[0] != '-' and text.bytes.all(c => name_characters.has(c))
+}
