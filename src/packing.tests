@@ -1,0 +1,22 @@
+fn packed(lines: [Str], size_limit: Int) -> List<Text> {
+  bytes = lines.map(line => Line.of(copy line.bytes) else panic("not a line"))
+  pack(bytes, size_limit).map(datagram => datagram.utf8_lossy())
+}
+
+test "a datagram is filled to its last byte, and no further" {
+  expect packed(["ab\n", "cd\n", "e\n"], 6) == ["ab\ncd\n", "e\n"]
+  expect packed(["ab\n", "cd\n", "e\n"], 5) == ["ab\n", "cd\ne\n"]
+  expect packed([], 5).is_empty()
+}
+
+type ShortSize = Int where 1 <= it <= 10
+
+test "no datagram had room for the line that follows it" (sizes: List<ShortSize>) {
+  lines = sizes.map(size => "{"x".repeat(size - 1)}\n")
+  datagrams = packed(lines.map(line => line[..]), 10)
+  expect datagrams.join("") == lines.join("")
+  for at in 1..datagrams.size {
+    next_line = datagrams[at].cut('\n').0
+    expect datagrams[at - 1].size + next_line.size + 1 > 10
+  }
+}
