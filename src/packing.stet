@@ -15,6 +15,7 @@ pub fn pack(lines: [Line], size_limit: Int) -> List<List<u8>> {
   var datagrams = List<List<u8>>()
   for at, line in lines {
     invariant datagrams.flat_map(datagram => datagram) == lines[..at].flat_map(each => each)
+
     if edit datagrams.last() is some(last) and last.size + line.size <= size_limit {
       last.extend(line)
     } else {

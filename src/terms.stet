@@ -7,6 +7,7 @@ const name_characters =
 
 pub const min_datagram_size = 20    // the payload of Bluetooth LE's smallest packet
 pub const max_datagram_size = 1472  // the most that UDP carries in one Ethernet frame
+pub const max_delay_limit = 24h
 
 // The name of a ring or a topic. It can't begin with `+` or `-`, as a reply does.
 pub type Name = Text where is_name(it)
@@ -17,3 +18,12 @@ pub type SizeLimit = Int where min_datagram_size <= it <= max_datagram_size
 pub fn is_name(text: Str) -> Bool {
   1 <= text.size <= max_name_size and text[0] != '-' and text.bytes.all(c => name_characters.has(c))
 }
+
+// How long a message may wait.
+pub type DelayLimit = Duration where 0s <= it <= max_delay_limit
+
+// Whether a ring wants every message on a topic, or only the newest one that's waiting.
+pub type Keep = all | latest
+
+// What a ring asks for when it subscribes to a topic.
+pub data Terms { limit: DelayLimit, keep: Keep }
