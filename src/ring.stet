@@ -1,0 +1,164 @@
+// One ring's subscriptions and waiting messages, and the rule for when to wake it.
+import ./backlog { Backlog }
+import ./packing { Line }
+import ./protocol { Refusal }
+import ./terms { Name, SizeLimit, Terms }
+
+pub const max_subscriptions = 32
+
+pub type Ring {
+  pub readonly size_limit: SizeLimit,
+  pub readonly subscriptions: Map<Name, Terms>,
+  pub readonly backlogs: Map<Name, Backlog>,
+  pub readonly deadline: MonotonicTime?,
+}
+  claim @subscriptions.size <= max_subscriptions
+
+  // Whatever is waiting has a subscription, and a deadline within that subscription's limit.
+  claim every topic, backlog in @backlogs {
+    @subscriptions.get(topic) is some(terms) and backlog.deadline <= backlog.since + terms.limit
+  }
+
+  claim every _, backlog in @backlogs {
+    every line in backlog.lines { line.size <= @size_limit }
+  }
+
+  claim is_earliest(@deadline, @backlogs)
+
+spec fn is_earliest(deadline: MonotonicTime?, backlogs: Map<Name, Backlog>) -> Bool {
+  earliest = deadline else return backlogs.is_empty()
+  (every _, backlog in backlogs { earliest <= backlog.deadline })
+    and (any _, backlog in backlogs { earliest == backlog.deadline })
+}
+
+fn earliest_deadline(backlogs: Map<Name, Backlog>) -> MonotonicTime? {
+  claim is_earliest(result, backlogs)
+
+  backlogs.map((_, backlog) => backlog.deadline).min()
+}
+
+// Says that the two rings have the same messages waiting, and deadlines, on every other topic.
+pub spec fn differ_only_on(topic: Name, a: Ring, b: Ring) -> Bool {
+  a.size_limit == b.size_limit and every other: Name {
+    other == topic
+      or (a.backlogs.get(other) == b.backlogs.get(other)
+        and a.subscriptions.get(other) == b.subscriptions.get(other))
+  }
+}
+
+pub fn Ring.new(size_limit: SizeLimit) -> Ring {
+  Ring { size_limit, subscriptions: Map(), backlogs: Map(), deadline: none }
+}
+
+// Adds a subscription, or changes its terms.
+pub fn Ring.subscribe(edit self, topic: Name, terms: Terms) fails Refusal {
+  claim fails
+    == (old @subscriptions.size == max_subscriptions and not (old @subscriptions).has(topic))
+  claim if fails { identical(self, old self) } else { @subscriptions.get(topic) == terms }
+  claim differ_only_on(topic, self, old self)
+  claim if (old @backlogs).get(topic) is some(before) {
+    @backlogs.get(topic) is some(after)
+      and after.lines == before.lines
+      and after.since == before.since
+      and after.deadline == min(before.deadline, before.since + terms.limit)
+  } else {
+    not @backlogs.has(topic)
+  }
+
+  if @subscriptions.size >= max_subscriptions and not @subscriptions.has(topic) {
+    fail :too_many_topics
+  }
+
+  @subscriptions[topic] = terms
+  if edit @backlogs.get(topic) is some(backlog) { backlog.tighten(terms.limit) }
+  @deadline = earliest_deadline(@backlogs)
+}
+
+// Also drops what's waiting on the topic, so that it can't wake the ring.
+pub fn Ring.unsubscribe(edit self, topic: Name) {
+  claim not @subscriptions.has(topic) and differ_only_on(topic, self, old self)
+
+  @subscriptions.swap_remove(topic)
+  @backlogs.swap_remove(topic)
+  @deadline = earliest_deadline(@backlogs)
+}
+
+pub type Outcome = accepted | not_subscribed | too_large | no_room
+
+// Holds a message that was published at `now`, until the ring's next burst.
+pub fn Ring.offer(edit self, topic: Name, line: Line, now: MonotonicTime) -> Outcome {
+  claim (result == :accepted)
+    == (@subscriptions.get(topic) is some(terms)
+      and line.size <= @size_limit
+      and not ((old @backlogs).get(topic) is some(before)
+        and not before.has_room(line, terms.keep)))
+  claim result == :accepted or identical(self, old self)
+  claim identical(@subscriptions, old @subscriptions) and differ_only_on(topic, self, old self)
+
+  // The first message sets the deadline, and no later one moves it.
+  claim if result == :accepted {
+    @backlogs.get(topic) is some(after)
+      and @subscriptions.get(topic) is some(terms)
+      and if (old @backlogs).get(topic) is some(before) {
+        after.deadline == before.deadline
+          and after.since == before.since
+          and after.lines == if terms.keep == :latest { [line] } else { before.lines + [line] }
+      } else {
+        after.deadline == now + terms.limit and after.since == now and after.lines == [line]
+      }
+  }
+
+  terms = @subscriptions.get(topic) else return :not_subscribed
+  if line.size > @size_limit { return :too_large }
+  if edit @backlogs.get(topic) is some(backlog) {
+    if not backlog.has_room(line, terms.keep) { return :no_room }
+    backlog.add(line, terms.keep)
+  } else {
+    @backlogs[topic] = Backlog(line, now, terms.limit)
+    @deadline = earliest_deadline(@backlogs)
+  }
+
+  :accepted
+}
+
+// If any deadline comes by `horizon`, takes everything that's waiting, and returns its datagrams.
+pub fn Ring.take_burst(edit self, horizon: MonotonicTime) -> List<List<u8>>? {
+  claim (result is not none) == any _, backlog in old @backlogs { backlog.deadline <= horizon }
+  claim if result is none { identical(self, old self) } else { @backlogs.is_empty() }
+  claim identical(@subscriptions, old @subscriptions) and @size_limit == old @size_limit
+  claim if result is some(datagrams) {
+    every datagram in datagrams { datagram.size <= @size_limit and datagram.last() == '\n' }
+  }
+
+  claim if result is some(datagrams) {
+    datagrams.flat_map(datagram => datagram)
+      == most_urgent_first(old @backlogs).flat_map(line => line)
+  }
+
+  if (try @deadline) > horizon { return none }
+  lines = most_urgent_first(@backlogs)
+  @backlogs.clear()
+  @deadline = none
+  packing.pack(lines, @size_limit)
+}
+
+// A long burst takes a while to send, so what's due goes ahead of what can wait.
+fn most_urgent_first(backlogs: Map<Name, Backlog>) -> List<Line> {
+  claim result.size == backlogs.values().sum(backlog => backlog.lines.size)
+  claim every _, backlog in backlogs {
+    every line in backlog.lines { result.has(line) }
+  }
+
+  ordered = backlogs.values().sorted_by(backlog => backlog.deadline)
+  var lines = List<Line>()
+  for at, backlog in ordered {
+    invariant lines.size == ordered[..at].sum(done => done.lines.size)
+    invariant every done in ordered[..at] {
+      every line in done.lines { lines.has(line) }
+    }
+
+    lines.extend(backlog.lines)
+  }
+
+  lines
+}

@@ -1,0 +1,79 @@
+import ./terms { DelayLimit, Keep }
+
+fn at(time: Duration) -> MonotonicTime { MonotonicTime.distant_past() + 1000h + time }
+
+fn ring_with(subscriptions: [(Name, DelayLimit, Keep)]) -> Ring {
+  var ring = Ring(20)
+  for (topic, limit, keep) in subscriptions { ring.subscribe(topic, Terms { limit, keep }) }
+
+  ring
+}
+
+fn Ring.put(edit self, topic: Name, value: Str, time: Duration) -> Outcome {
+  @offer(topic, Line.of(copy "{topic} {value}\n".bytes) else panic("not a line"), at(time))
+}
+
+fn Ring.burst_at(edit self, time: Duration) -> List<Text>? {
+  @take_burst(at(time)).map(datagrams => datagrams.map(datagram => datagram.utf8_lossy()))
+}
+
+test "nothing leaves until a deadline, and then everything does, most urgent first" {
+  var ring = ring_with([("log", 1h, :all), ("call", 1s, :all)])
+  expect ring.put("log", "one", 0s) == :accepted
+  expect ring.put("log", "two", 1s) == :accepted
+  expect ring.put("call", "mum", 2s) == :accepted
+  expect ring.burst_at(3s - 1us) is none
+  expect ring.burst_at(3s) == ["call mum\nlog one\n", "log two\n"]
+  expect ring.burst_at(2h) is none
+}
+
+test "a stream of replacements can't put off a burst" {
+  var ring = ring_with([("pulse", 5s, :latest)])
+  for second in 0..5 {
+    expect ring.put("pulse", "{60 + second}", 1s * second) == :accepted
+  }
+
+  expect ring.burst_at(5s) == ["pulse 64\n"]
+}
+
+test "a message that's too large doesn't replace one that fits" {
+  var ring = ring_with([("a", 5s, :latest)])
+  expect ring.put("a", "x".repeat(17), 0s) == :accepted
+  expect ring.put("a", "y".repeat(18), 1s) == :too_large
+  expect ring.put("b", "z", 1s) == :not_subscribed
+  expect ring.burst_at(5s) == ["a {"x".repeat(17)}\n"]
+}
+
+test "a full backlog neither forces a burst nor crowds out another topic" {
+  var ring = ring_with([("log", 1h, :all), ("call", 1s, :all)])
+  for _ in 0..1000 { expect ring.put("log", "x", 0s) == :accepted }
+
+  expect ring.put("log", "x", 0s) == :no_room
+  expect ring.burst_at(1m) is none
+  expect ring.put("call", "mum", 1m) == :accepted
+}
+
+test "a shorter limit applies to what's waiting" {
+  var ring = ring_with([("log", 1h, :all)])
+  _ = ring.put("log", "x", 0s)
+  ring.subscribe("log", Terms { limit: 2s, keep: :all })
+  expect ring.deadline == at(2s)
+}
+
+test "a topic that was unsubscribed from doesn't wake the ring" {
+  var ring = ring_with([("log", 1h, :all), ("call", 1s, :all)])
+  _ = ring.put("log", "x", 0s)
+  _ = ring.put("call", "mum", 0s)
+  ring.unsubscribe("call")
+  expect ring.burst_at(59m) is none
+  expect ring.burst_at(1h) == ["log x\n"]
+}
+
+test "a ring with 32 subscriptions can change them, but can't add one" {
+  var ring = Ring(20)
+  terms = Terms { limit: 1s, keep: :all }
+  for n in 0..32 { ring.subscribe("topic{n}", terms) }
+
+  expect ring.subscribe("extra", terms) fails :too_many_topics
+  expect ring.subscribe("topic0", terms) succeeds
+}
