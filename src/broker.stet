@@ -1,17 +1,36 @@
 // All of the broker's state: the rings, and where each one is.
+import ./packing { Line }
 import ./protocol { Refusal }
-import ./terms { Name, SizeLimit }
+import ./ring { Ring }
+import ./terms { Margin, Name, SizeLimit, Terms }
 
 pub const max_rings = 256
 
-type Client<Address> { address: Address, size_limit: SizeLimit }
+pub data Client<Address> { address: Address, ring: Ring }
 
 // `Address` is a net.Peer, except in tests, since only a socket can make one of those.
-pub type Broker<Address: Key + Plain> { clients: Map<Name, Client<Address>> = Map() }
+pub type Broker<Address: Key + Plain> {
+  pub readonly margin: Margin,
+  pub readonly clients: Map<Name, Client<Address>>,
+}
+  claim @clients.size <= max_rings
 
-pub fn Broker.new<Address: Key + Plain>() -> Broker<Address> { Broker {} }
+  // An address has one ring, and so one size limit.
+  claim every a, first in @clients {
+    every b, second in @clients { a == b or first.address != second.address }
+  }
 
-fn Broker.name_at(self, address: Address) -> Name? {
+pub fn Broker.new<Address: Key + Plain>(margin: Margin) -> Broker<Address> {
+  Broker { margin, clients: Map() }
+}
+
+pub fn Broker.name_at(self, address: Address) -> Name? {
+  claim if result is some(name) {
+    @clients.get(name) is some(client) and client.address == address
+  } else {
+    every _, client in @clients { client.address != address }
+  }
+
   for name, client in @clients {
     if client.address == address { return name }
   }
@@ -25,12 +44,106 @@ pub fn Broker.register(edit self, address: Address, name: Name, size_limit: Size
   if @name_at(address) is some(holder) and holder != name { fail :address_in_use }
   if edit @clients.get(name) is some(client) {
     // What's waiting might not fit another size.
-    if client.size_limit != size_limit { fail :size_differs }
+    if client.ring.size_limit != size_limit { fail :size_differs }
     client.address = address
   } else {
     if @clients.size >= max_rings { fail :too_many_rings }
-    @clients[name] = Client { address, size_limit }
+    @clients[name] = Client { address, ring: Ring(size_limit) }
   }
 }
 
 pub fn Broker.forget(edit self, name: Name) { @clients.swap_remove(name) }
+
+pub fn Broker.subscribe(edit self, address: Address, topic: Name, terms: Terms) fails Refusal {
+  name = @name_at(address) else fail :not_a_ring
+  @clients[name].ring.subscribe(topic, terms)
+}
+
+pub fn Broker.unsubscribe(edit self, address: Address, topic: Name) fails Refusal {
+  name = @name_at(address) else fail :not_a_ring
+  @clients[name].ring.unsubscribe(topic)
+}
+
+// How many of the rings that subscribe to a topic will get a message, and how many won't.
+pub data Receipt { accepted: Size = 0, skipped: Size = 0 }
+
+pub fn Broker.publish(edit self, topic: Name, line: Line, now: MonotonicTime) -> Receipt {
+  var receipt = Receipt {}
+  for at in 0..@clients.size {
+    match @clients.value_at(at).ring.offer(topic, line, now) {
+      :accepted => receipt.accepted += 1
+      :too_large | :no_room => receipt.skipped += 1
+      :not_subscribed => {}
+    }
+  }
+
+  receipt
+}
+
+data Deadline { position: Size, time: MonotonicTime }
+
+// The earliest deadline of any ring.
+fn Broker.next_deadline(self) -> Deadline? {
+  claim if result is some(first) {
+    first.position < @clients.size and @clients.value_at(first.position).ring.deadline == first.time
+  }
+
+  claim every _, client in @clients {
+    if client.ring.deadline is some(time) { result is some(first) and first.time <= time }
+  }
+
+  var next: Deadline? = none
+  for position in 0..@clients.size {
+    time = @clients.value_at(position).ring.deadline else continue
+    if next is some(earlier) and earlier.time <= time { continue }
+    next = Deadline { position, time }
+  }
+
+  next
+}
+
+// Returns none if nothing is waiting.
+pub fn Broker.time_until_due(self, now: MonotonicTime) -> Duration? {
+  // Sleeping for this long oversleeps no deadline.
+  claim every _, client in @clients {
+    every _, backlog in client.ring.backlogs {
+      result is some(wait) and wait <= max(backlog.deadline - now - @margin, 0s)
+    }
+  }
+
+  max((try @next_deadline()).time - now - @margin, 0s)
+}
+
+pub data Burst<Address> { address: Address, datagrams: List<List<u8>> }
+
+// Returns the most urgent burst that's due.
+pub fn Broker.take_burst(edit self, now: MonotonicTime) -> Burst<Address>? {
+  claim (result is not none) == any _, client in old @clients {
+    any _, backlog in client.ring.backlogs { backlog.deadline <= now + @margin }
+  }
+
+  // Whichever ring is at the burst's address had something due, and can take each datagram.
+  claim if result is some(burst) {
+    every _, client in old @clients {
+      client.address != burst.address
+        or ((any _, backlog in client.ring.backlogs { backlog.deadline <= now + @margin })
+          and every datagram in burst.datagrams {
+            datagram.size <= client.ring.size_limit and datagram.last() == '\n'
+          })
+    }
+  }
+
+  next = try @next_deadline()
+  edit client = @clients.value_at(next.position)
+  datagrams = try client.ring.take_burst(now + @margin)
+  Burst { address: client.address, datagrams }
+}
+
+pub fn Broker.waiting_count(self) -> i128 {
+  var count = i128(0)
+  for _, client in @clients {
+    for _, backlog in client.ring.backlogs { count += backlog.lines.size }
+  }
+
+  count
+}

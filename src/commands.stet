@@ -7,10 +7,11 @@ pub fn answer<Address: Key + Plain>(
   edit broker: Broker<Address>,
   sender: Address,
   datagram: [u8],
+  now: MonotonicTime,
 ) -> List<List<u8>> {
   {
     request = protocol.parse(datagram) else return []
-    run(edit broker, sender, request)
+    run(edit broker, sender, request, now)
   } catch refusal {
     reply(refusal.reply)
   }
@@ -20,6 +21,7 @@ fn run<Address: Key + Plain>(
   edit broker: Broker<Address>,
   sender: Address,
   request: Request,
+  now: MonotonicTime,
 ) -> List<List<u8>> fails Refusal {
   match request {
     :register(ring, size_limit) => {
@@ -29,6 +31,18 @@ fn run<Address: Key + Plain>(
     :forget(ring) => {
       broker.forget(ring)
       reply("+forget\n")
+    }
+    :subscribe(topic, terms) => {
+      broker.subscribe(sender, topic, terms)
+      reply("+sub\n")
+    }
+    :unsubscribe(topic) => {
+      broker.unsubscribe(sender, topic)
+      reply("+unsub\n")
+    }
+    :publish(topic, line) => {
+      receipt = broker.publish(topic, line, now)
+      reply("+pub {receipt.accepted} {receipt.skipped}\n")
     }
   }
 }

@@ -1,4 +1,5 @@
 // These tests run the real main on a simulated network and clock.
+import tasks
 import server/scenarios { checkpoint, send_sigterm, udp_connect_to, write_bytes }
 
 with scenarios
@@ -12,6 +13,18 @@ fn ask(client: Str, request: Str) -> Text {
   udp_connect_to(client, 8090)
   write_bytes(client, request, 5ms).bytes().utf8_lossy()
 }
+
+// Returns the next datagram that the client gets within the time limit.
+fn hear(client: Str, limit: Duration) -> Text {
+  write_bytes(client, "", limit).bytes().utf8_lossy()
+}
+
+fn add_ring(name: Str, size_limit: Int, subscriptions: [Str]) {
+  expect ask(name, "ring {name} {size_limit}") == "+ring\n"
+  for subscription in subscriptions { expect ask(name, "sub {subscription}") == "+sub\n" }
+}
+
+fn publish(message: Str) -> Text { ask("publisher", "pub {message}") }
 
 test "a ring registers, and may repeat that or move" {
   with_broker(() => {
@@ -39,10 +52,75 @@ test "a bad request is refused, and anything else gets no reply" {
   })
 }
 
-test "a shutdown is prompt" {
+test "only a ring can subscribe" {
   with_broker(() => {
+    expect ask("stranger", each("sub a 5 all", "unsub a")) == "-not a ring\n"
+  })
+}
+
+test "a burst begins one margin before a deadline, and takes what else is waiting" {
+  with_broker(() => {
+    add_ring("ann", 20, ["call 1000 all", "steps 60000 latest", "log 60000 all"])
+    for message in ["steps 1", "log charged", "steps 2"] { expect publish(message) == "+pub 1 0\n" }
+
+    expect hear("ann", 30s) == ""
+    _ = publish("call mum")
+    published_at = scenarios.now()
+    expect hear("ann", 2s) == "call mum\nsteps 2\n"
+    expect scenarios.now() - published_at == 990
+    expect hear("ann", 1ms) == "log charged\n"
+    expect hear("ann", 2m) == ""
+  })
+}
+
+test "each ring has its own deadlines and size limit" {
+  with_broker(() => {
+    add_ring("ann", 20, ["news 0 all"])
+    add_ring("bo", 100, ["news 5000 all"])
+    expect publish("news short") == "+pub 2 0\n"
+    expect publish("news too long for ann") == "+pub 1 1\n"
+    expect publish("weather rain") == "+pub 0 0\n"
+    expect hear("ann", 1ms) == "news short\n"
+    expect hear("bo", 4s) == ""
+    expect hear("bo", 1s) == "news short\nnews too long for ann\n"
+    expect hear("ann", 1m) == ""
+  })
+}
+
+test "waiting messages follow a ring that moves, and are dropped with their subscription" {
+  with_broker(() => {
+    add_ring("ann", 20, ["a 1000 all", "b 1000 all"])
+    _ = publish("a 1")
+    _ = publish("b 1")
+    expect ask("elsewhere", "ring ann 20") == "+ring\n"
+    expect ask("elsewhere", "unsub a") == "+unsub\n"
+    expect hear("elsewhere", 1s) == "b 1\n"
+    expect hear("ann", 1m) == ""
+  })
+}
+
+test "messages that are published at once share one burst" {
+  with_broker(() => {
+    add_ring("ann", 100, ["a 60000 all"])
+    for n in 0..3 { udp_connect_to("publisher{n}", 8090) }
+
+    replies = simulate(only: [], () => {
+      tasks.map_index(3, n => write_bytes("publisher{n}", "pub a {n}", 10s).bytes().utf8_lossy())
+    })
+
+    expect replies.all(reply => reply == "+pub 1 0\n")
+    expect hear("ann", 1m).lines().map(line => Text(line)).sorted() == ["a 0", "a 1", "a 2"]
+    expect hear("ann", 1m) == ""
+  })
+}
+
+test "a shutdown is prompt, and wakes no ring" {
+  with_broker(() => {
+    add_ring("ann", 20, ["a 60000 all"])
+    _ = publish("a 1")
     since = checkpoint()
     send_sigterm()
     expect since.exit_codes() == [0] and checkpoint().at - since.at < 1000
+    expect since.was_logged("1 unsent") and hear("ann", 2m) == ""
   })
 }

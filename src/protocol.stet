@@ -1,12 +1,19 @@
 // Reads requests. Each is one datagram, which holds one line.
-import ./terms { Name, SizeLimit }
+import ./packing { Line }
+import ./terms { DelayLimit, Keep, Name, SizeLimit, Terms }
 
-pub type Request = register(ring: Name, size_limit: SizeLimit) | forget(ring: Name)
+pub type Request =
+  | register(ring: Name, size_limit: SizeLimit)
+  | forget(ring: Name)
+  | subscribe(topic: Name, terms: Terms)
+  | unsubscribe(topic: Name)
+  | publish(topic: Name, line: Line)
 
 // Each reply has to fit the smallest size limit that a ring can have.
 pub table Refusal | reply: Str {
   bad_request     | "-bad request\n"
   no_such_ring    | "-no such ring\n"
+  not_a_ring      | "-not a ring\n"
   address_in_use  | "-address in use\n"
   size_differs    | "-size differs\n"
   too_many_rings  | "-too many rings\n"
@@ -21,6 +28,9 @@ pub fn parse(datagram: [u8]) -> Request? fails Refusal {
   request = match try command.utf8() {
     "ring" => parse_register(operands)
     "forget" => parse_name(operands).map(ring => Request.forget(ring))
+    "sub" => parse_subscribe(operands)
+    "unsub" => parse_name(operands).map(topic => Request.unsubscribe(topic))
+    "pub" => parse_publish(operands)
     else => return none
   }
 
@@ -36,4 +46,16 @@ fn parse_name(word: [u8]) -> Name? { Name.of(try word.utf8()) }
 fn parse_register(operands: [u8]) -> Request? {
   [ring, size] = operands.split(' ').list()[..] else return none
   :register(try parse_name(ring), try SizeLimit.of(try size.parse_digits(10)))
+}
+
+fn parse_subscribe(operands: [u8]) -> Request? {
+  [topic, ms, keep] = operands.split(' ').list()[..] else return none
+  limit = try DelayLimit.of(Duration.from_ms(try ms.parse_digits(10)))
+  :subscribe(try parse_name(topic), Terms { limit, keep: try Keep.from_name(try keep.utf8()) })
+}
+
+// A ring gets the topic and the value just as they were published.
+fn parse_publish(operands: [u8]) -> Request? {
+  (topic, _) = operands.cut(' ')
+  :publish(try parse_name(topic), try Line.of(concat([operands, "\n"])))
 }

@@ -7,6 +7,17 @@ test "a name and a size may be as large as their limits" {
   expect parse("ring {name} 1472") == :register(name, 1472)
 }
 
+test "a delay limit is from nothing to a day" {
+  expect parse("sub a 0 all") == :subscribe("a", Terms { limit: 0s, keep: :all })
+  expect parse("sub a 86400000 latest") == :subscribe("a", Terms { limit: 24h, keep: :latest })
+}
+
+test "a value is any bytes but a newline, or is left out" {
+  expect parse(concat(["pub a ", [0xff, 0, ' ', 1]])) is some(:publish("a", line))
+    and line == concat(["a ", [0xff, 0, ' ', 1, '\n']])
+  expect parse("pub tap\n") is some(:publish("tap", bare)) and bare == "tap\n"
+}
+
 test "a command with bad operands is refused" {
   request = each(
     "ring",
@@ -20,6 +31,15 @@ test "a command with bad operands is refused" {
     "ring +ann 20",
     "ring é 20",
     "ring  20",
+    "sub a 5",
+    "sub a -1 all",
+    "sub a 86400001 all",
+    "sub a 9223372036854775807 all",
+    "sub a 5 newest",
+    "unsub",
+    "pub",
+    "pub +a 1",
+    "pub a 1\nb 2",
     "forget",
     "forget a b",
     "forget {"a".repeat(33)}",

@@ -22,6 +22,9 @@ pub fn is_name(text: Str) -> Bool {
 // How long a message may wait.
 pub type DelayLimit = Duration where 0s <= it <= max_delay_limit
 
+// How long before its deadline a message is due, to allow for timers and for sending.
+pub type Margin = Duration where 0s <= it <= max_delay_limit
+
 // Whether a ring wants every message on a topic, or only the newest one that's waiting.
 pub type Keep = all | latest
 
