@@ -1,0 +1,20 @@
+// Takes each message's arrival and due time in seconds, and returns the positions of those that
+// force a wakeup.
+fn forced_by(spans: [(Int, Int)]) -> List<Int> {
+  start = Clock.monotonic()
+  windows = List.filled_by(spans.size, at => {
+    Window { subscription: at, arrived: start + 1s * spans[at].0, due: start + 1s * spans[at].1 }
+  })
+
+  wakeups(windows).map(window => Int(window.subscription))
+}
+
+test "an urgent message takes a patient one with it" {
+  expect forced_by([(0, 60), (5, 6), (7, 67)]) == [1, 2]
+}
+
+test "a message that arrives just as a burst is due joins it" {
+  expect forced_by([(0, 5), (5, 9), (5, 5)]) == [0]
+}
+
+test "no traffic needs no wakeups" { expect forced_by([]).is_empty() }
