@@ -1,12 +1,25 @@
 // All of the broker's state: the rings, and where each one is.
+import ./costs { Analysis }
+import ./history { Arrival, History }
 import ./packing { Line }
 import ./protocol { Refusal }
-import ./ring { Ring }
+import ./ring { Outcome, Ring }
 import ./terms { Margin, Name, SizeLimit, Terms }
 
 pub const max_rings = 256
 
-pub data Client<Address> { address: Address, ring: Ring }
+pub data Client<Address> { address: Address, ring: Ring, history: History }
+
+fn Client.offer(edit self, topic: Name, line: Line, now: MonotonicTime) -> Outcome {
+  outcome = @ring.offer(topic, line, now)
+
+  // A message that found no room is replayed too, since under other limits it might have.
+  if outcome is :accepted | :no_room {
+    @history.record(Arrival { topic, size: u16(line.size), time: now })
+  }
+
+  outcome
+}
 
 // `Address` is a net.Peer, except in tests, since only a socket can make one of those.
 pub type Broker<Address: Key + Plain> {
@@ -48,7 +61,7 @@ pub fn Broker.register(edit self, address: Address, name: Name, size_limit: Size
     client.address = address
   } else {
     if @clients.size >= max_rings { fail :too_many_rings }
-    @clients[name] = Client { address, ring: Ring(size_limit) }
+    @clients[name] = Client { address, ring: Ring(size_limit), history: History() }
   }
 }
 
@@ -61,7 +74,9 @@ pub fn Broker.subscribe(edit self, address: Address, topic: Name, terms: Terms) 
 
 pub fn Broker.unsubscribe(edit self, address: Address, topic: Name) fails Refusal {
   name = @name_at(address) else fail :not_a_ring
-  @clients[name].ring.unsubscribe(topic)
+  edit client = @clients[name]
+  client.ring.unsubscribe(topic)
+  client.history.forget(topic)
 }
 
 // How many of the rings that subscribe to a topic will get a message, and how many won't.
@@ -70,7 +85,7 @@ pub data Receipt { accepted: Size = 0, skipped: Size = 0 }
 pub fn Broker.publish(edit self, topic: Name, line: Line, now: MonotonicTime) -> Receipt {
   var receipt = Receipt {}
   for at in 0..@clients.size {
-    match @clients.value_at(at).ring.offer(topic, line, now) {
+    match @clients.value_at(at).offer(topic, line, now) {
       :accepted => receipt.accepted += 1
       :too_large | :no_room => receipt.skipped += 1
       :not_subscribed => {}
@@ -137,6 +152,11 @@ pub fn Broker.take_burst(edit self, now: MonotonicTime) -> Burst<Address>? {
   edit client = @clients.value_at(next.position)
   datagrams = try client.ring.take_burst(now + @margin)
   Burst { address: client.address, datagrams }
+}
+
+pub fn Broker.analyze(self, name: Name, now: MonotonicTime) -> Analysis fails Refusal {
+  client = @clients.get(name) else fail :no_such_ring
+  costs.analyze(client.ring.subscriptions, client.history.recent(now), @margin)
 }
 
 pub fn Broker.waiting_count(self) -> i128 {

@@ -1,6 +1,7 @@
 // Carries out each request, and words its reply.
 import ./broker { Broker }
 import ./protocol { Refusal, Request }
+import ./report
 
 // Returns the datagrams to send back.
 pub fn answer<Address: Key + Plain>(
@@ -43,6 +44,11 @@ fn run<Address: Key + Plain>(
     :publish(topic, line) => {
       receipt = broker.publish(topic, line, now)
       reply("+pub {receipt.accepted} {receipt.skipped}\n")
+    }
+    :report(ring) => {
+      // A report's rows might not fit a ring's size limit.
+      if broker.name_at(sender) is not none { fail :not_for_rings }
+      report.datagrams(ring, broker.analyze(ring, now))
     }
   }
 }

@@ -19,8 +19,12 @@ pub data Cost {
   savings: List<Saving>,
 }
 
-// `costs` has the subscription that forced the most wakeups first.
-pub data Analysis { messages: Int, wakeups: Int, costs: List<Cost> }
+pub data Analysis {
+  messages: Int,
+  span: Duration,  // from the first message to the last
+  wakeups: Int,
+  costs: List<Cost>,  // with the one that forced the most wakeups first
+}
 
 // An arrival, with its subscription's position in place of the topic.
 data Message { subscription: Size, size: u16, time: MonotonicTime }
@@ -108,5 +112,6 @@ pub fn analyze(subscriptions: Map<Name, Terms>, arrivals: [Arrival], margin: Mar
   })
 
   costs.sort_by(cost => (-cost.wakeups, cost.topic[..]))
-  Analysis { messages: traffic.messages.size, wakeups: wakeups.size, costs }
+  span = if traffic.messages[..] is [first, .., last] { last.time - first.time } else { 0s }
+  Analysis { messages: traffic.messages.size, span, wakeups: wakeups.size, costs }
 }

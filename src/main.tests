@@ -1,6 +1,6 @@
 // These tests run the real main on a simulated network and clock.
 import tasks
-import server/scenarios { checkpoint, send_sigterm, udp_connect_to, write_bytes }
+import server/scenarios { checkpoint, send_sigterm, udp_connect_to, wait, write_bytes }
 
 with scenarios
 
@@ -111,6 +111,53 @@ test "messages that are published at once share one burst" {
     expect replies.all(reply => reply == "+pub 1 0\n")
     expect hear("ann", 1m).lines().map(line => Text(line)).sorted() == ["a 0", "a 1", "a 2"]
     expect hear("ann", 1m) == ""
+  })
+}
+
+test "a report names the costliest subscription, and what relaxing each would save" {
+  with_broker(() => {
+    add_ring("ann", 100, ["steps 30000 all", "pulse 200 latest", "call 0 all"])
+    for second in 0..12 {
+      _ = publish("pulse 60")
+      _ = publish("steps {second}")
+      expect hear("ann", 1s) == "pulse 60\nsteps {second}\n"
+      wait(810ms)
+    }
+
+    expect ask("developer", "report ann") == """
+      +report ann 6
+      replayed: 24 messages over 11s, 12 wakeups
+      costliest: pulse
+      topic  limit  keep    messages  wakeups  would save
+      pulse  200ms  latest        12       12  0 at 1s, 10 at 10s, 11 at 24h
+      call      0s  all            0        0  0 at 1s, 0 at 10s, 0 at 24h
+      steps    30s  all           12        0  0 at 1m, 0 at 5m, 0 at 24h
+
+      """
+  })
+}
+
+test "a report leaves out old traffic, and that of an ended subscription" {
+  with_broker(() => {
+    add_ring("ann", 20, ["a 1000 all"])
+    _ = publish("a 1")
+    expect ask("developer", "report ann").contains("replayed: 1 message over 0s, 1 wakeup\n")
+    if each(true, false) {
+      wait(61m)
+    } else {
+      expect ask("ann", "unsub a") == "+unsub\n" and ask("ann", "sub a 1000 all") == "+sub\n"
+    }
+
+    report = ask("developer", "report ann")
+    expect report.contains("replayed: 0 messages") and not report.contains("costliest")
+  })
+}
+
+test "a report is about a ring, and isn't sent to one" {
+  with_broker(() => {
+    add_ring("ann", 20, [])
+    expect ask("ann", "report ann") == "-not for rings\n"
+    expect ask("developer", "report bo") == "-no such ring\n"
   })
 }
 

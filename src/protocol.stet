@@ -8,12 +8,14 @@ pub type Request =
   | subscribe(topic: Name, terms: Terms)
   | unsubscribe(topic: Name)
   | publish(topic: Name, line: Line)
+  | report(ring: Name)
 
 // Each reply has to fit the smallest size limit that a ring can have.
 pub table Refusal | reply: Str {
   bad_request     | "-bad request\n"
   no_such_ring    | "-no such ring\n"
   not_a_ring      | "-not a ring\n"
+  not_for_rings   | "-not for rings\n"
   address_in_use  | "-address in use\n"
   size_differs    | "-size differs\n"
   too_many_rings  | "-too many rings\n"
@@ -31,6 +33,7 @@ pub fn parse(datagram: [u8]) -> Request? fails Refusal {
     "sub" => parse_subscribe(operands)
     "unsub" => parse_name(operands).map(topic => Request.unsubscribe(topic))
     "pub" => parse_publish(operands)
+    "report" => parse_name(operands).map(ring => Request.report(ring))
     else => return none
   }
 
