@@ -4,11 +4,12 @@ import ./history { Arrival, History }
 import ./packing { Line }
 import ./protocol { Refusal }
 import ./ring { Outcome, Ring }
+import ./tally { Tally }
 import ./terms { Margin, Name, SizeLimit, Terms }
 
 pub const max_rings = 256
 
-pub data Client<Address> { address: Address, ring: Ring, history: History }
+pub data Client<Address> { address: Address, ring: Ring, history: History, tally: Tally = Tally {} }
 
 fn Client.offer(edit self, topic: Name, line: Line, now: MonotonicTime) -> Outcome {
   outcome = @ring.offer(topic, line, now)
@@ -129,7 +130,12 @@ pub fn Broker.time_until_due(self, now: MonotonicTime) -> Duration? {
   max((try @next_deadline()).time - now - @margin, 0s)
 }
 
-pub data Burst<Address> { address: Address, datagrams: List<List<u8>> }
+pub data Burst<Address> {
+  ring: Name,
+  address: Address,
+  deadline: MonotonicTime,
+  datagrams: List<List<u8>>,
+}
 
 // Returns the most urgent burst that's due.
 pub fn Broker.take_burst(edit self, now: MonotonicTime) -> Burst<Address>? {
@@ -149,14 +155,20 @@ pub fn Broker.take_burst(edit self, now: MonotonicTime) -> Burst<Address>? {
   }
 
   next = try @next_deadline()
+  name = copy @clients.key_at(next.position)
   edit client = @clients.value_at(next.position)
   datagrams = try client.ring.take_burst(now + @margin)
-  Burst { address: client.address, datagrams }
+  Burst { ring: name, address: client.address, deadline: next.time, datagrams }
 }
 
-pub fn Broker.analyze(self, name: Name, now: MonotonicTime) -> Analysis fails Refusal {
+pub fn Broker.count_burst(edit self, burst: Burst<Address>, ended: MonotonicTime, was_sent: Bool) {
+  edit client = @clients.get(burst.ring) else panic("a burst is sent before the next request")
+  client.tally.add(ended - burst.deadline, was_sent)
+}
+
+pub fn Broker.analyze(self, name: Name, now: MonotonicTime) -> (Analysis, Tally) fails Refusal {
   client = @clients.get(name) else fail :no_such_ring
-  costs.analyze(client.ring.subscriptions, client.history.recent(now), @margin)
+  (costs.analyze(client.ring.subscriptions, client.history.recent(now), @margin), client.tally)
 }
 
 pub fn Broker.waiting_count(self) -> i128 {

@@ -48,7 +48,8 @@ fn run<Address: Key + Plain>(
     :report(ring) => {
       // A report's rows might not fit a ring's size limit.
       if broker.name_at(sender) is not none { fail :not_for_rings }
-      report.datagrams(ring, broker.analyze(ring, now))
+      (analysis, tally) = broker.analyze(ring, now)
+      report.datagrams(ring, analysis, tally)
     }
   }
 }

@@ -8,7 +8,7 @@ import io
 import net
 import serving
 import tasks
-import ./broker { Broker, Burst }
+import ./broker { Broker }
 import ./commands
 import ./terms { Margin }
 
@@ -21,8 +21,21 @@ data Options is cli.Cli {
   margin: Margin = 10ms,  // how long before a deadline its burst begins
 }
 
-fn send_burst(socket: net.Socket, burst: Burst<net.Peer>) {
-  for datagram in burst.datagrams { _ = Udp.reply(socket, burst.address, datagram) }
+// Returns false if the system refused a datagram, which doesn't stop the others from being tried.
+fn send(socket: net.Socket, address: net.Peer, datagrams: [List<u8>]) -> Bool {
+  var were_all_sent = true
+  for datagram in datagrams {
+    if Udp.reply(socket, address, datagram) is not :sent { were_all_sent = false }
+  }
+
+  were_all_sent
+}
+
+fn send_due_bursts(socket: net.Socket, edit broker: Broker<net.Peer>) {
+  while broker.take_burst(Clock.monotonic()) is some(burst) {
+    was_sent = send(socket, burst.address, burst.datagrams)
+    broker.count_burst(burst, Clock.monotonic(), was_sent)
+  }
 }
 
 // Returns when it's canceled, or if the socket fails. What's due is sent before each request is
@@ -30,15 +43,14 @@ fn send_burst(socket: net.Socket, burst: Burst<net.Peer>) {
 fn serve(socket: net.Socket, edit broker: Broker<net.Peer>) {
   var request = List<u8>()
   while tasks.yield_now() {
-    while broker.take_burst(Clock.monotonic()) is some(burst) { send_burst(socket, burst) }
+    send_due_bursts(socket, edit broker)
 
     request.clear()
     wait = broker.time_until_due(Clock.monotonic()) else forever
     match tasks.limit_waits(wait, () => Udp.receive(socket, edit request, max_request_size)) {
       :ok(_, sender) => {
-        for datagram in commands.answer(edit broker, sender, request, Clock.monotonic()) {
-          _ = Udp.reply(socket, sender, datagram)  // A reply may be lost, like any datagram.
-        }
+        reply = commands.answer(edit broker, sender, request, Clock.monotonic())
+        _ = send(socket, sender, reply)  // A client already has to allow for a lost reply.
       }
       :refused | :timed_out | :canceled => {}
       :closed | :malformed => return

@@ -125,7 +125,8 @@ test "a report names the costliest subscription, and what relaxing each would sa
     }
 
     expect ask("developer", "report ann") == """
-      +report ann 6
+      +report ann 7
+      bursts: 12 in all, 0 late, 0 failed
       replayed: 24 messages over 11s, 12 wakeups
       costliest: pulse
       topic  limit  keep    messages  wakeups  would save
@@ -150,6 +151,19 @@ test "a report leaves out old traffic, and that of an ended subscription" {
 
     report = ask("developer", "report ann")
     expect report.contains("replayed: 0 messages") and not report.contains("costliest")
+  })
+}
+
+test "a burst that a stall made late is still sent, and the report admits it" {
+  with_broker(() => {
+    add_ring("ann", 20, ["a 1000 all"])
+    _ = publish("a 1")
+    deadline = scenarios.now() + 1000
+    scenarios.main_host().pause(3s)
+    expect hear("ann", 5s) == "a 1\n"
+    delay = scenarios.now() - deadline
+    expect delay >= 2000
+    expect ask("developer", "report ann").contains("bursts: 1 in all, 1 late (by up to {delay}ms)")
   })
 }
 

@@ -2,11 +2,12 @@
 import unicode
 import ./costs { Analysis, Cost, Saving }
 import ./packing { Line }
+import ./tally { Tally }
 import ./terms { Name, max_datagram_size }
 
 // The first line says how many follow, since a long report takes several datagrams.
-pub fn datagrams(ring: Name, analysis: Analysis) -> List<List<u8>> {
-  body = describe(analysis)
+pub fn datagrams(ring: Name, analysis: Analysis, tally: Tally) -> List<List<u8>> {
+  body = "bursts: {tally.describe()}\n{describe(analysis)}"
   text = "+report {ring} {body.lines().size}\n{body}"
   lines = text.lines().map(line => Line.of(concat([line, "\n"])) else panic("it has no newline"))
   if lines.any(line => line.size > max_datagram_size) { panic("a row has a few short cells") }
