@@ -1,3 +1,5 @@
+import ./terms { DelayLimit, Keep }
+
 test "a full broker refuses only new rings" {
   var broker = Broker.new<Int>(0s)
   for n in 0..max_rings { broker.register(n, "ring{n}", 20) }
@@ -6,4 +8,188 @@ test "a full broker refuses only new rings" {
   expect broker.register(-1, "ring0", 20) succeeds
   broker.forget("ring1")
   expect broker.register(1, "extra", 20) succeeds
+}
+
+// The tests below count time in milliseconds. With few values, steps often meet and tie.
+type Wearer = ann | bo
+type Topic = a | b | c
+type Ms = Int where 0 <= it <= 12
+type Padding = Int where 0 <= it <= 20
+
+type Step =
+  | subscribe(Wearer, Topic, Ms, Keep)
+  | unsubscribe(Wearer, Topic)
+  | publish(Topic, Padding)
+  | wait(Ms)
+
+const margin_ms = 2
+const size_limits = [20, 40]
+
+// A burst's lines are in order of topic, since the spec doesn't say which topic goes first.
+data Wakeup { ms: Int, wearer: Wearer, lines: List<Text> }
+
+fn by_topic(lines: [Text]) -> List<Text> { lines.sorted_by(line => line[0]) }
+
+fn name_of(text: Str) -> Name { Name.of(text) else panic("not a name") }
+
+fn terms_of(limit: Duration, keep: Keep) -> Terms {
+  Terms { limit: DelayLimit.of(limit) else panic("not a limit"), keep }
+}
+
+// Drives a broker as the server does, by sleeping for as long as it says.
+type Rig { broker: Broker<Wearer>, start: MonotonicTime, ms: Int = 0, wakeups: List<Wakeup> = [] }
+
+fn Rig.new() -> Rig {
+  var broker = Broker.new<Wearer>(2ms)
+  for wearer in Wearer.all {
+    broker.register(wearer, name_of(wearer.name), size_limits[Int(wearer)])
+  }
+
+  Rig { broker, start: Clock.monotonic() }
+}
+
+fn Rig.now(self) -> MonotonicTime { @start + 1ms * @ms }
+
+fn Rig.publish(edit self, topic: Topic, text: Str) {
+  line = Line.of(concat([text, "\n"])) else panic("not a line")
+  _ = @broker.publish(name_of(topic.name), line, @now())
+}
+
+fn Rig.wait(edit self, ms: Int) {
+  end = @ms + ms
+  while @broker.time_until_due(@now()) is some(sleep) and @ms + sleep.ms() < end {
+    @ms += sleep.ms()
+    burst = @broker.take_burst(@now()) else panic("it woke with nothing due")
+    expect burst.datagrams.all(datagram => datagram.size <= size_limits[Int(burst.address)])
+    lines = burst.datagrams.flat_map(bytes => bytes.utf8_lossy().lines().map(line => Text(line)))
+    @wakeups.push(Wakeup { ms: @ms, wearer: burst.address, lines: by_topic(lines) })
+  }
+
+  @ms = end
+}
+
+// The spec, as plainly as it can be put. Each message has its own deadline, and the model looks at
+// all of them in every millisecond.
+data Held { wearer: Wearer, topic: Topic, text: Text, arrived: Int, deadline: Int }
+
+type Model {
+  subscriptions: Map<(Wearer, Topic), (Int, Keep)> = Map(),
+  held: List<Held> = [],
+  ms: Int = 0,
+  wakeups: List<Wakeup> = [],
+}
+
+fn Model.subscribe(edit self, wearer: Wearer, topic: Topic, limit: Int, keep: Keep) {
+  @subscriptions[(wearer, topic)] = (limit, keep)
+  for edit each in @held {
+    if each.wearer == wearer and each.topic == topic {
+      each.deadline = min(each.deadline, each.arrived + limit)
+    }
+  }
+}
+
+fn Model.drop(edit self, wearer: Wearer, topic: Topic) {
+  @held.retain(each => each.wearer != wearer or each.topic != topic)
+}
+
+fn Model.publish(edit self, topic: Topic, text: Str) {
+  for wearer in Wearer.all {
+    (limit, keep) = @subscriptions.get((wearer, topic)) else continue
+    if text.size + 1 > size_limits[Int(wearer)] { continue }
+
+    var message = Held { wearer, topic, text, arrived: @ms, deadline: @ms + limit }
+    if keep == :latest {
+      for replaced in @held.filter(each => each.wearer == wearer and each.topic == topic) {
+        message.arrived = min(message.arrived, replaced.arrived)
+        message.deadline = min(message.deadline, replaced.deadline)
+      }
+
+      @drop(wearer, topic)
+    }
+
+    @held.push(message)
+  }
+}
+
+fn Model.wait(edit self, ms: Int) {
+  for _ in 0..ms {
+    for wearer in Wearer.all {
+      waiting = @held.filter(each => each.wearer == wearer)
+      if waiting.any(each => each.deadline - margin_ms <= @ms) {
+        @wakeups.push(Wakeup { ms: @ms, wearer, lines: by_topic(waiting.map(each => each.text)) })
+        @held.retain(each => each.wearer != wearer)
+      }
+    }
+
+    @ms += 1
+  }
+}
+
+test "the broker sends what a plain model does, at the same times" (steps: List<Step>) {
+  // Ann begins with every topic, so that few runs are silent.
+  opening = Topic.all.map(topic => Step.subscribe(:ann, topic, 9, :latest))
+  var rig = Rig(), model = Model {}
+  for n, step in opening + steps + [Step.wait(12)] {
+    match step {
+      :subscribe(wearer, topic, limit, keep) => {
+        rig.broker.subscribe(wearer, name_of(topic.name), terms_of(1ms * limit, keep))
+        model.subscribe(wearer, topic, limit, keep)
+      }
+      :unsubscribe(wearer, topic) => {
+        rig.broker.unsubscribe(wearer, name_of(topic.name))
+        model.subscriptions.swap_remove((wearer, topic))
+        model.drop(wearer, topic)
+      }
+      :publish(topic, padding) => {
+        text = "{topic.name} {n}{".".repeat(padding)}"
+        rig.publish(topic, text)
+        model.publish(topic, text)
+      }
+      :wait(ms) => {
+        rig.wait(ms)
+        model.wait(ms)
+      }
+    }
+  }
+
+  expect rig.wakeups.sorted_by(wakeup => (wakeup.ms, Int(wakeup.wearer))) == model.wakeups
+  expect rig.broker.waiting_count() == 0
+}
+
+// These are in quarters of a second, so that the limits which a report tries make a difference.
+data Publication { pause: Ms, topic: Topic }
+
+// Returns Ann's report on the traffic, and how often she was really woken.
+fn run_traffic(terms: [Terms], traffic: [Publication]) -> (Analysis, Int) {
+  var rig = Rig()
+  for topic in Topic.all {
+    rig.broker.subscribe(:ann, name_of(topic.name), terms[Int(topic)])
+  }
+
+  for each in traffic {
+    rig.wait(250 * each.pause)
+    rig.publish(each.topic, each.topic.name)
+  }
+
+  (analysis, _) = rig.broker.analyze("ann", rig.now())
+  rig.wait(25h.ms())
+  (analysis, rig.wakeups.size)
+}
+
+test "a report's savings are what the broker really saves with those limits" (
+  choices: [(Ms, Keep); 3],
+  traffic: List<Publication>,
+) {
+  terms = choices.map(((limit, keep)) => terms_of(250ms * limit + 1ms * margin_ms, keep))
+  (analysis, wakeups) = run_traffic(terms, traffic)
+  expect analysis.wakeups == wakeups and analysis.costs.sum(cost => cost.wakeups) == wakeups
+
+  for cost in analysis.costs {
+    topic = Topic.from_name(cost.topic) else panic("not a topic")
+    for saving in cost.savings {
+      var relaxed = copy terms
+      relaxed[Int(topic)].limit = saving.limit
+      expect saving.wakeups == wakeups - run_traffic(relaxed, traffic).1 and saving.wakeups >= 0
+    }
+  }
 }
