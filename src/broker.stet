@@ -38,6 +38,10 @@ pub fn Broker.new<Address: Key + Plain>(margin: Margin) -> Broker<Address> {
   Broker { margin, clients: Map() }
 }
 
+pub spec fn Broker.has_ring_at(self, address: Address) -> Bool {
+  any _, client in @clients { client.address == address }
+}
+
 pub fn Broker.name_at(self, address: Address) -> Name? {
   claim if result is some(name) {
     @clients.get(name) is some(client) and client.address == address
@@ -84,8 +88,26 @@ pub fn Broker.unsubscribe(edit self, address: Address, topic: Name) fails Refusa
 pub data Receipt { accepted: Size = 0, skipped: Size = 0 }
 
 pub fn Broker.publish(edit self, topic: Name, line: Line, now: MonotonicTime) -> Receipt {
+  claim result.accepted + result.skipped <= max_rings
+
+  // Every subscriber that can hold the message does.
+  claim every name, client in old @clients {
+    if client.ring.can_hold(topic, line) {
+      @clients.get(name)?.ring.backlogs.get(topic) is some(after) and after.lines.last() == line
+    }
+  }
+
+  // Whatever is published, nothing that's already waiting has its deadline moved.
+  claim every name, client in old @clients {
+    every waiting_topic, before in client.ring.backlogs {
+      @clients.get(name)?.ring.backlogs.get(waiting_topic)?.deadline == before.deadline
+    }
+  }
+
   var receipt = Receipt {}
   for at in 0..@clients.size {
+    invariant receipt.accepted + receipt.skipped <= at
+
     match @clients.value_at(at).offer(topic, line, now) {
       :accepted => receipt.accepted += 1
       :too_large | :no_room => receipt.skipped += 1
@@ -152,6 +174,16 @@ pub fn Broker.take_burst(edit self, now: MonotonicTime) -> Burst<Address>? {
             datagram.size <= client.ring.size_limit and datagram.last() == '\n'
           })
     }
+  }
+
+  // That ring has nothing left waiting, and no other ring is touched.
+  claim every name, before in old @clients {
+    @clients.get(name) is some(after)
+      and if result is some(burst) and burst.address == before.address {
+        after.ring.backlogs.is_empty()
+      } else {
+        identical(after, before)
+      }
   }
 
   next = try @next_deadline()

@@ -2,6 +2,13 @@
 import ./broker { Broker }
 import ./protocol { Refusal, Request }
 import ./report
+import ./terms { min_datagram_size }
+
+spec fn fits_any_ring(datagrams: [List<u8>]) -> Bool {
+  every datagram in datagrams {
+    datagram.size <= min_datagram_size and datagram.last() == '\n'
+  }
+}
 
 // Returns the datagrams to send back.
 pub fn answer<Address: Key + Plain>(
@@ -10,6 +17,9 @@ pub fn answer<Address: Key + Plain>(
   datagram: [u8],
   now: MonotonicTime,
 ) -> List<List<u8>> {
+  // A reply to a ring fits the smallest size limit, even if it has only just registered.
+  claim if (old broker).has_ring_at(sender) or broker.has_ring_at(sender) { fits_any_ring(result) }
+
   {
     request = protocol.parse(datagram) else return []
     run(edit broker, sender, request, now)
@@ -24,6 +34,10 @@ fn run<Address: Key + Plain>(
   request: Request,
   now: MonotonicTime,
 ) -> List<List<u8>> fails Refusal {
+  claim if succeeds and ((old broker).has_ring_at(sender) or broker.has_ring_at(sender)) {
+    fits_any_ring(result)
+  }
+
   match request {
     :register(ring, size_limit) => {
       broker.register(sender, ring, size_limit)

@@ -83,15 +83,17 @@ pub fn Ring.unsubscribe(edit self, topic: Name) {
   @deadline = earliest_deadline(@backlogs)
 }
 
+pub spec fn Ring.can_hold(self, topic: Name, line: Line) -> Bool {
+  terms = @subscriptions.get(topic) else return false
+  backlog = @backlogs.get(topic) else return line.size <= @size_limit
+  line.size <= @size_limit and backlog.has_room(line, terms.keep)
+}
+
 pub type Outcome = accepted | not_subscribed | too_large | no_room
 
 // Holds a message that was published at `now`, until the ring's next burst.
 pub fn Ring.offer(edit self, topic: Name, line: Line, now: MonotonicTime) -> Outcome {
-  claim (result == :accepted)
-    == (@subscriptions.get(topic) is some(terms)
-      and line.size <= @size_limit
-      and not ((old @backlogs).get(topic) is some(before)
-        and not before.has_room(line, terms.keep)))
+  claim (result == :accepted) == (old self).can_hold(topic, line)
   claim result == :accepted or identical(self, old self)
   claim identical(@subscriptions, old @subscriptions) and differ_only_on(topic, self, old self)
 
