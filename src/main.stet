@@ -38,6 +38,12 @@ fn send_due_bursts(socket: net.Socket, edit broker: Broker<net.Peer>) {
   }
 }
 
+// Linux lets a sleep overrun by up to 0.5% of its length, which soon exceeds the margin. So a long
+// sleep stops 1% short, and the loop then sleeps for what's left.
+fn sleep_for(until_due: Duration) -> Duration {
+  if until_due > 100ms { until_due - until_due / 100 } else { until_due }
+}
+
 // Returns when it's canceled, or if the socket fails. What's due is sent before each request is
 // read, so a flood of requests can't hold up a burst.
 fn serve(socket: net.Socket, edit broker: Broker<net.Peer>) {
@@ -46,7 +52,7 @@ fn serve(socket: net.Socket, edit broker: Broker<net.Peer>) {
     send_due_bursts(socket, edit broker)
 
     request.clear()
-    wait = broker.time_until_due(Clock.monotonic()) else forever
+    wait = broker.time_until_due(Clock.monotonic()).map(sleep_for) else forever
     match tasks.limit_waits(wait, () => Udp.receive(socket, edit request, max_request_size)) {
       :ok(_, sender) => {
         reply = commands.answer(edit broker, sender, request, Clock.monotonic())

@@ -185,3 +185,9 @@ test "a shutdown is prompt, and wakes no ring" {
     expect since.was_logged("1 unsent") and hear("ann", 2m) == ""
   })
 }
+
+test "a long sleep ends before a message is due, even if it overruns by 0.5%" {
+  until_due = each(101ms, 25s, 24h)
+  sleep = sleep_for(until_due)
+  expect until_due / 2 < sleep and sleep + sleep / 200 < until_due
+}
