@@ -50,3 +50,5 @@ pub fn Backlog.tighten(edit self, limit: DelayLimit) {
 
   @deadline = min(@deadline, @since + limit)
 }
+
+pub fn Backlog.into_lines(take self) -> List<Line> { take @lines }

@@ -138,28 +138,28 @@ pub fn Ring.take_burst(edit self, horizon: MonotonicTime) -> List<List<u8>>? {
   }
 
   if (try @deadline) > horizon { return none }
-  lines = most_urgent_first(@backlogs)
-  @backlogs.clear()
+  lines = most_urgent_first(replace(edit @backlogs, Map()))
   @deadline = none
   packing.pack(lines, @size_limit)
 }
 
 // A long burst takes a while to send, so what's due goes ahead of what can wait.
-fn most_urgent_first(backlogs: Map<Name, Backlog>) -> List<Line> {
-  claim result.size == backlogs.values().sum(backlog => backlog.lines.size)
-  claim every _, backlog in backlogs {
+fn most_urgent_first(take backlogs: Map<Name, Backlog>) -> List<Line> {
+  claim result.size == (old backlogs).values().sum(backlog => backlog.lines.size)
+  claim every _, backlog in old backlogs {
     every line in backlog.lines { result.has(line) }
   }
 
-  ordered = backlogs.values().sorted_by(backlog => backlog.deadline)
-  var lines = List<Line>()
-  for at, backlog in ordered {
-    invariant lines.size == ordered[..at].sum(done => done.lines.size)
-    invariant every done in ordered[..at] {
-      every line in done.lines { lines.has(line) }
+  var ordered = backlogs.into_list(), lines = List<Line>()
+  ordered.sort_by(((_, backlog)) => backlog.deadline)
+  spec entries = ordered
+  for at, (_, backlog) in take ordered {
+    invariant lines.size == entries[..at].sum(done => done.1.lines.size)
+    invariant every done in entries[..at] {
+      every line in done.1.lines { lines.has(line) }
     }
 
-    lines.extend(backlog.lines)
+    lines.append(backlog.into_lines())
   }
 
   lines
