@@ -1,0 +1,110 @@
+#!/usr/bin/env python3
+"""Runs the built broker at its limits, on real sockets and a real clock."""
+import os
+import select
+import socket
+import subprocess
+import time
+
+ADDRESS = ("127.0.0.1", int(os.environ["PORT"]))
+RINGS = 256
+TOPICS = [f"t{n}" for n in range(32)]
+DAY_MS = 86_400_000
+MARGIN_MS = 2000  # wide enough for a machine that's busy with other tests
+
+
+def connect():
+    client = socket.socket(socket.AF_INET, socket.SOCK_DGRAM)
+    client.connect(ADDRESS)
+    client.settimeout(20)
+    return client
+
+
+def expect(client, request, reply):
+    client.send(request.encode())
+    got = client.recv(65536).decode()
+    assert got == reply + "\n", (request[:40], got)
+
+
+def read_lines(ring, size_limit, count):
+    lines = []
+    while len(lines) < count:
+        datagram = ring.recv(65536)
+        assert len(datagram) <= size_limit and datagram.endswith(b"\n"), datagram
+        lines += datagram.decode().splitlines()
+    return lines
+
+
+def report(name):
+    with connect() as developer:
+        developer.send(f"report {name}".encode())
+        lines = read_lines(developer, 1472, 1)
+        return lines + read_lines(developer, 1472, int(lines[0].split()[2]) + 1 - len(lines))
+
+
+def every_ring_gets_one_burst_on_time(publisher):
+    rings = [(connect(), 20 + n * (1472 - 20) // (RINGS - 1)) for n in range(RINGS)]
+    for n, (ring, size_limit) in enumerate(rings):
+        expect(ring, f"ring r{n} {size_limit}", "+ring")
+        for topic in TOPICS:
+            expect(ring, f"sub {topic} {DAY_MS} latest", "+sub")
+        expect(ring, f"sub t0 {MARGIN_MS + 500} all", "+sub")
+    expect(publisher, "ring extra 20", "-too many rings")
+
+    for value in range(100):
+        for topic in TOPICS[1:]:
+            expect(publisher, f"pub {topic} {value}", f"+pub {RINGS} 0")
+    expect(publisher, "pub t0 ".ljust(65507, "x"), f"+pub 0 {RINGS}")
+
+    published = time.monotonic()
+    expect(publisher, "pub t0 now", f"+pub {RINGS} 0")
+    assert select.select([ring for ring, _ in rings], [], [], 20)[0], "no burst came"
+    assert time.monotonic() - published >= 0.5, "a burst came before it was due"
+
+    for n, (ring, size_limit) in enumerate(rings):
+        assert read_lines(ring, size_limit, 32) == ["t0 now"] + [f"{t} 99" for t in TOPICS[1:]]
+        lines = report(f"r{n}")
+        assert lines[1] == "bursts: 1 in all, 0 late, 0 failed", lines
+        expect(publisher, f"forget r{n}", "+forget")
+        ring.close()
+
+
+def a_full_backlog_arrives_whole(publisher):
+    with connect() as ring:
+        expect(ring, "ring full 1472", "+ring")
+        expect(ring, f"sub log {DAY_MS} all", "+sub")
+        expect(ring, "sub call 0 all", "+sub")
+        messages = [f"log {n:060}" for n in range(1000)]
+        for message in messages:
+            expect(publisher, f"pub {message}", "+pub 1 0")
+        expect(publisher, "pub log more", "+pub 0 1")
+        expect(publisher, "pub call", "+pub 1 0")
+        assert read_lines(ring, 1472, 1001) == ["call"] + messages
+        expect(publisher, "forget full", "+forget")
+
+
+def the_largest_replay_agrees_with_the_bursts(publisher):
+    with connect() as ring:
+        expect(ring, "ring busy 20", "+ring")
+        for topic in TOPICS:
+            expect(ring, f"sub {topic} 0 all", "+sub")
+        for n in range(5001):
+            expect(publisher, f"pub {TOPICS[n % 32]}", "+pub 1 0")
+            assert read_lines(ring, 20, 1) == [TOPICS[n % 32]]
+        lines = report("busy")
+        assert lines[1].startswith("bursts: 5001 in all"), lines
+        assert "5,000 messages" in lines[2] and lines[2].endswith(" 5,000 wakeups"), lines
+        assert len(lines) == 5 + len(TOPICS), lines
+
+
+command = [os.environ["PROGRAM"], "--listen", "%s:%d" % ADDRESS, "--margin", f"{MARGIN_MS}ms"]
+with subprocess.Popen(command, stdout=subprocess.PIPE) as broker, connect() as publisher:
+    try:
+        assert broker.stdout.readline().startswith(b"listening on ")
+        every_ring_gets_one_burst_on_time(publisher)
+        a_full_backlog_arrives_whole(publisher)
+        the_largest_replay_agrees_with_the_bursts(publisher)
+        broker.terminate()
+        assert broker.wait(20) == 0
+    finally:
+        broker.kill()
