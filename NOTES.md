@@ -14,3 +14,18 @@
 4. Every datagram fits my ring's size limit and contains only whole messages.
 5. A message that was accepted for my ring is sent once, in its topic's order, unless I asked for only the newest value and a newer one came, or I unsubscribed.
 6. The wakeups that a report says I'd save are the ones that the broker would really have saved on that traffic.
+
+## Other rules
+- A message's wait is counted from when the broker reads it.
+- A limit that's no longer than the margin sends each message at once.
+- A shorter limit applies to messages that are already waiting, and a longer one doesn't. If that puts a deadline in the past, the burst goes at once and counts as late.
+- After a change from `all` to `latest`, the next value replaces everything that's waiting on the topic.
+- A skipped message replaces nothing, so a `latest` subscriber still gets the last value that fit.
+- A new subscriber gets only what's published afterward.
+- `ring` with a known name moves that ring to the sender's address, with its subscriptions and waiting messages. Its size limit can't change until it's forgotten, and an address holds one ring.
+- A ring never expires, since a keepalive would cost battery.
+- Every request but `pub` is safe to repeat. A repeated `pub` is a second message.
+- A datagram that doesn't begin with a command gets no reply.
+- A burst is late if its last datagram leaves at least 1 ms after its earliest deadline.
+- A replay includes messages that were skipped for lack of room, but not those that were too large, or those of a subscription that has ended.
+- If two messages are due at the same moment, the wakeup is charged to the one that came first. Subscriptions that cost the same are listed by name.

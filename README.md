@@ -1,3 +1,86 @@
 # Fewest Radio Wakeups
 
-A UDP broker that gathers a wearable's subscriptions into as few transmissions as their delay limits allow.
+A UDP broker that gathers a wearable's subscriptions into as few transmissions as their delay limits allow. It holds a ring's messages until one of them is due, and then sends them all in one burst. It also replays recent traffic, to show which subscription costs the most wakeups and how many a longer limit would save.
+
+## Run it
+
+    stet build
+    tmp/main --listen 127.0.0.1:9000
+
+It keeps everything in memory, and has no accounts, so use it on a trusted network. Try it from bash:
+
+```bash
+exec 3<>/dev/udp/127.0.0.1/9000  # a ring
+exec 4<>/dev/udp/127.0.0.1/9000  # a publisher and developer
+echo 'ring ann 20' >&3
+echo 'sub pulse 200 latest' >&3
+echo 'sub steps 30000 all' >&3
+for n in 1 2 3; do
+  echo "pub steps $n" >&4; echo "pub pulse 6$n" >&4; echo "pub pulse 7$n" >&4; sleep 0.3
+done
+echo 'report ann' >&4
+timeout 0.5 cat <&3; timeout 0.5 cat <&4 | grep -v '^+pub'
+```
+
+The ring is woken three times. Each burst has the newest pulse, and the steps ride along:
+
+```
++ring
++sub
++sub
+pulse 71
+steps 1
+pulse 72
+steps 2
+pulse 73
+steps 3
++report ann 6
+bursts: 3 in all, 0 late, 0 failed
+replayed: 9 messages over 0s, 3 wakeups
+costliest: pulse
+topic  limit  keep    messages  wakeups  would save
+pulse  200ms  latest         6        3  2 at 1s, 2 at 10s, 2 at 24h
+steps    30s  all            3        0  0 at 1m, 0 at 5m, 0 at 24h
+```
+
+## The protocol
+
+Each request is one datagram with one line, whose newline is optional.
+
+| Request | What it does | Reply |
+|-|-|-|
+| `ring NAME BYTES` | Makes the sender's address that of ring NAME, whose datagrams may have 20 to 1472 bytes | `+ring` |
+| `sub TOPIC MS all` | Subscribes the sender's ring, or changes its terms. A message may wait MS milliseconds, from 0 to a day | `+sub` |
+| `sub TOPIC MS latest` | The same, but a new value replaces what's waiting | `+sub` |
+| `unsub TOPIC` | Ends a subscription, and drops what's waiting on it | `+unsub` |
+| `pub TOPIC VALUE` | Publishes a value, which is any bytes but a newline, and may be left out | `+pub ACCEPTED SKIPPED` |
+| `report NAME` | Reports on a ring, to any address that isn't a ring's | `+report NAME N`, and N more lines |
+| `forget NAME` | Removes a ring | `+forget` |
+
+A name or topic has 1 to 32 letters, digits and `_ . / -`, and doesn't begin with `-`. A refusal begins with `-`, as in `-not a ring`. A burst's datagrams hold whole `TOPIC VALUE` lines, with the most urgent topic first. Nothing is acknowledged or sent again, since that would cost wakeups.
+
+`+pub` counts the subscribed rings that accepted the message and those that skipped it. A ring skips a line that's longer than its size limit, or one that would take a subscription's backlog past 1,000 messages or 64 KiB. The broker takes 256 rings, with 32 subscriptions each, and uses about 1 GB if all their backlogs are full.
+
+## The report
+
+It replays the ring's last hour, or its last 5,000 messages, under its present subscriptions. `wakeups` counts those that a subscription's deadlines forced, and the costliest has the most. `would save` tries longer limits on that subscription alone: twice as long (at least 1 s), ten times (at least 10 s) and a day. A `*` marks a limit at which a backlog would fill up.
+
+`bursts` is what really happened. A burst begins one margin before its deadline, which is 10 ms unless you pass another, as in `--margin 50ms`. A stalled machine or a great deal of sending can still make it late, and then it's counted here. On our test machine the default was enough for 256 rings that were due together with 300 messages each. With every backlog full, the last ring was a second late.
+
+## What's proved
+
+- A waiting message's deadline is within its subscription's limit. The scheduler has a burst ready whenever something is due, and never asks to sleep past that.
+- No publication moves the deadline of anything that's waiting, so replacing a value can't extend it. Nor can changing a subscription.
+- The scheduler starts a burst only for a ring that has something due. That ring's burst has all of its waiting messages, and no other ring's are touched.
+- Every datagram of a burst fits the ring's size limit, and holds only whole messages. Replies to a ring fit too.
+- Every subscribed ring that has room for a message accepts it.
+- Given messages in order of arrival, the replay's wakeups serve each of them by the time that it's due, and no schedule does that with fewer.
+- The broker's own code can't overflow a number or index out of range, apart from counters of 128 bits.
+
+## What's only tested
+
+- The loop that reads the clock, sleeps and sends, on a simulated network, and on real sockets with 256 rings. Being on time also depends on the machine.
+- Parsing, the order of a burst's messages, and that each datagram is filled before the next begins.
+- That the broker sends what a plain model does at the same times, and that a report's counts and savings match real runs with those limits.
+
+Three assumptions are checked at run time, and would stop the broker: that a report's rows are single lines, that they fit a datagram, and that a ring isn't forgotten during its burst.
