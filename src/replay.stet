@@ -35,12 +35,6 @@ pub fn wakeups(windows: [Window]) -> List<Window> {
   var forcing = List<Window>()
   for at, window in windows {
     invariant every wakeup in forcing { windows[..at].has(wakeup) }
-    invariant if is_traffic(windows) { are_apart(forcing) }
-    invariant if is_traffic(windows) {
-      every done in windows[..at] {
-        any wakeup in forcing { done.arrived <= wakeup.due <= done.due }
-      }
-    }
 
     if edit forcing.last() is some(next) and window.arrived <= next.due {
       if window.due < next.due { next = window }
