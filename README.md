@@ -70,7 +70,7 @@ It replays the ring's last hour, or its last 5,000 messages, under its present s
 ## What's proved
 
 - A waiting message's deadline is within its subscription's limit. The scheduler has a burst ready whenever something is due, and never asks to sleep past that.
-- No publication moves the deadline of anything that's waiting, so replacing a value can't extend it. Nor can changing a subscription.
+- No publication moves the deadline of anything that's waiting, so replacing a value can't extend it. A change of terms can only bring a deadline forward.
 - The scheduler starts a burst only for a ring that has something due. That ring's burst has all of its waiting messages, and no other ring's are touched.
 - Every datagram of a burst fits the ring's size limit, and holds only whole messages. Replies to a ring fit too.
 - Every subscribed ring that has room for a message accepts it.

@@ -90,10 +90,12 @@ pub data Receipt { accepted: Size = 0, skipped: Size = 0 }
 pub fn Broker.publish(edit self, topic: Name, line: Line, now: MonotonicTime) -> Receipt {
   claim result.accepted + result.skipped <= max_rings
 
-  // Every subscriber that can hold the message does.
+  // Every subscriber that can hold the message does, and its wait begins now, if not earlier.
   claim every name, client in old @clients {
     if client.ring.can_hold(topic, line) {
-      @clients.get(name)?.ring.backlogs.get(topic) is some(after) and after.lines.last() == line
+      @clients.get(name)?.ring.backlogs.get(topic) is some(after)
+        and after.lines.last() == line
+        and after.since == (client.ring.backlogs.get(topic)?.since else now)
     }
   }
 
@@ -176,11 +178,13 @@ pub fn Broker.take_burst(edit self, now: MonotonicTime) -> Burst<Address>? {
     }
   }
 
-  // That ring has nothing left waiting, and no other ring is touched.
+  // The burst has all that was waiting for that ring, and no other ring is touched.
   claim every name, before in old @clients {
     @clients.get(name) is some(after)
       and if result is some(burst) and burst.address == before.address {
         after.ring.backlogs.is_empty()
+          and burst.datagrams.flat_map(datagram => datagram)
+            == ring.most_urgent_first(before.ring.backlogs).flat_map(line => line)
       } else {
         identical(after, before)
       }

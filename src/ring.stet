@@ -144,7 +144,7 @@ pub fn Ring.take_burst(edit self, horizon: MonotonicTime) -> List<List<u8>>? {
 }
 
 // A long burst takes a while to send, so what's due goes ahead of what can wait.
-fn most_urgent_first(take backlogs: Map<Name, Backlog>) -> List<Line> {
+pub fn most_urgent_first(take backlogs: Map<Name, Backlog>) -> List<Line> {
   claim result.size == (old backlogs).values().sum(backlog => backlog.lines.size)
   claim every _, backlog in old backlogs {
     every line in backlog.lines { result.has(line) }
