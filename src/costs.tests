@@ -55,6 +55,28 @@ test "a saving is flagged if it would fill a backlog" {
   expect flags == [false, false, extra == 1 and keep == :all]
 }
 
+test "a saving is flagged whichever subscription's backlog it would fill" {
+  position = each(0..3)
+  extra = each(0, 1)
+  var streams: List<Stream> = [
+    Stream { topic: "a", limit: 24h, period: 1s, count: 600 },
+    Stream { topic: "b", limit: 24h, period: 1s, count: 600 },
+  ]
+  streams.insert(position, Stream { topic: "busy", limit: 0s, period: 1s, count: 1000 + extra })
+  busy = analyze_streams(streams).costs[0]
+  expect busy.topic == "busy"
+  expect busy.savings.map(saving => saving.overflows) == [false, false, extra == 1]
+}
+
+test "a saving is flagged if it would fill the backlog of a subscription that rides along" {
+  analysis = analyze_streams([
+    Stream { topic: "pulse", limit: 0s, period: 500ms, count: 24 },
+    Stream { topic: "log", limit: 24h, period: 5ms, count: 2400 },
+  ])
+  expect analysis.costs[0].topic == "pulse"
+  expect analysis.costs[0].savings.map(saving => saving.overflows) == [false, true, true]
+}
+
 test "only limits that a ring could ask for are tried" {
   expect relaxed_limits(0s) == [1s, 10s, 24h]
   expect relaxed_limits(3h) == [6h, 24h]

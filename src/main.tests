@@ -191,3 +191,80 @@ test "a long sleep ends before a message is due, even if it overruns by 0.5%" {
   sleep = sleep_for(until_due)
   expect until_due / 2 < sleep and sleep + sleep / 200 < until_due
 }
+
+// A machine whose clock runs fast sees each of its sleeps overrun, here by 1%.
+test "a burst is on time after a long sleep that overruns" {
+  limit = each(2s, 25s, 1h)
+  with_broker(() => {
+    scenarios.main_host().set_clock_speed(101)
+    add_ring("ann", 20, ["a {limit.ms()} all"])
+    _ = publish("a 1")
+    expect hear("ann", limit) == "a 1\n"
+    expect ask("developer", "report ann").contains("bursts: 1 in all, 0 late, 0 failed\n")
+  })
+}
+
+test "a ring that moves or registers again keeps its subscriptions, messages and report" {
+  client = each("ann", "elsewhere")
+  with_broker(() => {
+    add_ring("ann", 20, ["a 1000 all"])
+    _ = publish("a 1")
+    expect hear("ann", 1s) == "a 1\n"
+    _ = publish("a 2")
+    published_at = scenarios.now()
+    before = ask("developer", "report ann")
+    expect before.contains("bursts: 1 in all") and before.contains("replayed: 2 messages")
+
+    expect ask(client, "ring ann 20") == "+ring\n"
+    expect ask("developer", "report ann") == before
+    expect hear(client, 1s) == "a 2\n" and scenarios.now() - published_at == 990
+  })
+}
+
+test "a replay has the messages that found no room, and not those that were too large" {
+  with_broker(() => {
+    add_ring("ann", 1024, ["a 60000 all"])
+    value = "x".repeat(1021)
+    for _ in 0..64 { expect publish("a {value}") == "+pub 1 0\n" }
+
+    expect publish("a {value}") == "+pub 0 1\n"
+    expect publish("a {value}x") == "+pub 0 1\n"
+    report = ask("developer", "report ann")
+    expect report.contains("replayed: 65 messages") and report.contains("0 at 2m*")
+  })
+}
+
+// Refuses to send any datagram that has the word "unlucky".
+data FlakyUdp {}
+
+FlakyUdp is Udp {
+  forward listen, connect, connect_public, write, write_all, send, send_public
+  forward receive, receive_now, reply_all, close
+
+  fn reply(self, socket: net.Socket, to: net.Peer, bytes: [u8]) -> Udp.reply {
+    if bytes.contains("unlucky") { :refused } else { Udp.reply(socket, to, bytes) }
+  }
+}
+
+fn flaky_main() -> u8 {
+  with Udp = FlakyUdp {} { main() }
+}
+
+test "a refused datagram fails its own burst, and the others are still sent" {
+  unlucky = each(0..3)
+  scenarios.run(flaky_main, settings: ["--listen", "127.0.0.1:8090"], () => {
+    add_ring("ann", 20, ["a 1000 all"])
+    add_ring("bo", 20, ["b 1000 all"])
+    messages = List.filled_by(3, n => if n == unlucky { "a unlucky one" } else { "a datagram {n}" })
+    for message in messages { _ = publish(message) }
+
+    _ = publish("b 1")
+    for n, message in messages {
+      if n != unlucky { expect hear("ann", 1s) == "{message}\n" }
+    }
+
+    expect hear("bo", 1s) == "b 1\n" and hear("ann", 1m) == ""
+    expect ask("developer", "report ann").contains("bursts: 1 in all, 0 late, 1 failed\n")
+    expect ask("developer", "report bo").contains("bursts: 1 in all, 0 late, 0 failed\n")
+  })
+}
