@@ -27,5 +27,6 @@
 - Every request but `pub` is safe to repeat. A repeated `pub` is a second message.
 - A datagram that doesn't begin with a command gets no reply.
 - A burst is late if its last datagram leaves at least 1 ms after its earliest deadline.
+- A report describes the moment when its request was read. It's dropped if the address that asked has become a ring's by the time it's written.
 - A replay includes messages that were skipped for lack of room, but not those that were too large, or those of a subscription that has ended.
 - If two messages are due at the same moment, the wakeup is charged to the one that came first. Subscriptions that cost the same are listed by name.

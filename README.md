@@ -65,6 +65,8 @@ A name or topic has 1 to 32 letters, digits and `_ . / -`, and doesn't begin wit
 
 It replays the ring's last hour, or its last 5,000 messages, under its present subscriptions. `wakeups` counts those that a subscription's deadlines forced, and the costliest has the most. `would save` tries longer limits on that subscription alone: twice as long (at least 1 s), ten times (at least 10 s) and a day. A `*` marks a limit at which a backlog would fill up.
 
+Reports are written one at a time on another thread, so that a replay doesn't hold up a burst. So the replies to later requests may come first, and while 256 reports are pending another is refused with `-busy`.
+
 `bursts` is what really happened. A burst begins one margin before its deadline, which is 10 ms unless you pass another, as in `--margin 50ms`. A stalled machine or a great deal of sending can still make it late, and then it's counted here. On our test machine the default was enough for 256 rings that were due together with 300 messages each. With every backlog full, the last ring was a second late.
 
 ## What's proved

@@ -1,8 +1,8 @@
 // All of the broker's state: the rings, and where each one is.
-import ./costs { Analysis }
 import ./history { Arrival, History }
 import ./packing { Line }
 import ./protocol { Refusal }
+import ./report { Snapshot }
 import ./ring { Outcome, Ring }
 import ./tally { Tally }
 import ./terms { Margin, Name, SizeLimit, Terms }
@@ -202,9 +202,15 @@ pub fn Broker.count_burst(edit self, burst: Burst<Address>, ended: MonotonicTime
   client.tally.add(ended - burst.deadline, was_sent)
 }
 
-pub fn Broker.analyze(self, name: Name, now: MonotonicTime) -> (Analysis, Tally) fails Refusal {
+pub fn Broker.snapshot(self, name: Name, now: MonotonicTime) -> Snapshot fails Refusal {
   client = @clients.get(name) else fail :no_such_ring
-  (costs.analyze(client.ring.subscriptions, client.history.recent(now), @margin), client.tally)
+  Snapshot {
+    ring: name,
+    subscriptions: client.ring.subscriptions,
+    arrivals: client.history.recent(now),
+    margin: @margin,
+    tally: client.tally,
+  }
 }
 
 pub fn Broker.waiting_count(self) -> i128 {

@@ -1,3 +1,4 @@
+import ./costs { Analysis }
 import ./terms { DelayLimit, Keep }
 
 test "a full broker refuses only new rings" {
@@ -171,7 +172,7 @@ fn run_traffic(terms: [Terms], traffic: [Publication]) -> (Analysis, Int) {
     rig.publish(each.topic, each.topic.name)
   }
 
-  (analysis, _) = rig.broker.analyze("ann", rig.now())
+  analysis = rig.broker.snapshot("ann", rig.now()).analyze()
   rig.wait(25h.ms())
   (analysis, rig.wakeups.size)
 }

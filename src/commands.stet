@@ -1,28 +1,36 @@
 // Carries out each request, and words its reply.
 import ./broker { Broker }
 import ./protocol { Refusal, Request }
-import ./report
+import ./report { Snapshot }
 import ./terms { min_datagram_size }
 
-spec fn fits_any_ring(datagrams: [List<u8>]) -> Bool {
-  every datagram in datagrams {
-    datagram.size <= min_datagram_size and datagram.last() == '\n'
+pub type Answer =
+  | nothing
+  | reply(List<u8>)   // to send back at once
+  | report(Snapshot)  // to send back when it has been written
+
+// A reply fits the smallest size limit, and a report isn't for a ring.
+spec fn suits_sender(answer: Answer, is_ring: Bool) -> Bool {
+  match answer {
+    :nothing => true
+    :reply(datagram) => datagram.size <= min_datagram_size and datagram.last() == '\n'
+    :report(_) => not is_ring
   }
 }
 
-// Returns the datagrams to send back.
+// `is_busy` says that there's no room for another report.
 pub fn answer<Address: Key + Plain>(
   edit broker: Broker<Address>,
   sender: Address,
   datagram: [u8],
   now: MonotonicTime,
-) -> List<List<u8>> {
-  // A reply to a ring fits the smallest size limit, even if it has only just registered.
-  claim if (old broker).has_ring_at(sender) or broker.has_ring_at(sender) { fits_any_ring(result) }
+  is_busy: Bool,
+) -> Answer {
+  claim suits_sender(result, (old broker).has_ring_at(sender) or broker.has_ring_at(sender))
 
   {
-    request = protocol.parse(datagram) else return []
-    run(edit broker, sender, request, now)
+    request = protocol.parse(datagram) else return :nothing
+    run(edit broker, sender, request, now, is_busy)
   } catch refusal {
     reply(refusal.reply)
   }
@@ -33,9 +41,10 @@ fn run<Address: Key + Plain>(
   sender: Address,
   request: Request,
   now: MonotonicTime,
-) -> List<List<u8>> fails Refusal {
-  claim if succeeds and ((old broker).has_ring_at(sender) or broker.has_ring_at(sender)) {
-    fits_any_ring(result)
+  is_busy: Bool,
+) -> Answer fails Refusal {
+  claim if succeeds {
+    suits_sender(result, (old broker).has_ring_at(sender) or broker.has_ring_at(sender))
   }
 
   match request {
@@ -62,10 +71,10 @@ fn run<Address: Key + Plain>(
     :report(ring) => {
       // A report's rows might not fit a ring's size limit.
       if broker.name_at(sender) is not none { fail :not_for_rings }
-      (analysis, tally) = broker.analyze(ring, now)
-      report.datagrams(ring, analysis, tally)
+      if is_busy { fail :busy }
+      :report(broker.snapshot(ring, now))
     }
   }
 }
 
-fn reply(text: Str) -> List<List<u8>> { [copy text.bytes] }
+fn reply(text: Str) -> Answer { :reply(copy text.bytes) }

@@ -1,6 +1,7 @@
 // wakeups --listen HOST:PORT [--margin 10ms]
 //
-// One task owns the broker and the socket. README.md describes the protocol.
+// One task owns the broker and the socket, and another writes reports. README.md describes the
+// protocol.
 must only panic explicitly
 
 import cli
@@ -10,7 +11,12 @@ import serving
 import tasks
 import ./broker { Broker }
 import ./commands
+import ./costs
+import ./reporter { Finished, Job, Reports }
 import ./terms { Margin }
+
+// The task that sends the bursts never stops to replay a history.
+claim never uses costs.analyze except [reporter.write_on_helper_thread]
 
 // This is more than UDP can carry, so a request that's too long is refused and not dropped.
 const max_request_size = 65_535
@@ -44,20 +50,39 @@ fn sleep_for(until_due: Duration) -> Duration {
   if until_due > 100ms { until_due - until_due / 100 } else { until_due }
 }
 
+// The address may have become a ring's while the report was written, and then it might not fit.
+fn send_report(socket: net.Socket, broker: Broker<net.Peer>, report: Finished) {
+  if broker.name_at(report.address) is none { _ = send(socket, report.address, report.datagrams) }
+}
+
+fn answer(socket: net.Socket, edit broker: Broker<net.Peer>, sender: net.Peer, request: [u8]) {
+  match take commands.answer(edit broker, sender, request, Clock.monotonic(), Reports.is_full()) {
+    :nothing => {}
+    // A client has to allow for a lost reply.
+    :reply(reply) => _ = Udp.reply(socket, sender, reply)
+    :report(snapshot) => Reports.add(Job { address: sender, snapshot })
+  }
+}
+
 // Returns when it's canceled, or if the socket fails. What's due is sent before each request is
-// read, so a flood of requests can't hold up a burst.
+// read and each report is sent, so a flood of those can't hold up a burst.
 fn serve(socket: net.Socket, edit broker: Broker<net.Peer>) {
   var request = List<u8>()
   while tasks.yield_now() {
     send_due_bursts(socket, edit broker)
+    if Reports.take_finished() is some(report) {
+      send_report(socket, broker, report)
+      continue
+    }
 
     request.clear()
     wait = broker.time_until_due(Clock.monotonic()).map(sleep_for) else forever
-    match tasks.limit_waits(wait, () => Udp.receive(socket, edit request, max_request_size)) {
-      :ok(_, sender) => {
-        reply = commands.answer(edit broker, sender, request, Clock.monotonic())
-        _ = send(socket, sender, reply)  // A client already has to allow for a lost reply.
-      }
+    received = tasks.cancel_on_wake(reporter.has_finished, () => {
+      tasks.limit_waits(wait, () => Udp.receive(socket, edit request, max_request_size))
+    })
+
+    match received {
+      :ok(_, sender) => answer(socket, edit broker, sender, request)
       :refused | :timed_out | :canceled => {}
       :closed | :malformed => return
     }
@@ -71,13 +96,18 @@ fn main() -> u8 {
   Console.line("listening on {listen}")
 
   var broker = Broker.new<net.Peer>(margin)
-  was_told_to_stop = tasks.cancel_when(
-    () => {
-      serve(socket, edit broker)
-      tasks.is_canceled()
-    },
-    () => { _ = Signal.wait_for_term() },
-  )
+  was_told_to_stop = with Reports = reporter.Queues() {
+    tasks.cancel_when(
+      () => {
+        serve(socket, edit broker)
+        tasks.is_canceled()
+      },
+      () => {
+        _ = tasks.cancel_when(() => Signal.wait_for_term(), reporter.run)
+      },
+    )
+  }
+
   Log.line("stopping with {broker.waiting_count()} unsent messages")
   if was_told_to_stop { 0 } else { io.report(1, "wakeups: the socket failed") }
 }

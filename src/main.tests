@@ -268,3 +268,74 @@ test "a refused datagram fails its own burst, and the others are still sent" {
     expect ask("developer", "report bo").contains("bursts: 1 in all, 0 late, 0 failed\n")
   })
 }
+
+// Work takes no time in a scene, so this stands for a broker whose first report takes a minute.
+fn slow_main() -> u8 {
+  socket = net.listen_udp("127.0.0.1", 8090) catch _ { return 1 }
+  var broker = Broker.new<net.Peer>(10ms)
+  with Reports = reporter.Queues() {
+    tasks.cancel_when(
+      () => serve(socket, edit broker),
+      () => {
+        if tasks.sleep(1m) is :woke { reporter.run() }
+      },
+    )
+  }
+
+  0
+}
+
+test "a slow report holds up no request or burst, and describes the time it was asked for" {
+  scenarios.run(slow_main, () => {
+    add_ring("ann", 20, ["call 30 all"])
+    expect ask("developer", "report ann") == ""
+    expect publish("call mum") == "+pub 1 0\n"
+    published_at = scenarios.now()
+    expect hear("ann", 1s) == "call mum\n" and scenarios.now() - published_at == 20
+    expect hear("developer", 1m).contains("bursts: 0 in all, 0 late, 0 failed\nreplayed: 0 ")
+  })
+}
+
+test "a report isn't sent to an address that has since become a ring's" {
+  scenarios.run(slow_main, () => {
+    add_ring("ann", 20, [])
+    expect ask("bo", "report ann") == ""
+    add_ring("bo", 20, [])
+    expect hear("bo", 2m) == ""
+  })
+}
+
+test "256 reports may be pending, and another is refused until there's room" {
+  scenarios.run(slow_main, () => {
+    add_ring("ann", 20, [])
+    for _ in 0..256 { expect ask("developer", "report ann") == "" }
+
+    expect ask("developer", "report ann") == "-busy\n"
+    for _ in 0..256 { expect hear("developer", 1m).starts_with("+report ann") }
+
+    expect hear("developer", 1m) == ""
+    expect ask("developer", "report ann").starts_with("+report ann")
+  })
+}
+
+test "developers who ask at once each get their own report, while a message is published" {
+  with_broker(() => {
+    for n in 0..3 { add_ring("ring{n}", 20, ["a 60000 all"]) }
+
+    for n in 0..4 { udp_connect_to("client{n}", 8090) }
+
+    replies = simulate(only: [], () => {
+      tasks.map_index(4, n => {
+        request = if n < 3 { "report ring{n}" } else { "pub a 1" }
+        write_bytes("client{n}", request, 10s).bytes().utf8_lossy()
+      })
+    })
+
+    expect replies[3] == "+pub 3 0\n"
+    for n in 0..3 {
+      expect replies[n].starts_with("+report ring{n} ") and hear("client{n}", 1s) == ""
+    }
+
+    for n in 0..3 { expect hear("ring{n}", 1m) == "a 1\n" }
+  })
+}

@@ -20,6 +20,7 @@ pub table Refusal | reply: Str {
   size_differs    | "-size differs\n"
   too_many_rings  | "-too many rings\n"
   too_many_topics | "-too many topics\n"
+  busy            | "-busy\n"
 }
 
 // Returns none if the datagram doesn't begin with a command. That gets no reply, since two servers

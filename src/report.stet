@@ -1,12 +1,26 @@
 // Words a ring's costs for its developer.
 import unicode
 import ./costs { Analysis, Cost, Saving }
+import ./history { Arrival }
 import ./packing { Line }
 import ./tally { Tally }
-import ./terms { Name, max_datagram_size }
+import ./terms { Margin, Name, Terms, max_datagram_size }
+
+// A copy of all that a report needs, so that the broker can carry on while it's written.
+pub data Snapshot {
+  ring: Name,
+  subscriptions: Map<Name, Terms>,
+  arrivals: List<Arrival>,
+  margin: Margin,
+  tally: Tally,
+}
+
+pub fn Snapshot.analyze(self) -> Analysis { costs.analyze(@subscriptions, @arrivals, @margin) }
+
+pub fn Snapshot.write(self) -> List<List<u8>> { datagrams(@ring, @analyze(), @tally) }
 
 // The first line says how many follow, since a long report takes several datagrams.
-pub fn datagrams(ring: Name, analysis: Analysis, tally: Tally) -> List<List<u8>> {
+fn datagrams(ring: Name, analysis: Analysis, tally: Tally) -> List<List<u8>> {
   body = "bursts: {tally.describe()}\n{describe(analysis)}"
   text = "+report {ring} {body.lines().size}\n{body}"
   lines = text.lines().map(line => Line.of(concat([line, "\n"])) else panic("it has no newline"))

@@ -2,8 +2,10 @@
 """Runs the built broker at its limits, on real sockets and a real clock."""
 import os
 import select
+import signal
 import socket
 import subprocess
+import sys
 import time
 
 ADDRESS = ("127.0.0.1", int(os.environ["PORT"]))
@@ -83,18 +85,52 @@ def a_full_backlog_arrives_whole(publisher):
         expect(publisher, "forget full", "+forget")
 
 
-def the_largest_replay_agrees_with_the_bursts(publisher):
-    with connect() as ring:
-        expect(ring, "ring busy 20", "+ring")
-        for topic in TOPICS:
-            expect(ring, f"sub {topic} 0 all", "+sub")
-        for n in range(5001):
-            expect(publisher, f"pub {TOPICS[n % 32]}", "+pub 1 0")
-            assert read_lines(ring, 20, 1) == [TOPICS[n % 32]]
-        lines = report("busy")
-        assert lines[1].startswith("bursts: 5001 in all"), lines
-        assert "5,000 messages" in lines[2] and lines[2].endswith(" 5,000 wakeups"), lines
-        assert len(lines) == 5 + len(TOPICS), lines
+def the_largest_replay_agrees_with_the_bursts(publisher, ring):
+    expect(ring, "ring busy 20", "+ring")
+    for topic in TOPICS:
+        expect(ring, f"sub {topic} 0 all", "+sub")
+    for n in range(5001):
+        expect(publisher, f"pub {TOPICS[n % 32]}", "+pub 1 0")
+        assert read_lines(ring, 20, 1) == [TOPICS[n % 32]]
+    lines = report("busy")
+    assert lines[1].startswith("bursts: 5001 in all"), lines
+    assert "5,000 messages" in lines[2] and lines[2].endswith(" 5,000 wakeups"), lines
+    assert len(lines) == 5 + len(TOPICS), lines
+
+
+def a_request_overtakes_the_largest_reports(broker):
+    """Relies on the history that ring `busy` was left with."""
+    count = 24
+    with connect() as developer:
+        broker.send_signal(signal.SIGSTOP)  # so that the requests are all waiting to be read
+        for _ in range(count):
+            developer.send(b"report busy")
+        developer.send(b"pub t0")
+        broker.send_signal(signal.SIGCONT)
+        lines = read_lines(developer, 1472, count * (5 + len(TOPICS)) + 1)
+    replies = [line for line in lines if line.startswith("+")]
+    assert sorted(replies) == ["+pub 1 0"] + ["+report busy 36"] * count, replies
+    assert replies[-1] != "+pub 1 0", "the publication waited for every report"
+
+
+def cpu_ticks(broker):
+    """Returns the CPU time of the broker's main thread, and that of all its threads."""
+    ticks = []
+    for folder in [f"/proc/{broker.pid}/task/{broker.pid}", f"/proc/{broker.pid}"]:
+        with open(f"{folder}/stat") as stat:
+            user, system = stat.read().rpartition(")")[2].split()[11:13]
+        ticks.append(int(user) + int(system))
+    return ticks
+
+
+def replays_leave_the_main_thread_free(broker):
+    """Compares CPU times, since a busy machine makes any measure of delay unreliable."""
+    main_before, all_before = cpu_ticks(broker)
+    for _ in range(500):
+        report("busy")
+    main_after, all_after = cpu_ticks(broker)
+    on_main, in_all = main_after - main_before, all_after - all_before
+    assert on_main < in_all * 2 / 3, (on_main, in_all)
 
 
 command = [os.environ["PROGRAM"], "--listen", "%s:%d" % ADDRESS, "--margin", f"{MARGIN_MS}ms"]
@@ -103,7 +139,12 @@ with subprocess.Popen(command, stdout=subprocess.PIPE) as broker, connect() as p
         assert broker.stdout.readline().startswith(b"listening on ")
         every_ring_gets_one_burst_on_time(publisher)
         a_full_backlog_arrives_whole(publisher)
-        the_largest_replay_agrees_with_the_bursts(publisher)
+        with connect() as ring:  # stays open, so that no developer is given the ring's port
+            the_largest_replay_agrees_with_the_bursts(publisher, ring)
+            a_request_overtakes_the_largest_reports(broker)
+            # With one CPU, a replay takes turns on the main thread.
+            if sys.platform == "linux" and len(os.sched_getaffinity(0)) > 1:
+                replays_leave_the_main_thread_free(broker)
         broker.terminate()
         assert broker.wait(20) == 0
     finally:
