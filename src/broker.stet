@@ -11,6 +11,23 @@ pub const max_rings = 256
 
 pub data Client<Address> { address: Address, ring: Ring, history: History, tally: Tally = Tally {} }
 
+// Says that the ring added the message if it could hold it, and otherwise is as it was.
+pub spec fn was_offered<Address: Key + Plain>(
+  topic: Name,
+  line: Line,
+  now: MonotonicTime,
+  before: Client<Address>,
+  after: Client<Address>,
+) -> Bool {
+  after.address == before.address
+    and after.tally == before.tally
+    and if before.ring.can_hold(topic, line) {
+      ring.has_added(topic, line, now, before.ring, after.ring)
+    } else {
+      identical(after.ring, before.ring)
+    }
+}
+
 fn Client.offer(edit self, topic: Name, line: Line, now: MonotonicTime) -> Outcome {
   outcome = @ring.offer(topic, line, now)
 
@@ -42,6 +59,17 @@ pub spec fn Broker.has_ring_at(self, address: Address) -> Bool {
   any _, client in @clients { client.address == address }
 }
 
+// Says that the two brokers differ in nothing but the ring with that name.
+pub spec fn differ_only_in<Address: Key + Plain>(
+  name: Name,
+  a: Broker<Address>,
+  b: Broker<Address>,
+) -> Bool {
+  a.margin == b.margin and every other: Name {
+    other == name or identical(a.clients.get(other), b.clients.get(other))
+  }
+}
+
 pub fn Broker.name_at(self, address: Address) -> Name? {
   claim if result is some(name) {
     @clients.get(name) is some(client) and client.address == address
@@ -59,6 +87,28 @@ pub fn Broker.name_at(self, address: Address) -> Name? {
 // Adds a ring, or moves one that's known to a new address.
 pub fn Broker.register(edit self, address: Address, name: Name, size_limit: SizeLimit)
     fails Refusal {
+  claim succeeds
+    == ((every other, client in old @clients { other == name or client.address != address })
+      and if (old @clients).get(name) is some(before) {
+        before.ring.size_limit == size_limit
+      } else {
+        old @clients.size < max_rings
+      })
+
+  claim if fails { identical(self, old self) } else { differ_only_in(name, self, old self) }
+
+  // A known ring keeps everything but its address, and a new one has nothing waiting.
+  claim if succeeds {
+    @clients.get(name) is some(after)
+      and after.address == address
+      and after.ring.size_limit == size_limit
+      and if (old @clients).get(name) is some(before) {
+        identical(after, Client { ..before, address })
+      } else {
+        after.ring.subscriptions.is_empty() and after.ring.backlogs.is_empty()
+      }
+  }
+
   if @name_at(address) is some(holder) and holder != name { fail :address_in_use }
   if edit @clients.get(name) is some(client) {
     // What's waiting might not fit another size.
@@ -70,14 +120,46 @@ pub fn Broker.register(edit self, address: Address, name: Name, size_limit: Size
   }
 }
 
-pub fn Broker.forget(edit self, name: Name) { @clients.swap_remove(name) }
+pub fn Broker.forget(edit self, name: Name) {
+  claim not @clients.has(name) and differ_only_in(name, self, old self)
+
+  @clients.swap_remove(name)
+}
 
 pub fn Broker.subscribe(edit self, address: Address, topic: Name, terms: Terms) fails Refusal {
+  claim succeeds == any _, client in old @clients {
+    client.address == address
+      and (client.ring.subscriptions.size < ring.max_subscriptions
+        or client.ring.subscriptions.has(topic))
+  }
+
+  claim if fails { identical(self, old self) }
+  claim every name, before in old @clients {
+    if succeeds and before.address == address {
+      differ_only_in(name, self, old self)
+        and @clients.get(name) is some(after)
+        and identical(after, Client { ..before, ring: after.ring })
+        and ring.has_new_terms(topic, terms, before.ring, after.ring)
+    }
+  }
+
   name = @name_at(address) else fail :not_a_ring
   @clients[name].ring.subscribe(topic, terms)
 }
 
 pub fn Broker.unsubscribe(edit self, address: Address, topic: Name) fails Refusal {
+  claim succeeds == (old self).has_ring_at(address)
+  claim if fails { identical(self, old self) }
+  claim every name, before in old @clients {
+    if before.address == address {
+      differ_only_in(name, self, old self)
+        and @clients.get(name) is some(after)
+        and identical(after, Client { ..before, ring: after.ring, history: after.history })
+        and not after.ring.subscriptions.has(topic)
+        and ring.differ_only_on(topic, after.ring, before.ring)
+    }
+  }
+
   name = @name_at(address) else fail :not_a_ring
   edit client = @clients[name]
   client.ring.unsubscribe(topic)
@@ -106,9 +188,25 @@ pub fn Broker.publish(edit self, topic: Name, line: Line, now: MonotonicTime) ->
     }
   }
 
+  // No ring is left out, and none loses an earlier message unless it asked for only the newest.
+  claim every name, before in old @clients {
+    @clients.get(name) is some(after) and was_offered(topic, line, now, before, after)
+  }
+
+  claim @clients.size == old @clients.size and @margin == old @margin
+
   var receipt = Receipt {}
   for at in 0..@clients.size {
     invariant receipt.accepted + receipt.skipped <= at
+    invariant @clients.size == old @clients.size
+    invariant every i in 0..@clients.size { @clients.key_at(i) == (old @clients).key_at(i) }
+    invariant every i in at..@clients.size {
+      identical(@clients.value_at(i), (old @clients).value_at(i))
+    }
+
+    invariant every i in 0..at {
+      was_offered(topic, line, now, (old @clients).value_at(i), @clients.value_at(i))
+    }
 
     match @clients.value_at(at).offer(topic, line, now) {
       :accepted => receipt.accepted += 1
@@ -198,6 +296,11 @@ pub fn Broker.take_burst(edit self, now: MonotonicTime) -> Burst<Address>? {
 }
 
 pub fn Broker.count_burst(edit self, burst: Burst<Address>, ended: MonotonicTime, was_sent: Bool) {
+  claim differ_only_in(burst.ring, self, old self)
+  claim (old @clients).get(burst.ring) is some(before)
+    and @clients.get(burst.ring) is some(after)
+    and identical(after, Client { ..before, tally: after.tally })
+
   edit client = @clients.get(burst.ring) else panic("a burst is sent before the next request")
   client.tally.add(ended - burst.deadline, was_sent)
 }

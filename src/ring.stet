@@ -50,20 +50,25 @@ pub fn Ring.new(size_limit: SizeLimit) -> Ring {
   Ring { size_limit, subscriptions: Map(), backlogs: Map(), deadline: none }
 }
 
+// Says that only the topic's terms have changed, which may bring its deadline forward.
+pub spec fn has_new_terms(topic: Name, terms: Terms, was: Ring, ring: Ring) -> Bool {
+  ring.subscriptions.get(topic) == terms
+    and differ_only_on(topic, ring, was)
+    and if was.backlogs.get(topic) is some(before) {
+      ring.backlogs.get(topic) is some(after)
+        and after.lines == before.lines
+        and after.since == before.since
+        and after.deadline == min(before.deadline, before.since + terms.limit)
+    } else {
+      not ring.backlogs.has(topic)
+    }
+}
+
 // Adds a subscription, or changes its terms.
 pub fn Ring.subscribe(edit self, topic: Name, terms: Terms) fails Refusal {
   claim fails
     == (old @subscriptions.size == max_subscriptions and not (old @subscriptions).has(topic))
-  claim if fails { identical(self, old self) } else { @subscriptions.get(topic) == terms }
-  claim differ_only_on(topic, self, old self)
-  claim if (old @backlogs).get(topic) is some(before) {
-    @backlogs.get(topic) is some(after)
-      and after.lines == before.lines
-      and after.since == before.since
-      and after.deadline == min(before.deadline, before.since + terms.limit)
-  } else {
-    not @backlogs.has(topic)
-  }
+  claim if fails { identical(self, old self) } else { has_new_terms(topic, terms, old self, self) }
 
   if @subscriptions.size >= max_subscriptions and not @subscriptions.has(topic) {
     fail :too_many_topics
@@ -89,25 +94,31 @@ pub spec fn Ring.can_hold(self, topic: Name, line: Line) -> Bool {
   line.size <= @size_limit and backlog.has_room(line, terms.keep)
 }
 
+// Says that the line has joined or replaced what's waiting on its topic, and nothing else has
+// changed. The first message sets the deadline, and no later one moves it.
+pub spec fn has_added(topic: Name, line: Line, now: MonotonicTime, was: Ring, ring: Ring) -> Bool {
+  identical(ring.subscriptions, was.subscriptions)
+    and differ_only_on(topic, ring, was)
+    and ring.backlogs.get(topic) is some(after)
+    and ring.subscriptions.get(topic) is some(terms)
+    and if was.backlogs.get(topic) is some(before) {
+      after.deadline == before.deadline
+        and after.since == before.since
+        and after.lines == if terms.keep == :latest { [line] } else { before.lines + [line] }
+    } else {
+      after.deadline == now + terms.limit and after.since == now and after.lines == [line]
+    }
+}
+
 pub type Outcome = accepted | not_subscribed | too_large | no_room
 
 // Holds a message that was published at `now`, until the ring's next burst.
 pub fn Ring.offer(edit self, topic: Name, line: Line, now: MonotonicTime) -> Outcome {
   claim (result == :accepted) == (old self).can_hold(topic, line)
-  claim result == :accepted or identical(self, old self)
-  claim identical(@subscriptions, old @subscriptions) and differ_only_on(topic, self, old self)
-
-  // The first message sets the deadline, and no later one moves it.
   claim if result == :accepted {
-    @backlogs.get(topic) is some(after)
-      and @subscriptions.get(topic) is some(terms)
-      and if (old @backlogs).get(topic) is some(before) {
-        after.deadline == before.deadline
-          and after.since == before.since
-          and after.lines == if terms.keep == :latest { [line] } else { before.lines + [line] }
-      } else {
-        after.deadline == now + terms.limit and after.since == now and after.lines == [line]
-      }
+    has_added(topic, line, now, old self, self)
+  } else {
+    identical(self, old self)
   }
 
   terms = @subscriptions.get(topic) else return :not_subscribed
