@@ -1,8 +1,10 @@
 // Carries out each request, and words its reply.
-import ./broker { Broker }
+import ./broker { Broker, was_offered }
+import ./packing { Line }
 import ./protocol { Refusal, Request }
 import ./report { Snapshot }
-import ./terms { min_datagram_size }
+import ./ring { Ring }
+import ./terms { Name, min_datagram_size }
 
 pub type Answer =
   | nothing
@@ -18,6 +20,63 @@ spec fn suits_sender(answer: Answer, is_ring: Bool) -> Bool {
   }
 }
 
+// Says that all that was waiting still is, unless the request was for it to go.
+spec fn loses_nothing<Address: Key + Plain>(
+  request: Request,
+  sender: Address,
+  was: Broker<Address>,
+  broker: Broker<Address>,
+) -> Bool {
+  every name, client in was.clients {
+    every topic, before in client.ring.backlogs {
+      request == :forget(name)
+        or (request == :unsubscribe(topic) and client.address == sender)
+        or (broker.clients.get(name)?.ring.backlogs.get(topic) is some(after)
+          and after.deadline <= before.deadline
+          and after.since == before.since
+          and keeps_lines(request, topic, client.ring, before.lines, after.lines))
+    }
+  }
+}
+
+spec fn keeps_lines(request: Request, topic: Name, ring: Ring, was: [Line], lines: [Line]) -> Bool {
+  if lines == was { return true }
+  :publish(published, line) = request else return false
+  terms = ring.subscriptions.get(topic) else return false
+  published == topic and lines == if terms.keep == :latest { [line] } else { was + [line] }
+}
+
+// Says that whatever is waiting was waiting before, or else has just been published.
+spec fn invents_nothing<Address: Key + Plain>(
+  request: Request,
+  now: MonotonicTime,
+  was: Broker<Address>,
+  broker: Broker<Address>,
+) -> Bool {
+  every name, client in broker.clients {
+    every topic, after in client.ring.backlogs {
+      was.clients.get(name)?.ring.backlogs.get(topic) is not none
+        or (request is :publish(published, line)
+          and published == topic
+          and after.lines == [line]
+          and after.since == now)
+    }
+  }
+}
+
+// Says that a publication has been offered to every ring.
+spec fn offers_to_all<Address: Key + Plain>(
+  request: Request,
+  now: MonotonicTime,
+  was: Broker<Address>,
+  broker: Broker<Address>,
+) -> Bool {
+  :publish(topic, line) = request else return true
+  every name, before in was.clients {
+    broker.clients.get(name) is some(after) and was_offered(topic, line, now, before, after)
+  }
+}
+
 // `is_busy` says that there's no room for another report.
 pub fn answer<Address: Key + Plain>(
   edit broker: Broker<Address>,
@@ -27,6 +86,13 @@ pub fn answer<Address: Key + Plain>(
   is_busy: Bool,
 ) -> Answer {
   claim suits_sender(result, (old broker).has_ring_at(sender) or broker.has_ring_at(sender))
+  claim if protocol.parse(datagram) returns some(request) {
+    loses_nothing(request, sender, old broker, broker)
+      and invents_nothing(request, now, old broker, broker)
+      and offers_to_all(request, now, old broker, broker)
+  } else {
+    identical(broker, old broker)
+  }
 
   {
     request = protocol.parse(datagram) else return :nothing
@@ -46,6 +112,11 @@ fn run<Address: Key + Plain>(
   claim if succeeds {
     suits_sender(result, (old broker).has_ring_at(sender) or broker.has_ring_at(sender))
   }
+
+  claim loses_nothing(request, sender, old broker, broker)
+  claim invents_nothing(request, now, old broker, broker)
+  claim offers_to_all(request, now, old broker, broker)
+  claim if fails or request is :report(_) { identical(broker, old broker) }
 
   match request {
     :register(ring, size_limit) => {
