@@ -161,11 +161,19 @@ pub fn most_urgent_first(take backlogs: Map<Name, Backlog>) -> List<Line> {
     every line in backlog.lines { result.has(line) }
   }
 
+  // Each topic's messages stay together and in order, and none is repeated.
+  claim any entries: List<(Name, Backlog)> {
+    is_permutation(entries, (old backlogs).into_list())
+      and result == entries.flat_map(entry => entry.1.lines)
+      and every i in 1..entries.size { entries[i - 1].1.deadline <= entries[i].1.deadline }
+  }
+
   var ordered = backlogs.into_list(), lines = List<Line>()
   ordered.sort_by(((_, backlog)) => backlog.deadline)
   spec entries = ordered
   for at, (_, backlog) in take ordered {
     invariant lines.size == entries[..at].sum(done => done.1.lines.size)
+    invariant lines == entries[..at].flat_map(done => done.1.lines)
     invariant every done in entries[..at] {
       every line in done.1.lines { lines.has(line) }
     }
