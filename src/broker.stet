@@ -288,6 +288,13 @@ pub fn Broker.take_burst(edit self, now: MonotonicTime) -> Burst<Address>? {
       }
   }
 
+  // Its lateness is counted against that ring, from the ring's earliest deadline.
+  claim if result is some(burst) {
+    (old @clients).get(burst.ring) is some(client)
+      and client.address == burst.address
+      and client.ring.deadline == burst.deadline
+  }
+
   next = try @next_deadline()
   name = copy @clients.key_at(next.position)
   edit client = @clients.value_at(next.position)
@@ -296,13 +303,16 @@ pub fn Broker.take_burst(edit self, now: MonotonicTime) -> Burst<Address>? {
 }
 
 pub fn Broker.count_burst(edit self, burst: Burst<Address>, ended: MonotonicTime, was_sent: Bool) {
+  proved require @clients.has(burst.ring)
   claim differ_only_in(burst.ring, self, old self)
   claim (old @clients).get(burst.ring) is some(before)
     and @clients.get(burst.ring) is some(after)
     and identical(after, Client { ..before, tally: after.tally })
+    and after.tally.bursts == before.tally.bursts + 1
+    and after.tally.failed == before.tally.failed + (if was_sent { 0 } else { 1 })
+    and after.tally.late == before.tally.late + (if ended - burst.deadline >= 1ms { 1 } else { 0 })
 
-  edit client = @clients.get(burst.ring) else panic("a burst is sent before the next request")
-  client.tally.add(ended - burst.deadline, was_sent)
+  @clients[burst.ring].tally.add(ended - burst.deadline, was_sent)
 }
 
 pub fn Broker.snapshot(self, name: Name, now: MonotonicTime) -> Snapshot fails Refusal {

@@ -13,10 +13,14 @@ import ./broker { Broker }
 import ./commands
 import ./costs
 import ./reporter { Finished, Job, Reports }
-import ./terms { Margin }
+import ./terms { Margin, min_datagram_size }
 
 // The task that sends the bursts never stops to replay a history.
 claim never uses costs.analyze except [reporter.write_on_helper_thread]
+
+// There's no other way to take a ring's messages, or to send a datagram.
+claim never uses Broker.take_burst except [send_due_bursts]
+claim never uses Udp except [net.listen_udp, receive, send_due_bursts, send_report, answer]
 
 // This is more than UDP can carry, so a request that's too long is refused and not dropped.
 const max_request_size = 65_535
@@ -29,6 +33,10 @@ data Options is cli.Cli {
 
 // Returns false if the system refused a datagram, which doesn't stop the others from being tried.
 fn send(socket: net.Socket, address: net.Peer, datagrams: [List<u8>]) -> Bool {
+  claim Udp.reply.calls.map(call => call.args.bytes) == datagrams
+  claim before Udp.reply(_, to, _) { to == address }
+  claim result == every Udp.reply returned outcome { outcome is :sent }
+
   var were_all_sent = true
   for datagram in datagrams {
     if Udp.reply(socket, address, datagram) is not :sent { were_all_sent = false }
@@ -38,6 +46,21 @@ fn send(socket: net.Socket, address: net.Peer, datagrams: [List<u8>]) -> Bool {
 }
 
 fn send_due_bursts(socket: net.Socket, edit broker: Broker<net.Peer>) {
+  // Each burst that's taken is sent once, and is counted as it really went.
+  claim before send(_, address, datagrams) {
+    last Broker<net.Peer>.take_burst returned some(burst)
+      and address == burst.address
+      and datagrams == burst.datagrams
+      and send.calls.size == Broker<net.Peer>.take_burst.calls.size - 1
+  }
+
+  claim send.calls.size == Broker<net.Peer>.take_burst.calls.size - 1
+  claim before Broker<net.Peer>.count_burst(_, _, _, was_sent) {
+    last send returned outcome and outcome == was_sent
+  }
+
+  claim last Broker<net.Peer>.take_burst returned none
+
   while broker.take_burst(Clock.monotonic()) is some(burst) {
     was_sent = send(socket, burst.address, burst.datagrams)
     broker.count_burst(burst, Clock.monotonic(), was_sent)
@@ -47,15 +70,23 @@ fn send_due_bursts(socket: net.Socket, edit broker: Broker<net.Peer>) {
 // Linux lets a sleep overrun by up to 0.5% of its length, which soon exceeds the margin. So a long
 // sleep stops 1% short, and the loop then sleeps for what's left.
 fn sleep_for(until_due: Duration) -> Duration {
+  claim result <= until_due
+  claim if until_due > 100ms { until_due / 2 < result and result + result / 200 < until_due }
+
   if until_due > 100ms { until_due - until_due / 100 } else { until_due }
 }
 
 // The address may have become a ring's while the report was written, and then it might not fit.
 fn send_report(socket: net.Socket, broker: Broker<net.Peer>, report: Finished) {
+  claim if broker.has_ring_at(report.address) { Udp.reply never called }
+
   if broker.name_at(report.address) is none { _ = send(socket, report.address, report.datagrams) }
 }
 
 fn answer(socket: net.Socket, edit broker: Broker<net.Peer>, sender: net.Peer, request: [u8]) {
+  claim Udp.reply.calls.size <= 1
+  claim before Udp.reply(_, to, reply) { to == sender and reply.size <= min_datagram_size }
+
   match take commands.answer(edit broker, sender, request, Clock.monotonic(), Reports.is_full()) {
     :nothing => {}
     // A client has to allow for a lost reply.
@@ -64,9 +95,23 @@ fn answer(socket: net.Socket, edit broker: Broker<net.Peer>, sender: net.Peer, r
   }
 }
 
+// Also stops waiting when a report has been written.
+fn receive(socket: net.Socket, edit request: List<u8>, wait: Duration) -> Udp.receive {
+  request.clear()
+  tasks.cancel_on_wake(reporter.has_finished, () => {
+    tasks.limit_waits(wait, () => Udp.receive(socket, edit request, max_request_size))
+  })
+}
+
 // Returns when it's canceled, or if the socket fails. What's due is sent before each request is
 // read and each report is sent, so a flood of those can't hold up a burst.
 fn serve(socket: net.Socket, edit broker: Broker<net.Peer>) {
+  claim before receive(_, _, wait) {
+    send_due_bursts.calls.size > receive.calls.size + send_report.calls.size
+      and last Broker<net.Peer>.time_until_due returned until_due
+      and if until_due is some(time) { wait <= sleep_for(time) }
+  }
+
   var request = List<u8>()
   while tasks.yield_now() {
     send_due_bursts(socket, edit broker)
@@ -75,13 +120,8 @@ fn serve(socket: net.Socket, edit broker: Broker<net.Peer>) {
       continue
     }
 
-    request.clear()
     wait = broker.time_until_due(Clock.monotonic()).map(sleep_for) else forever
-    received = tasks.cancel_on_wake(reporter.has_finished, () => {
-      tasks.limit_waits(wait, () => Udp.receive(socket, edit request, max_request_size))
-    })
-
-    match received {
+    match receive(socket, edit request, wait) {
       :ok(_, sender) => answer(socket, edit broker, sender, request)
       :refused | :timed_out | :canceled => {}
       :closed | :malformed => return
