@@ -56,14 +56,18 @@ fn Rig.publish(edit self, topic: Topic, text: Str) {
   _ = @broker.publish(name_of(topic.name), line, @now())
 }
 
+fn Rig.send_burst(edit self) {
+  burst = @broker.take_burst(@now()) else panic("it woke with nothing due")
+  expect burst.datagrams.all(datagram => datagram.size <= size_limits[Int(burst.address)])
+  lines = burst.datagrams.flat_map(bytes => bytes.utf8_lossy().lines().map(line => Text(line)))
+  @wakeups.push(Wakeup { ms: @ms, wearer: burst.address, lines: by_topic(lines) })
+}
+
 fn Rig.wait(edit self, ms: Int) {
   end = @ms + ms
   while @broker.time_until_due(@now()) is some(sleep) and @ms + sleep.ms() < end {
     @ms += sleep.ms()
-    burst = @broker.take_burst(@now()) else panic("it woke with nothing due")
-    expect burst.datagrams.all(datagram => datagram.size <= size_limits[Int(burst.address)])
-    lines = burst.datagrams.flat_map(bytes => bytes.utf8_lossy().lines().map(line => Text(line)))
-    @wakeups.push(Wakeup { ms: @ms, wearer: burst.address, lines: by_topic(lines) })
+    @send_burst()
   }
 
   @ms = end
@@ -160,6 +164,17 @@ test "the broker sends what a plain model does, at the same times" (steps: List<
 // These are in quarters of a second, so that the limits which a report tries make a difference.
 data Publication { pause: Ms, topic: Topic }
 
+// A limit is either below or around the margin, or holds a message for some quarters of a second.
+type ShortMs = Int where 0 <= it <= 3
+type Limit = short(ShortMs) | quarters(Ms)
+
+fn Limit.duration(self) -> Duration {
+  match self {
+    :short(ms) => 1ms * ms
+    :quarters(count) => 250ms * count + 1ms * margin_ms
+  }
+}
+
 // Returns Ann's report on the traffic, and how often she was really woken.
 fn run_traffic(terms: [Terms], traffic: [Publication]) -> (Analysis, Int) {
   var rig = Rig()
@@ -170,6 +185,9 @@ fn run_traffic(terms: [Terms], traffic: [Publication]) -> (Analysis, Int) {
   for each in traffic {
     rig.wait(250 * each.pause)
     rig.publish(each.topic, each.topic.name)
+
+    // The server sends such a message before it reads the next, even one that came with it.
+    if terms[Int(each.topic)].limit <= 1ms * margin_ms { rig.send_burst() }
   }
 
   analysis = rig.broker.snapshot("ann", rig.now()).analyze()
@@ -178,10 +196,10 @@ fn run_traffic(terms: [Terms], traffic: [Publication]) -> (Analysis, Int) {
 }
 
 test "a report's savings are what the broker really saves with those limits" (
-  choices: [(Ms, Keep); 3],
+  choices: [(Limit, Keep); 3],
   traffic: List<Publication>,
 ) {
-  terms = choices.map(((limit, keep)) => terms_of(250ms * limit + 1ms * margin_ms, keep))
+  terms = choices.map(((limit, keep)) => terms_of(limit.duration(), keep))
   (analysis, wakeups) = run_traffic(terms, traffic)
   expect analysis.wakeups == wakeups and analysis.costs.sum(cost => cost.wakeups) == wakeups
 

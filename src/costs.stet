@@ -44,23 +44,34 @@ fn relaxed_limits(limit: DelayLimit) -> List<DelayLimit> {
 
 // A replaced value needs no special case. It hands its deadline on to the newer one, so a burst
 // comes at the same time as if both had been kept.
-fn Traffic.wakeups(self, limits: [DelayLimit]) -> List<Window> {
+fn Traffic.windows(self, limits: [DelayLimit]) -> List<Window> {
   proved require limits.size == @terms.size
+  claim result.size == @messages.size
 
-  replay.wakeups(@messages.map(message => Window {
-    subscription: message.subscription,
-    arrived: message.time,
-    due: message.time + max(limits[message.subscription] - @margin, 0s),
-  }))
+  var windows = List<Window>(), shift = 0s
+  windows.reserve(@messages.size)
+  for message in @messages {
+    arrived = message.time + shift
+    wait = max(limits[message.subscription] - @margin, 0s)
+    windows.push(Window { subscription: message.subscription, arrived, due: arrived + wait })
+
+    // A message that can't wait is sent before the next is read, even if the clock hasn't moved.
+    // That leaves nothing waiting, so moving all the later ones by a tick changes nothing else.
+    if wait == 0s { shift += 1us }
+  }
+
+  windows
 }
 
 // What one subscription has waiting for the wakeup at that position.
 data Load { wakeup: Int = 0, messages: Int = 0, bytes: Int = 0 }
 
-fn Traffic.overflows(self, wakeups: [Window]) -> Bool {
+fn Traffic.overflows(self, windows: [Window], wakeups: [Window]) -> Bool {
+  proved require windows.size == @messages.size
+
   var loads = List.filled(@terms.size, Load {}), next = 0
-  for message in @messages {
-    while next < wakeups.size and wakeups[next].due < message.time { next += 1 }
+  for at, message in @messages {
+    while next < wakeups.size and wakeups[next].due < windows[at].arrived { next += 1 }
 
     if @terms[message.subscription].keep == :latest { continue }
     edit load = loads[message.subscription]
@@ -82,11 +93,12 @@ fn Traffic.savings(self, subscription: Size, wakeup_count: Size) -> List<Saving>
   var limits = @terms.map(terms => terms.limit), savings = List<Saving>()
   for limit in relaxed_limits(@terms[subscription].limit) {
     limits[subscription] = limit
-    wakeups = @wakeups(limits)
+    windows = @windows(limits)
+    wakeups = replay.wakeups(windows)
     savings.push(Saving {
       limit,
       wakeups: wakeup_count - wakeups.size,
-      overflows: @overflows(wakeups),
+      overflows: @overflows(windows, wakeups),
     })
   }
 
@@ -101,7 +113,7 @@ pub fn analyze(subscriptions: Map<Name, Terms>, arrivals: [Arrival], margin: Mar
   })
 
   traffic = Traffic { terms: subscriptions.values(), messages, margin }
-  wakeups = traffic.wakeups(traffic.terms.map(terms => terms.limit))
+  wakeups = replay.wakeups(traffic.windows(traffic.terms.map(terms => terms.limit)))
 
   var costs = List.filled_by(subscriptions.size, at => Cost {
     topic: subscriptions.key_at(at),

@@ -83,3 +83,13 @@ test "only limits that a ring could ask for are tried" {
   expect relaxed_limits(12h) == [24h]
   expect relaxed_limits(24h).is_empty()
 }
+
+test "messages that are sent at once fill no backlog, even if they come together" {
+  analysis = analyze_streams([
+    Stream { topic: "call", limit: 0s, period: 0s, count: 1001 },
+    Stream { topic: "log", limit: 1h, period: 0s, count: 1 },
+  ])
+  expect analysis.costs.map(cost => cost.wakeups) == [1001, 1]
+  expect analysis.costs[0].savings.all(saving => saving.overflows)
+  expect not analysis.costs[1].savings.any(saving => saving.overflows)
+}

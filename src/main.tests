@@ -339,3 +339,20 @@ test "developers who ask at once each get their own report, while a message is p
     for n in 0..3 { expect hear("ring{n}", 1m) == "a 1\n" }
   })
 }
+
+test "a limit within the margin costs a wakeup for each message, even if they come together" {
+  limit = each(0, 9, 10)
+  with_broker(() => {
+    add_ring("ann", 100, ["a {limit} all", "log 60000 all"])
+    _ = publish("log 1")
+    for n in 0..3 { udp_connect_to("publisher{n}", 8090) }
+
+    _ = tasks.map_index(3, n => write_bytes("publisher{n}", "pub a 1", 1s))
+    expect hear("ann", 1s) == "a 1\nlog 1\n"
+    for _ in 0..2 { expect hear("ann", 1s) == "a 1\n" }
+
+    report = ask("developer", "report ann")
+    expect report.contains("bursts: 3 in all") and report.contains("4 messages over 0s, 3 wakeups")
+    expect report.contains("2 at 1s, 2 at 10s, 2 at 24h")
+  })
+}
