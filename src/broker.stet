@@ -317,13 +317,7 @@ pub fn Broker.count_burst(edit self, burst: Burst<Address>, ended: MonotonicTime
 
 pub fn Broker.snapshot(self, name: Name, now: MonotonicTime) -> Snapshot fails Refusal {
   client = @clients.get(name) else fail :no_such_ring
-  Snapshot {
-    ring: name,
-    subscriptions: client.ring.subscriptions,
-    arrivals: client.history.recent(now),
-    margin: @margin,
-    tally: client.tally,
-  }
+  Snapshot(name, client.ring.subscriptions, client.history, now, @margin, client.tally)
 }
 
 pub fn Broker.waiting_count(self) -> i128 {

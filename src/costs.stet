@@ -31,6 +31,9 @@ data Message { subscription: Size, size: u16, time: MonotonicTime }
 
 type Traffic { terms: List<Terms>, messages: List<Message>, margin: Margin }
   claim every message in @messages { message.subscription < @terms.size }
+  claim every i in 0..@messages.size {
+    every j in i..@messages.size { @messages[i].time <= @messages[j].time }
+  }
 
 // Doubling a short limit does little, so the first two also have floors.
 fn relaxed_limits(limit: DelayLimit) -> List<DelayLimit> {
@@ -46,7 +49,7 @@ fn relaxed_limits(limit: DelayLimit) -> List<DelayLimit> {
 // comes at the same time as if both had been kept.
 fn Traffic.windows(self, limits: [DelayLimit]) -> List<Window> {
   proved require limits.size == @terms.size
-  claim result.size == @messages.size
+  claim result.size == @messages.size and replay.is_traffic(result)
 
   var windows = List<Window>(), shift = 0s
   windows.reserve(@messages.size)
@@ -107,6 +110,8 @@ fn Traffic.savings(self, subscription: Size, wakeup_count: Size) -> List<Saving>
 
 // Replays the arrivals under the present subscriptions, starting with nothing waiting.
 pub fn analyze(subscriptions: Map<Name, Terms>, arrivals: [Arrival], margin: Margin) -> Analysis {
+  proved require history.are_in_order(arrivals)
+
   messages = arrivals.filter_map(arrival => {
     subscription = try subscriptions.position(arrival.topic)
     Message { subscription, size: arrival.size, time: arrival.time }

@@ -6,23 +6,39 @@ pub const max_arrivals = 5_000
 
 pub data Arrival { topic: Name, size: u16, time: MonotonicTime }
 
-pub type History { arrivals: Deque<Arrival> }
+pub spec fn are_in_order(arrivals: [Arrival]) -> Bool {
+  every i in 0..arrivals.size {
+    every j in i..arrivals.size { arrivals[i].time <= arrivals[j].time }
+  }
+}
+
+pub type History { pub readonly arrivals: Deque<Arrival> }
   claim @arrivals.size <= max_arrivals
+  claim are_in_order(@arrivals.items())
 
 pub fn History.new() -> History { History { arrivals: Deque() } }
 
+// The clock shouldn't go backward, but a proof can't know that, and it's no reason to stop the
+// broker. So an arrival is never given an earlier time than the one before it.
 pub fn History.record(edit self, take arrival: Arrival) {
+  claim if every earlier in old @arrivals { earlier.time <= (old arrival).time } {
+    @arrivals.items() == (old @arrivals).items().last_items(max_arrivals - 1) + [old arrival]
+  }
+
+  if @arrivals.last() is some(previous) { arrival.time = max(arrival.time, previous.time) }
   if @arrivals.size == max_arrivals { @arrivals.pop_front() }
   @arrivals.push_back(arrival)
 }
 
 pub fn History.forget(edit self, topic: Name) {
+  claim @arrivals.items() == (old @arrivals).items().filter(arrival => arrival.topic != topic)
+
   @arrivals.retain(arrival => arrival.topic != topic)
 }
 
 // Returns the oldest first.
 pub fn History.recent(self, now: MonotonicTime) -> List<Arrival> {
-  claim result.size <= max_arrivals
+  claim result.size <= max_arrivals and are_in_order(result)
 
   @arrivals.filter(arrival => now - arrival.time <= max_age).into_list()
 }

@@ -19,3 +19,13 @@ test "a busy history has the last 5,000 messages" {
   recent = history.recent(start + 1m)
   expect recent.size == 5_000 and recent[0].time == start + 1ms
 }
+
+test "a history stays in order if it's given an earlier time" {
+  start = Clock.monotonic()
+  var history = History()
+  for second in [5, 3, 8] {
+    history.record(Arrival { topic: "a", size: 2, time: start + 1s * second })
+  }
+
+  expect history.recent(start + 1m).map(arrival => arrival.time - start) == [5s, 5s, 8s]
+}

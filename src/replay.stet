@@ -24,12 +24,11 @@ spec fn are_apart(windows: [Window]) -> Bool {
 
 // Returns the message that forces each wakeup, which happens when that message is due.
 pub fn wakeups(windows: [Window]) -> List<Window> {
+  proved require is_traffic(windows)
   claim every wakeup in result { windows.has(wakeup) }
-  claim if is_traffic(windows) { are_apart(result) }
-  claim if is_traffic(windows) {
-    every window in windows {
-      any wakeup in result { window.arrived <= wakeup.due <= window.due }
-    }
+  claim are_apart(result)
+  claim every window in windows {
+    any wakeup in result { window.arrived <= wakeup.due <= window.due }
   }
 
   var forcing = List<Window>()

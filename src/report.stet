@@ -1,18 +1,30 @@
 // Words a ring's costs for its developer.
 import unicode
 import ./costs { Analysis, Cost, Saving }
-import ./history { Arrival }
+import ./history { Arrival, History }
 import ./packing { Line }
 import ./tally { Tally }
 import ./terms { Margin, Name, Terms, max_datagram_size }
 
 // A copy of all that a report needs, so that the broker can carry on while it's written.
-pub data Snapshot {
+pub type Snapshot {
   ring: Name,
   subscriptions: Map<Name, Terms>,
   arrivals: List<Arrival>,
   margin: Margin,
   tally: Tally,
+}
+  claim history.are_in_order(@arrivals)
+
+pub fn Snapshot.new(
+  ring: Name,
+  subscriptions: Map<Name, Terms>,
+  history: History,
+  now: MonotonicTime,
+  margin: Margin,
+  tally: Tally,
+) -> Snapshot {
+  Snapshot { ring, subscriptions, arrivals: history.recent(now), margin, tally }
 }
 
 pub fn Snapshot.analyze(self) -> Analysis { costs.analyze(@subscriptions, @arrivals, @margin) }
