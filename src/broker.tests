@@ -22,6 +22,8 @@ type Step =
   | unsubscribe(Wearer, Topic)
   | publish(Topic, Padding)
   | wait(Ms)
+  | register_again(Wearer)
+  | start_over(Wearer)
 
 const margin_ms = 2
 const size_limits = [20, 40]
@@ -41,12 +43,14 @@ fn terms_of(limit: Duration, keep: Keep) -> Terms {
 type Rig { broker: Broker<Wearer>, start: MonotonicTime, ms: Int = 0, wakeups: List<Wakeup> = [] }
 
 fn Rig.new() -> Rig {
-  var broker = Broker.new<Wearer>(2ms)
-  for wearer in Wearer.all {
-    broker.register(wearer, name_of(wearer.name), size_limits[Int(wearer)])
-  }
+  var rig = Rig { broker: Broker.new<Wearer>(2ms), start: Clock.monotonic() }
+  for wearer in Wearer.all { rig.register(wearer) }
 
-  Rig { broker, start: Clock.monotonic() }
+  rig
+}
+
+fn Rig.register(edit self, wearer: Wearer) {
+  @broker.register(wearer, name_of(wearer.name), size_limits[Int(wearer)])
 }
 
 fn Rig.now(self) -> MonotonicTime { @start + 1ms * @ms }
@@ -150,6 +154,13 @@ test "the broker sends what a plain model does, at the same times" (steps: List<
         rig.publish(topic, text)
         model.publish(topic, text)
       }
+      :register_again(wearer) => rig.register(wearer)
+      :start_over(wearer) => {
+        rig.broker.forget(name_of(wearer.name))
+        rig.register(wearer)
+        model.subscriptions.retain((key, _) => key.0 != wearer)
+        model.held.retain(each => each.wearer != wearer)
+      }
       :wait(ms) => {
         rig.wait(ms)
         model.wait(ms)
@@ -209,6 +220,55 @@ test "a report's savings are what the broker really saves with those limits" (
       var relaxed = copy terms
       relaxed[Int(topic)].limit = saving.limit
       expect saving.wakeups == wakeups - run_traffic(relaxed, traffic).1 and saving.wakeups >= 0
+    }
+  }
+}
+
+// A flurry's lines come together, and are so long that 46 of them fill a backlog.
+type Count = Int where 1 <= it <= 30
+data Flurry { pause: Ms, topic: Topic, count: Count }
+type Flurries = List<Flurry> where it.size <= 12
+
+// Returns a ring's report on the traffic, how often it was woken, and whether it missed a message.
+fn run_flurries(terms: [Terms], flurries: [Flurry]) -> (Analysis, Int, Bool) {
+  var broker = Broker.new<Wearer>(2ms), now = Clock.monotonic(), wakeups = 0, has_missed = false
+  broker.register(:ann, "ann", 1472)
+  for topic in Topic.all {
+    broker.subscribe(:ann, name_of(topic.name), terms[Int(topic)])
+  }
+
+  line = Line.of(concat(["x".repeat(1400), "\n"])) else panic("not a line")
+  for flurry in flurries {
+    now += 250ms * flurry.pause
+    if broker.take_burst(now - 1us) is not none { wakeups += 1 }
+    for _ in 0..flurry.count {
+      if broker.publish(name_of(flurry.topic.name), line, now).skipped > 0 { has_missed = true }
+      if terms[Int(flurry.topic)].limit <= 2ms and broker.take_burst(now) is not none {
+        wakeups += 1
+      }
+    }
+  }
+
+  analysis = broker.snapshot("ann", now).analyze()
+  if broker.take_burst(now + 25h) is not none { wakeups += 1 }
+  (analysis, wakeups, has_missed)
+}
+
+test "a saving is flagged exactly when the broker would really skip a message" (
+  choices: [(Limit, Keep); 3],
+  flurries: Flurries,
+) {
+  terms = choices.map(((limit, keep)) => terms_of(limit.duration(), keep))
+  (analysis, wakeups, _) = run_flurries(terms, flurries)
+  expect analysis.wakeups == wakeups
+
+  for cost in analysis.costs {
+    topic = Topic.from_name(cost.topic) else panic("not a topic")
+    for saving in cost.savings {
+      var relaxed = copy terms
+      relaxed[Int(topic)].limit = saving.limit
+      (_, relaxed_wakeups, has_missed) = run_flurries(relaxed, flurries)
+      expect saving.wakeups == wakeups - relaxed_wakeups and saving.overflows == has_missed
     }
   }
 }
