@@ -60,6 +60,9 @@ fn send_due_bursts(socket: net.Socket, edit broker: Broker<net.Peer>) {
   }
 
   claim last Broker<net.Peer>.take_burst returned none
+  claim before Broker<net.Peer>.take_burst(_, now) {
+    last Clock.monotonic returned time and time == now
+  }
 
   while broker.take_burst(Clock.monotonic()) is some(burst) {
     was_sent = send(socket, burst.address, burst.datagrams)

@@ -12,6 +12,9 @@ pub fn pack(lines: [Line], size_limit: Int) -> List<List<u8>> {
   claim result.flat_map(datagram => datagram) == lines.flat_map(line => line)
   claim every datagram in result { datagram.last() == '\n' }
 
+  // No two neighbors would have fitted in one datagram.
+  claim every i in 1..result.size { result[i - 1].size + result[i].size > size_limit }
+
   var datagrams = List<List<u8>>()
   for at, line in lines {
     invariant datagrams.flat_map(datagram => datagram) == lines[..at].flat_map(each => each)
