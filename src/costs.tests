@@ -77,6 +77,12 @@ test "a saving is flagged if it would fill the backlog of a subscription that ri
   expect analysis.costs[0].savings.map(saving => saving.overflows) == [false, true, true]
 }
 
+test "a message that comes just as its burst is due needs room in the backlog" {
+  period = each(990us, 991us)
+  analysis = analyze_streams([Stream { topic: "a", limit: 0s, period, count: 1001 }])
+  expect analysis.costs[0].savings[0].overflows == (period == 990us)
+}
+
 test "only limits that a ring could ask for are tried" {
   expect relaxed_limits(0s) == [1s, 10s, 24h]
   expect relaxed_limits(3h) == [6h, 24h]

@@ -73,6 +73,30 @@ test "a burst begins one margin before a deadline, and takes what else is waitin
   })
 }
 
+test "--margin says how long before a deadline its burst begins" {
+  margin = each(0, 250)
+  scenarios.run(main, settings: ["--listen", "127.0.0.1:8090", "--margin", "{margin}ms"], () => {
+    add_ring("ann", 20, ["a 1000 all"])
+    _ = publish("a 1")
+    published_at = scenarios.now()
+    expect hear("ann", 2s) == "a 1\n" and scenarios.now() - published_at == 1000 - margin
+  })
+}
+
+// A scene's request takes 3 ms, so the 13th comes 1 ms before the burst is due, and the 14th after.
+test "a stream of requests neither hurries a burst nor holds it up" {
+  with_broker(() => {
+    add_ring("ann", 20, ["a 50 latest"])
+    _ = publish("a 0")
+    published_at = scenarios.now()
+    for n in 1..=20 {
+      expect publish("a {n}") == "+pub 1 0\n" and scenarios.now() - published_at == 3 * n
+    }
+
+    expect hear("ann", 1s) == "a 13\n" and hear("ann", 1s) == "a 20\n"
+  })
+}
+
 test "each ring has its own deadlines and size limit" {
   with_broker(() => {
     add_ring("ann", 20, ["news 0 all"])
@@ -154,6 +178,16 @@ test "a report leaves out old traffic, and that of an ended subscription" {
   })
 }
 
+test "ending one subscription leaves the others' traffic in the report" {
+  with_broker(() => {
+    add_ring("ann", 20, ["a 1000 all", "b 1000 all"])
+    for message in ["a 1", "b 1", "b 2"] { _ = publish(message) }
+
+    expect ask("ann", "unsub a") == "+unsub\n"
+    expect ask("developer", "report ann").contains("replayed: 2 messages")
+  })
+}
+
 test "a burst that a stall made late is still sent, and the report admits it" {
   with_broker(() => {
     add_ring("ann", 20, ["a 1000 all"])
@@ -178,11 +212,12 @@ test "a report is about a ring, and isn't sent to one" {
 test "a shutdown is prompt, and wakes no ring" {
   with_broker(() => {
     add_ring("ann", 20, ["a 60000 all"])
-    _ = publish("a 1")
+    for _ in 0..2 { _ = publish("a 1") }
+
     since = checkpoint()
     send_sigterm()
     expect since.exit_codes() == [0] and checkpoint().at - since.at < 1000
-    expect since.was_logged("1 unsent") and hear("ann", 2m) == ""
+    expect since.was_logged("2 unsent") and hear("ann", 2m) == ""
   })
 }
 
@@ -227,14 +262,15 @@ test "a replay has the messages that found no room, and not those that were too 
     value = "x".repeat(1021)
     for _ in 0..64 { expect publish("a {value}") == "+pub 1 0\n" }
 
-    expect publish("a {value}") == "+pub 0 1\n"
+    expect not ask("developer", "report ann").contains("*")
+    expect publish("a") == "+pub 0 1\n"
     expect publish("a {value}x") == "+pub 0 1\n"
     report = ask("developer", "report ann")
     expect report.contains("replayed: 65 messages") and report.contains("0 at 2m*")
   })
 }
 
-// Refuses to send any datagram that has the word "unlucky".
+// Refuses to send any datagram that has the word "unlucky", and takes 15 ms over a "slow" one.
 data FlakyUdp {}
 
 FlakyUdp is Udp {
@@ -242,6 +278,7 @@ FlakyUdp is Udp {
   forward receive, receive_now, reply_all, close
 
   fn reply(self, socket: net.Socket, to: net.Peer, bytes: [u8]) -> Udp.reply {
+    if bytes.contains("slow") { _ = tasks.sleep(15ms) }
     if bytes.contains("unlucky") { :refused } else { Udp.reply(socket, to, bytes) }
   }
 }
@@ -266,6 +303,16 @@ test "a refused datagram fails its own burst, and the others are still sent" {
     expect hear("bo", 1s) == "b 1\n" and hear("ann", 1m) == ""
     expect ask("developer", "report ann").contains("bursts: 1 in all, 0 late, 1 failed\n")
     expect ask("developer", "report bo").contains("bursts: 1 in all, 0 late, 0 failed\n")
+  })
+}
+
+test "a burst is late if its last datagram is, though it began on time" {
+  scenarios.run(flaky_main, settings: ["--listen", "127.0.0.1:8090"], () => {
+    add_ring("ann", 20, ["a 1000 all"])
+    for message in ["a quick datagram", "a slow datagram"] { _ = publish(message) }
+
+    expect hear("ann", 1s) == "a quick datagram\n" and hear("ann", 1s) == "a slow datagram\n"
+    expect ask("developer", "report ann").contains("bursts: 1 in all, 1 late (by up to 5ms)")
   })
 }
 

@@ -18,6 +18,10 @@ test "a value is any bytes but a newline, or is left out" {
   expect parse("pub tap\n") is some(:publish("tap", bare)) and bare == "tap\n"
 }
 
+test "a value keeps the spaces at its ends" {
+  expect parse("pub a  1 \t\n") is some(:publish("a", line)) and line == "a  1 \t\n"
+}
+
 test "a command with bad operands is refused" {
   request = each(
     "ring",
