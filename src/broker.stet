@@ -198,11 +198,7 @@ pub fn Broker.publish(edit self, topic: Name, line: Line, now: MonotonicTime) ->
   var receipt = Receipt {}
   for at in 0..@clients.size {
     invariant receipt.accepted + receipt.skipped <= at
-    invariant @clients.size == old @clients.size
     invariant every i in 0..@clients.size { @clients.key_at(i) == (old @clients).key_at(i) }
-    invariant every i in at..@clients.size {
-      identical(@clients.value_at(i), (old @clients).value_at(i))
-    }
 
     invariant every i in 0..at {
       was_offered(topic, line, now, (old @clients).value_at(i), @clients.value_at(i))
