@@ -29,4 +29,5 @@
 - A burst is late if its last datagram leaves at least 1 ms after its earliest deadline.
 - A report describes the moment when its request was read. It's dropped if the address that asked has become a ring's by the time it's written.
 - A replay includes messages that were skipped for lack of room, but not those that were too large, or those of a subscription that has ended.
+- A replay takes timers to be exact, and lets a message that comes just as a burst is due join it. A real burst may leave a moment later or miss that message, so a report can be off by a wakeup for each such near tie.
 - If two messages are due at the same moment, the wakeup is charged to the one that came first. Subscriptions that cost the same are listed by name.

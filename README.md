@@ -65,24 +65,31 @@ A name or topic has 1 to 32 letters, digits and `_ . / -`, and doesn't begin wit
 
 It replays the ring's last hour, or its last 5,000 messages, under its present subscriptions. `wakeups` counts those that a subscription's deadlines forced, and the costliest has the most. `would save` tries longer limits on that subscription alone: twice as long (at least 1 s), ten times (at least 10 s) and a day. A `*` marks a limit at which a backlog would fill up.
 
-Reports are written one at a time on another thread, so that a replay doesn't hold up a burst. So the replies to later requests may come first, and while 256 reports are pending another is refused with `-busy`.
+Reports are written one at a time on another thread, or in short turns if there's only one CPU, so that a replay doesn't hold up a burst. The replies to later requests may therefore come first, and while 256 reports are pending another is refused with `-busy`.
 
 `bursts` is what really happened. A burst begins one margin before its deadline, which is 10 ms unless you pass another, as in `--margin 50ms`. A stalled machine or a great deal of sending can still make it late, and then it's counted here. On our test machine the default was enough for 256 rings that were due together with 300 messages each. With every backlog full, the last ring was a second late.
 
 ## What's proved
 
-- A waiting message's deadline is within its subscription's limit. The scheduler has a burst ready whenever something is due, and never asks to sleep past that.
-- No publication moves the deadline of anything that's waiting, so replacing a value can't extend it. A change of terms can only bring a deadline forward.
-- The scheduler starts a burst only for a ring that has something due. That ring's burst has all of its waiting messages, and no other ring's are touched.
-- Every datagram of a burst fits the ring's size limit, and holds only whole messages. Replies to a ring fit too.
-- Every subscribed ring that has room for a message accepts it.
-- Given messages in order of arrival, the replay's wakeups serve each of them by the time that it's due, and no schedule does that with fewer.
+The numbers are those of the rules in NOTES.md.
+
+- **Deadlines (1, 2).** A waiting message's deadline is within its subscription's limit, and no request puts it back. No publication moves it at all. The loop sends what's due before it reads each request, doesn't ask to sleep for longer than the scheduler allows, and never stops to replay a history.
+- **Bursts (3).** A burst is taken exactly when a ring has something due by the clock. It has all of that ring's waiting messages, and no other ring's are touched.
+- **Datagrams (4).** Every datagram of a burst fits the ring's size limit and holds only whole messages, and no two neighbors would have fitted in one. Every reply but a report fits the smallest size limit, and a report is never sent to a ring.
+- **Delivery (5).** Every subscribed ring that has room for a message accepts it. No request removes a waiting message, but for `forget` of its ring, its ring's `unsub` of its topic, or a newer value under `latest`. Only a publication adds one, once and at the end of its topic. A report or a request that can't be parsed changes nothing, and a ring that moves keeps everything. A burst has each message once and in its topic's order, with the most urgent topic first, and each of its datagrams is handed to the system once, for that ring's address.
+- **The replay (part of 6).** It's always given messages in order of arrival. Its wakeups serve each of them by the time that it's due, and no schedule does that with fewer.
 - The broker's own code can't overflow a number or index out of range, apart from counters of 128 bits.
+
+The proofs about requests begin once a request has been parsed, and those about sending end where a datagram is handed to the system, which may refuse or lose it. They assume that Stet's library does what it says.
 
 ## What's only tested
 
-- The loop that reads the clock, sleeps and sends, on a simulated network, and on real sockets with 256 rings. Being on time also depends on the machine.
-- Parsing, the order of a burst's messages, and that each datagram is filled before the next begins.
-- That the broker sends what a plain model does at the same times, and that a report's counts and savings match real runs with those limits.
+- **Being on time.** No proof says how long a sleep, a request or a send takes, and that depends on the machine. The loop is tested on a simulated network, with stalls, sleeps that overrun and slow reports, and on real sockets with 256 rings.
+- **Rule 6 itself.** A report's counts, savings and `*` are compared with real runs of the broker under those limits, including limits within the margin. What a history records, the `bursts` line and a report's wording are tested too.
+- That a replay runs on another thread, and that each report gets back to whoever asked.
+- Parsing, the counts in `+pub`, and that each datagram is filled before the next begins.
+- That the broker sends what a plain model does, at the same times.
 
-Three assumptions are checked at run time, and would stop the broker: that a report's rows are single lines, that they fit a datagram, and that a ring isn't forgotten during its burst.
+## What's checked at run time
+
+Two assumptions would stop the broker if they were false: that a report's rows are single lines, and that they fit a datagram.

@@ -46,7 +46,7 @@ fn send(socket: net.Socket, address: net.Peer, datagrams: [List<u8>]) -> Bool {
 }
 
 fn send_due_bursts(socket: net.Socket, edit broker: Broker<net.Peer>) {
-  // Each burst that's taken is sent once, and is counted as it really went.
+  // Each burst that's taken is sent once, and only counts as sent if it was.
   claim before send(_, address, datagrams) {
     last Broker<net.Peer>.take_burst returned some(burst)
       and address == burst.address
