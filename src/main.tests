@@ -111,6 +111,14 @@ test "each ring has its own deadlines and size limit" {
   })
 }
 
+test "a value that ends with a carriage return arrives whole" {
+  with_broker(() => {
+    add_ring("ann", 20, ["count 0 all"])
+    expect publish("count \r\n") == "+pub 1 0\n"
+    expect hear("ann", 1s) == "count \r\n"
+  })
+}
+
 test "waiting messages follow a ring that moves, and are dropped with their subscription" {
   with_broker(() => {
     add_ring("ann", 20, ["a 1000 all", "b 1000 all"])
