@@ -22,6 +22,25 @@ test "a value keeps the spaces at its ends" {
   expect parse("pub a  1 \t\n") is some(:publish("a", line)) and line == "a  1 \t\n"
 }
 
+// These are the bytes that a parser might take for padding or for a line's end.
+table Awkward     | byte: u8 {
+  space           | ' '
+  tab             | '\t'
+  carriage_return | '\r'
+  zero            | 0
+}
+
+test "a ring gets exactly the value that was published" (
+  start: List<Awkward>,
+  middle: List<u8>,
+  end: List<Awkward>,
+  has_newline: Bool,
+) {
+  value = start.map(each => each.byte) + middle.filter(c => c != '\n') + end.map(each => each.byte)
+  request = concat(["pub a ", value, if has_newline { "\n" } else { "" }])
+  expect parse(request) is some(:publish("a", line)) and line == concat(["a ", value, "\n"])
+}
+
 test "a command with bad operands is refused" {
   request = each(
     "ring",
