@@ -25,6 +25,7 @@
 - `ring` with a known name moves that ring to the sender's address, with its subscriptions and waiting messages. Its size limit can't change until it's forgotten, and an address holds one ring.
 - A ring never expires, since a keepalive would cost battery.
 - Every request but `pub` is safe to repeat. A repeated `pub` is a second message.
+- A request may end with CR LF, but a CR at the end of a value is part of the value.
 - A datagram that doesn't begin with a command gets no reply.
 - A burst is late if its last datagram leaves at least 1 ms after its earliest deadline.
 - A report describes the moment when its request was read. It's dropped if the address that asked has become a ring's by the time it's written.

@@ -41,8 +41,11 @@ pub fn parse(datagram: [u8]) -> Request? fails Refusal {
   request else fail :bad_request
 }
 
-fn without_line_ending(line: [u8]) -> [u8] {
-  line.strip_suffix("\r\n") else line.strip_suffix("\n") else line
+// A request may end with CR LF, but a CR at the end of a value is part of that value.
+fn without_line_ending(request: [u8]) -> [u8] {
+  line = request.strip_suffix("\n") else return request
+  has_value = line.strip_prefix("pub ") is some(operands) and operands.has(' ')
+  if has_value { line } else { line.strip_suffix("\r") else line }
 }
 
 fn parse_name(word: [u8]) -> Name? { Name.of(try word.utf8()) }

@@ -1,5 +1,6 @@
 test "a request may end with a newline" {
   expect parse("ring ann 20{each("", "\n", "\r\n")}") == :register("ann", 20)
+  expect parse("sub a 0 all\r\n") == :subscribe("a", Terms { limit: 0s, keep: :all })
 }
 
 test "a name and a size may be as large as their limits" {
@@ -15,7 +16,7 @@ test "a delay limit is from nothing to a day" {
 test "a value is any bytes but a newline, or is left out" {
   expect parse(concat(["pub a ", [0xff, 0, ' ', 1]])) is some(:publish("a", line))
     and line == concat(["a ", [0xff, 0, ' ', 1, '\n']])
-  expect parse("pub tap\n") is some(:publish("tap", bare)) and bare == "tap\n"
+  expect parse("pub tap{each("\n", "\r\n")}") is some(:publish("tap", bare)) and bare == "tap\n"
 }
 
 test "a value keeps the spaces at its ends" {
