@@ -1,3 +1,4 @@
+import sim
 import ./costs { Analysis }
 import ./terms { DelayLimit, Keep }
 
@@ -9,6 +10,18 @@ test "a full broker refuses only new rings" {
   expect broker.register(-1, "ring0", 20) succeeds
   broker.forget("ring1")
   expect broker.register(1, "extra", 20) succeeds
+}
+
+// All of a topic's subscribers would do this in the same request, and no burst is sent meanwhile.
+test "a ring's 4,097th message doesn't move its whole history" {
+  var broker = Broker.new<Int>(10ms)
+  broker.register(0, "ann", 20)
+  broker.subscribe(0, "a", Terms { limit: 24h, keep: :latest })
+  line = Line.of(copy "a 1\n".bytes) else panic("not a line")
+  now = Clock.monotonic()
+  for _ in 0..4096 { _ = broker.publish("a", line, now) }
+
+  expect sim.bytes_allocated(() => { _ = broker.publish("a", line, now) }) < 1000
 }
 
 // The tests below count time in milliseconds. With few values, steps often meet and tie.
