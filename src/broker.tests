@@ -24,6 +24,39 @@ test "a ring's 4,097th message doesn't move its whole history" {
   expect sim.bytes_allocated(() => { _ = broker.publish("a", line, now) }) < 1000
 }
 
+// What happens between two floods of messages.
+type Interlude = nothing | burst | resubscribe | move | start_over
+
+// 256 rings may do this in one request. Filling 8 MB of new memory takes about half the margin.
+const most_for_one_ring = 32_000
+
+test "no publication takes much memory at once, whatever came before" {
+  keep = each(Keep.all, Keep.latest)
+  interlude = each(Interlude.all)
+  terms = Terms { limit: 24h, keep }
+  line = Line.of(copy "a 1\n".bytes) else panic("not a line")
+  now = Clock.monotonic()
+  var broker = Broker.new<Int>(10ms)
+  broker.register(0, "ann", 20)
+  for count in [100, history.max_arrivals + 1] {
+    broker.subscribe(0, "a", terms)
+    for _ in 0..count {
+      expect sim.bytes_allocated(() => { _ = broker.publish("a", line, now) }) <= most_for_one_ring
+    }
+
+    match interlude {
+      :nothing => {}
+      :burst => _ = broker.take_burst(now + 24h)
+      :resubscribe => broker.unsubscribe(0, "a")
+      :move => for address in [1, 0] { broker.register(address, "ann", 20) }
+      :start_over => {
+        broker.forget("ann")
+        broker.register(0, "ann", 20)
+      }
+    }
+  }
+}
+
 // The tests below count time in milliseconds. With few values, steps often meet and tie.
 type Wearer = ann | bo
 type Topic = a | b | c
