@@ -16,7 +16,13 @@ pub type History { pub readonly arrivals: Deque<Arrival> }
   claim @arrivals.size <= max_arrivals
   claim are_in_order(@arrivals.items())
 
-pub fn History.new() -> History { History { arrivals: Deque() } }
+// All the rings on a topic would outgrow their room in the same request, which would take longer
+// than the margin. So a history begins with all the room that it will need.
+pub fn History.new() -> History {
+  var arrivals = Deque<Arrival>()
+  arrivals.reserve(max_arrivals)
+  History { arrivals }
+}
 
 // The clock shouldn't go backward, but a proof can't know that, and it's no reason to stop the
 // broker. So an arrival is never given an earlier time than the one before it.
