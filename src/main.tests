@@ -324,6 +324,78 @@ test "a burst is late if its last datagram is, though it began on time" {
   })
 }
 
+// Takes 1 ms over each datagram of a burst, and notes when each message left.
+data SlowUdp {}
+
+SlowUdp is Udp {
+  forward listen, connect, connect_public, write, write_all, send, send_public
+  forward receive, receive_now, reply_all, close
+
+  fn reply(self, socket: net.Socket, to: net.Peer, bytes: [u8]) -> Udp.reply {
+    if not bytes.starts_with("+") {
+      _ = tasks.sleep(1ms)
+      for line in bytes.utf8_lossy().lines() { Wire.note(line, Clock.now()) }
+    }
+
+    Udp.reply(socket, to, bytes)
+  }
+}
+
+shared port Wire = Departures { note, list }
+
+type Departures { lines: List<(Text, Moment)> = [] }
+
+fn Departures.note(edit self, line: Str, time: Moment) { @lines.push((line, time)) }
+fn Departures.list(self) -> List<(Text, Moment)> { @lines }
+
+fn main_with_slow_link() -> u8 {
+  with Udp = SlowUdp {} { main() }
+}
+
+fn with_slow_link(scenario: fn()) {
+  scenarios.run(main_with_slow_link, settings: ["--listen", "127.0.0.1:8090"], scenario)
+}
+
+// Publishes a message that fills a datagram of 20 bytes, and returns it with the time before that.
+fn publish_number(topic: Str, number: Int) -> (Text, Moment) {
+  message = "{topic} {number.zero_pad(12)}"
+  time = Clock.now()
+  _ = publish(message)
+  (message, time)
+}
+
+fn left_within(limit: Duration, published: (Text, Moment)) -> Bool {
+  Wire.list().any(((line, time)) => line == published.0 and time <= published.1 + limit)
+}
+
+test "one ring's log doesn't hold up another's call, that came before its burst or during it"
+    with Wire = Departures {} {
+  pause = each(0ms, 50ms)
+  with_slow_link(() => {
+    add_ring("ann", 20, ["log 3600000 all", "tap 30 all"])
+    add_ring("bo", 20, ["call 30 all"])
+    for n in 0..100 { _ = publish_number("log", n) }
+
+    _ = publish("tap")
+    wait(pause)
+    call = publish_number("call", 0)
+    wait(1s)
+    expect left_within(30ms, call)
+  })
+}
+
+test "a topic's newer messages don't hold up another topic's oldest" with Wire = Departures {} {
+  with_slow_link(() => {
+    add_ring("ann", 20, ["steps 1000 all", "pulse 1000 all"])
+    _ = publish_number("steps", 0)
+    pulse = publish_number("pulse", 0)
+    for n in 1..100 { _ = publish_number("steps", n) }
+
+    wait(2s)
+    expect left_within(1s, pulse)
+  })
+}
+
 // Work takes no time in a scene, so this stands for a broker whose first report takes a minute.
 fn slow_main() -> u8 {
   socket = net.listen_udp("127.0.0.1", 8090) catch _ { return 1 }
