@@ -396,6 +396,49 @@ test "a topic's newer messages don't hold up another topic's oldest" with Wire =
   })
 }
 
+// Each topic has one subscriber. A request takes 3 ms and a datagram 1 ms, so even when flurries
+// under all three limits are due together, there's time to send every message.
+table Topic | ring: Str | limit: Duration {
+  a         | "ann"     | 20ms
+  b         | "ann"     | 300ms
+  c         | "ann"     | 2s
+  d         | "bo"      | 20ms
+  e         | "bo"      | 300ms
+  f         | "cy"      | 2s
+}
+
+type Count = Int where 1 <= it <= 40
+type Pause = Int where 0 <= it <= 300
+data Flurry { topic: Topic, count: Count, pause_ms: Pause }
+type Flurries = List<Flurry> where it.size <= 8
+
+test "if the link has time for what's due, each message leaves once, in order and on time" (
+  flurries: Flurries,
+) with Wire = Departures {} {
+  with_slow_link(() => {
+    for topic in Topic.all {
+      add_ring(topic.ring, 20, ["{topic.name} {topic.limit.ms()} all"])
+    }
+
+    var published = List<(Topic, (Text, Moment))>()
+    for flurry in flurries {
+      for _ in 0..flurry.count {
+        published.push((flurry.topic, publish_number(flurry.topic.name, published.size)))
+      }
+
+      wait(1ms * flurry.pause_ms)
+    }
+
+    wait(3s)
+    for (topic, message) in published { expect left_within(topic.limit, message) }
+
+    for topic in Topic.all {
+      expect Wire.list().map(each => each.0).filter(line => line.starts_with(topic.name))
+        == published.filter(each => each.0 == topic).map(each => each.1.0)
+    }
+  })
+}
+
 // Work takes no time in a scene, so this stands for a broker whose first report takes a minute.
 fn slow_main() -> u8 {
   socket = net.listen_udp("127.0.0.1", 8090) catch _ { return 1 }
