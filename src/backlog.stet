@@ -1,54 +1,97 @@
-// The messages that are waiting under one subscription. They leave together, so they share the
-// deadline of the oldest.
+// The messages that are waiting under one subscription, in the order that they came.
 import ./packing { Line }
 import ./terms { DelayLimit, Keep }
 
 pub const max_messages = 1_000
 pub const max_bytes = 65_536
 
+pub data Message {
+  line: Line,
+  since: MonotonicTime,  // when it came, or when the one that it replaced did
+  deadline: MonotonicTime,
+}
+
+pub fn Message.new(line: Line, now: MonotonicTime, limit: DelayLimit) -> Message {
+  claim result.line == line and result.since == now and result.deadline == now + limit
+
+  Message { line, since: now, deadline: now + limit }
+}
+
 pub type Backlog {
-  pub readonly lines: List<Line>,
+  pub readonly messages: Deque<Message>,
   pub readonly byte_count: Size,
-  pub readonly since: MonotonicTime,  // when the first message came, even if it has been replaced
   pub readonly deadline: MonotonicTime,
 }
-  claim 1 <= @lines.size <= max_messages
-  claim @byte_count == @lines.sum(line => line.size)
+  claim 1 <= @messages.size <= max_messages
+  claim @byte_count == @messages.items().sum(message => message.line.size)
+  claim @deadline == @messages.items()[0].deadline
 
-pub fn Backlog.new(line: Line, now: MonotonicTime, limit: DelayLimit) -> Backlog {
-  claim result.lines == [line] and result.since == now and result.deadline == now + limit
+pub fn Backlog.new(take message: Message) -> Backlog {
+  claim result.messages.items() == [old message]
 
-  Backlog { lines: [line], byte_count: line.size, since: now, deadline: now + limit }
+  var messages = Deque<Message>()
+  messages.push_back(message)
+  Backlog { byte_count: messages[0].line.size, deadline: messages[0].deadline, messages }
 }
 
 pub fn Backlog.has_room(self, line: Line, keep: Keep) -> Bool {
   claim result
     == (keep == :latest
-      or (@lines.size < max_messages and @lines.sum(each => each.size) + line.size <= max_bytes))
+      or (@messages.size < max_messages
+        and @messages.items().sum(each => each.line.size) + line.size <= max_bytes))
 
-  keep == :latest or (@lines.size < max_messages and @byte_count + line.size <= max_bytes)
+  keep == :latest or (@messages.size < max_messages and @byte_count + line.size <= max_bytes)
 }
 
-pub fn Backlog.add(edit self, line: Line, keep: Keep) {
-  proved require @has_room(line, keep)
-  claim @lines == if keep == :latest { [line] } else { old @lines + [line] }
-  claim @deadline == old @deadline and @since == old @since
+// Says that the message has joined the others, or replaced them and taken over the oldest's times.
+pub spec fn has_added(message: Message, keep: Keep, was: Backlog, backlog: Backlog) -> Bool {
+  before = was.messages.items()
+  backlog.deadline == was.deadline
+    and backlog.messages.items() == match keep {
+      :all => before + [message]
+      :latest => [Message { ..before[0], line: message.line }]
+    }
+}
+
+pub fn Backlog.add(edit self, take message: Message, keep: Keep) {
+  proved require @has_room(message.line, keep)
+  claim has_added(old message, keep, old self, self)
 
   if keep == :latest {
-    @lines.clear()
+    message.since = @messages[0].since
+    message.deadline = @deadline
+    @messages.clear()
     @byte_count = 0
   }
 
-  @lines.push(line)
-  @byte_count += line.size
+  @byte_count += message.line.size
+  @messages.push_back(message)
 }
 
-// A shorter limit applies to what's already waiting, and a longer one doesn't.
+// Says that a shorter limit has been applied to what's waiting, and a longer one hasn't.
+pub spec fn has_tightened(limit: DelayLimit, was: Backlog, backlog: Backlog) -> Bool {
+  backlog.messages.size == was.messages.size and every at, before in was.messages.items() {
+    backlog.messages.items()[at]
+      == Message { ..before, deadline: min(before.deadline, before.since + limit) }
+  }
+}
+
 pub fn Backlog.tighten(edit self, limit: DelayLimit) {
-  claim @deadline == min(old @deadline, @since + limit)
-  claim @lines == old @lines and @since == old @since
+  claim has_tightened(limit, old self, self)
 
-  @deadline = min(@deadline, @since + limit)
+  for at in 0..@messages.size {
+    edit message = @messages[at]
+    message.deadline = min(message.deadline, message.since + limit)
+  }
+
+  @deadline = @messages[0].deadline
 }
 
-pub fn Backlog.into_lines(take self) -> List<Line> { take @lines }
+pub fn Backlog.drop_first(edit self) {
+  proved require @messages.size > 1
+  claim @messages.items() == (old @messages).items()[1..]
+
+  @byte_count -= @messages[0].line.size
+  @messages.pop_front()
+  @deadline = @messages[0].deadline
+}

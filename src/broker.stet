@@ -176,8 +176,9 @@ pub fn Broker.publish(edit self, topic: Name, line: Line, now: MonotonicTime) ->
   claim every name, client in old @clients {
     if client.ring.can_hold(topic, line) {
       @clients.get(name)?.ring.backlogs.get(topic) is some(after)
-        and after.lines.last() == line
-        and after.since == (client.ring.backlogs.get(topic)?.since else now)
+        and after.messages.last() is some(message)
+        and message.line == line
+        and (message.since == now or message.since == client.ring.waiting_on(topic).first()?.since)
     }
   }
 
@@ -277,8 +278,6 @@ pub fn Broker.take_burst(edit self, now: MonotonicTime) -> Burst<Address>? {
     @clients.get(name) is some(after)
       and if result is some(burst) and burst.address == before.address {
         after.ring.backlogs.is_empty()
-          and burst.datagrams.flat_map(datagram => datagram)
-            == ring.most_urgent_first(before.ring.backlogs).flat_map(line => line)
       } else {
         identical(after, before)
       }
@@ -319,7 +318,7 @@ pub fn Broker.snapshot(self, name: Name, now: MonotonicTime) -> Snapshot fails R
 pub fn Broker.waiting_count(self) -> i128 {
   var count = i128(0)
   for _, client in @clients {
-    for _, backlog in client.ring.backlogs { count += backlog.lines.size }
+    for _, backlog in client.ring.backlogs { count += backlog.messages.size }
   }
 
   count

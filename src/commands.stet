@@ -1,6 +1,6 @@
 // Carries out each request, and words its reply.
+import ./backlog { Backlog, Message }
 import ./broker { Broker, was_offered }
-import ./packing { Line }
 import ./protocol { Refusal, Request }
 import ./report { Snapshot }
 import ./ring { Ring }
@@ -24,6 +24,7 @@ spec fn suits_sender(answer: Answer, is_ring: Bool) -> Bool {
 spec fn loses_nothing<Address: Key + Plain>(
   request: Request,
   sender: Address,
+  now: MonotonicTime,
   was: Broker<Address>,
   broker: Broker<Address>,
 ) -> Bool {
@@ -33,17 +34,27 @@ spec fn loses_nothing<Address: Key + Plain>(
         or (request == :unsubscribe(topic) and client.address == sender)
         or (broker.clients.get(name)?.ring.backlogs.get(topic) is some(after)
           and after.deadline <= before.deadline
-          and after.since == before.since
-          and keeps_lines(request, topic, client.ring, before.lines, after.lines))
+          and keeps_messages(request, now, topic, client.ring, before, after))
     }
   }
 }
 
-spec fn keeps_lines(request: Request, topic: Name, ring: Ring, was: [Line], lines: [Line]) -> Bool {
-  if lines == was { return true }
-  :publish(published, line) = request else return false
-  terms = ring.subscriptions.get(topic) else return false
-  published == topic and lines == if terms.keep == :latest { [line] } else { was + [line] }
+spec fn keeps_messages(
+  request: Request,
+  now: MonotonicTime,
+  topic: Name,
+  ring: Ring,
+  before: Backlog,
+  after: Backlog,
+) -> Bool {
+  after == before or match request {
+    :subscribe(changed, terms) =>
+      changed == topic and backlog.has_tightened(terms.limit, before, after)
+    :publish(published, line) => published == topic
+      and ring.subscriptions.get(topic) is some(terms)
+      and backlog.has_added(Message(line, now, terms.limit), terms.keep, before, after)
+    else => false
+  }
 }
 
 // Says that whatever is waiting was waiting before, or else has just been published.
@@ -58,8 +69,9 @@ spec fn invents_nothing<Address: Key + Plain>(
       was.clients.get(name)?.ring.backlogs.get(topic) is not none
         or (request is :publish(published, line)
           and published == topic
-          and after.lines == [line]
-          and after.since == now)
+          and after.messages.items() is [message]
+          and message.line == line
+          and message.since == now)
     }
   }
 }
@@ -87,7 +99,7 @@ pub fn answer<Address: Key + Plain>(
 ) -> Answer {
   claim suits_sender(result, (old broker).has_ring_at(sender) or broker.has_ring_at(sender))
   claim if protocol.parse(datagram) returns some(request) {
-    loses_nothing(request, sender, old broker, broker)
+    loses_nothing(request, sender, now, old broker, broker)
       and invents_nothing(request, now, old broker, broker)
       and offers_to_all(request, now, old broker, broker)
   } else {
@@ -113,7 +125,7 @@ fn run<Address: Key + Plain>(
     suits_sender(result, (old broker).has_ring_at(sender) or broker.has_ring_at(sender))
   }
 
-  claim loses_nothing(request, sender, old broker, broker)
+  claim loses_nothing(request, sender, now, old broker, broker)
   claim invents_nothing(request, now, old broker, broker)
   claim offers_to_all(request, now, old broker, broker)
   claim if fails or request is :report(_) { identical(broker, old broker) }

@@ -1,5 +1,5 @@
 // One ring's subscriptions and waiting messages, and the rule for when to wake it.
-import ./backlog { Backlog }
+import ./backlog { Backlog, Message }
 import ./packing { Line }
 import ./protocol { Refusal }
 import ./terms { Name, SizeLimit, Terms }
@@ -16,11 +16,9 @@ pub type Ring {
 
   // Whatever is waiting has a subscription, and a deadline within that subscription's limit.
   claim every topic, backlog in @backlogs {
-    @subscriptions.get(topic) is some(terms) and backlog.deadline <= backlog.since + terms.limit
-  }
-
-  claim every _, backlog in @backlogs {
-    every line in backlog.lines { line.size <= @size_limit }
+    @subscriptions.get(topic) is some(terms) and every message in backlog.messages.items() {
+      message.deadline <= message.since + terms.limit and message.line.size <= @size_limit
+    }
   }
 
   claim is_earliest(@deadline, @backlogs)
@@ -55,10 +53,7 @@ pub spec fn has_new_terms(topic: Name, terms: Terms, was: Ring, ring: Ring) -> B
   ring.subscriptions.get(topic) == terms
     and differ_only_on(topic, ring, was)
     and if was.backlogs.get(topic) is some(before) {
-      ring.backlogs.get(topic) is some(after)
-        and after.lines == before.lines
-        and after.since == before.since
-        and after.deadline == min(before.deadline, before.since + terms.limit)
+      ring.backlogs.get(topic) is some(after) and backlog.has_tightened(terms.limit, before, after)
     } else {
       not ring.backlogs.has(topic)
     }
@@ -95,18 +90,16 @@ pub spec fn Ring.can_hold(self, topic: Name, line: Line) -> Bool {
 }
 
 // Says that the line has joined or replaced what's waiting on its topic, and nothing else has
-// changed. The first message sets the deadline, and no later one moves it.
+// changed.
 pub spec fn has_added(topic: Name, line: Line, now: MonotonicTime, was: Ring, ring: Ring) -> Bool {
   identical(ring.subscriptions, was.subscriptions)
     and differ_only_on(topic, ring, was)
     and ring.backlogs.get(topic) is some(after)
     and ring.subscriptions.get(topic) is some(terms)
     and if was.backlogs.get(topic) is some(before) {
-      after.deadline == before.deadline
-        and after.since == before.since
-        and after.lines == if terms.keep == :latest { [line] } else { before.lines + [line] }
+      backlog.has_added(Message(line, now, terms.limit), terms.keep, before, after)
     } else {
-      after.deadline == now + terms.limit and after.since == now and after.lines == [line]
+      after.messages.items() == [Message(line, now, terms.limit)]
     }
 }
 
@@ -125,9 +118,9 @@ pub fn Ring.offer(edit self, topic: Name, line: Line, now: MonotonicTime) -> Out
   if line.size > @size_limit { return :too_large }
   if edit @backlogs.get(topic) is some(backlog) {
     if not backlog.has_room(line, terms.keep) { return :no_room }
-    backlog.add(line, terms.keep)
+    backlog.add(Message(line, now, terms.limit), terms.keep)
   } else {
-    @backlogs[topic] = Backlog(line, now, terms.limit)
+    @backlogs[topic] = Backlog(Message(line, now, terms.limit))
     @deadline = earliest_deadline(@backlogs)
   }
 
@@ -143,43 +136,82 @@ pub fn Ring.take_burst(edit self, horizon: MonotonicTime) -> List<List<u8>>? {
     every datagram in datagrams { datagram.size <= @size_limit and datagram.last() == '\n' }
   }
 
-  claim if result is some(datagrams) {
-    datagrams.flat_map(datagram => datagram)
-      == most_urgent_first(old @backlogs).flat_map(line => line)
-  }
-
   if (try @deadline) > horizon { return none }
-  lines = most_urgent_first(replace(edit @backlogs, Map()))
-  @deadline = none
-  packing.pack(lines, @size_limit)
+  var datagrams = List<List<u8>>()
+  while @take_datagram() is some(datagram) { datagrams.push(datagram.bytes) }
+
+  datagrams
 }
 
-// A long burst takes a while to send, so what's due goes ahead of what can wait.
-pub fn most_urgent_first(take backlogs: Map<Name, Backlog>) -> List<Line> {
-  claim result.size == (old backlogs).values().sum(backlog => backlog.lines.size)
-  claim every _, backlog in old backlogs {
-    every line in backlog.lines { result.has(line) }
-  }
+pub spec data Entry { topic: Name, message: Message }
 
-  // Each topic's messages stay together and in order, and none is repeated.
-  claim any entries: List<(Name, Backlog)> {
-    is_permutation(entries, (old backlogs).into_list())
-      and result == entries.flat_map(entry => entry.1.lines)
-      and every i in 1..entries.size { entries[i - 1].1.deadline <= entries[i].1.deadline }
-  }
+pub data Datagram {
+  bytes: List<u8>,
+  deadline: MonotonicTime,  // that of its first message, which is the most urgent
+  entries: ProofOnly<List<Entry>>,
+}
 
-  var ordered = backlogs.into_list(), lines = List<Line>()
-  ordered.sort_by(((_, backlog)) => backlog.deadline)
-  spec entries = ordered
-  for at, (_, backlog) in take ordered {
-    invariant lines.size == entries[..at].sum(done => done.1.lines.size)
-    invariant lines == entries[..at].flat_map(done => done.1.lines)
-    invariant every done in entries[..at] {
-      every line in done.1.lines { lines.has(line) }
+pub spec fn Ring.waiting_on(self, topic: Name) -> [Message] {
+  backlog = @backlogs.get(topic) else return []
+  backlog.messages.items()
+}
+
+// Says that each topic has given up its oldest messages, which are those entries, and no others.
+spec fn has_given(entries: [Entry], was: Ring, ring: Ring) -> Bool {
+  ring.size_limit == was.size_limit
+    and identical(ring.subscriptions, was.subscriptions)
+    and every topic: Name {
+      was.waiting_on(topic)
+        == entries.filter(entry => entry.topic == topic).map(entry => entry.message)
+          + ring.waiting_on(topic)
     }
+}
 
-    lines.append(backlog.into_lines())
+// Says that the datagram is made of whole messages that were waiting, and no longer are.
+pub spec fn has_sent(datagram: Datagram, was: Ring, ring: Ring) -> Bool {
+  has_given(datagram.entries, was, ring)
+    and datagram.bytes == datagram.entries.flat_map(entry => entry.message.line)
+    and 0 < datagram.bytes.size <= was.size_limit
+}
+
+// Returns the position of the backlog whose first message is the most urgent.
+fn Ring.next_to_leave(self) -> Size? {
+  var next: Size? = none
+  for at in 0..@backlogs.size {
+    deadline = @backlogs.value_at(at).deadline
+    if next is some(other) and @backlogs.value_at(other).deadline <= deadline { continue }
+    next = at
   }
 
-  lines
+  next
+}
+
+fn Ring.drop_first(edit self, position: Size) {
+  proved require position < @backlogs.size
+
+  if @backlogs.value_at(position).messages.size > 1 {
+    @backlogs.value_at(position).drop_first()
+  } else {
+    @backlogs.swap_remove(copy @backlogs.key_at(position))
+  }
+
+  @deadline = earliest_deadline(@backlogs)
+}
+
+// Takes the most urgent messages, until the next doesn't fit.
+fn Ring.take_datagram(edit self) -> Datagram? {
+  claim if result is some(datagram) { has_sent(datagram, old self, self) }
+
+  deadline = @backlogs.value_at(try @next_to_leave()).deadline
+  var datagram = Datagram { bytes: [], deadline, entries: proof_only([]) }
+  while @next_to_leave() is some(at) {
+    message = @backlogs.value_at(at).messages[0]
+    if datagram.bytes.size + message.line.size > @size_limit { break }
+    datagram.bytes.extend(message.line)
+    datagram.entries =
+      proof_only(datagram.entries + [Entry { topic: @backlogs.key_at(at), message }])
+    @drop_first(at)
+  }
+
+  datagram
 }

@@ -2,6 +2,8 @@ import ./terms { DelayLimit, Keep }
 
 fn at(time: Duration) -> MonotonicTime { MonotonicTime.distant_past() + 1000h + time }
 
+fn name_of(text: Str) -> Name { Name.of(text) else panic("not a name") }
+
 fn ring_with(subscriptions: [(Name, DelayLimit, Keep)]) -> Ring {
   var ring = Ring(20)
   for (topic, limit, keep) in subscriptions { ring.subscribe(topic, Terms { limit, keep }) }
@@ -25,6 +27,15 @@ test "nothing leaves until a deadline, and then everything does, most urgent fir
   expect ring.burst_at(3s - 1us) is none
   expect ring.burst_at(3s) == ["call mum\nlog one\n", "log two\n"]
   expect ring.burst_at(2h) is none
+}
+
+test "a burst's messages go in order of their own deadlines, whatever their topics" {
+  var ring = ring_with([("a", 10s, :all), ("b", 12s, :all)])
+  for (topic, second) in [("b", 0), ("a", 1), ("a", 3), ("b", 4), ("a", 5)] {
+    _ = ring.put(name_of(topic), "{second}", 1s * second)
+  }
+
+  expect ring.burst_at(11s) == ["a 1\nb 0\na 3\na 5\nb 4\n"]
 }
 
 test "a stream of replacements can't put off a burst" {
