@@ -21,13 +21,14 @@ pub type Backlog {
   pub readonly messages: Deque<Message>,
   pub readonly byte_count: Size,
   pub readonly deadline: MonotonicTime,
+  pub readonly leaving: Size = 0,  // how many of the oldest belong to a burst that's under way
 }
-  claim 1 <= @messages.size <= max_messages
+  claim 1 <= @messages.size <= max_messages and @leaving <= @messages.size
   claim @byte_count == @messages.items().sum(message => message.line.size)
   claim @deadline == @messages.items()[0].deadline
 
 pub fn Backlog.new(take message: Message) -> Backlog {
-  claim result.messages.items() == [old message]
+  claim result.messages.items() == [old message] and result.leaving == 0
 
   var messages = Deque<Message>()
   messages.push_back(message)
@@ -46,11 +47,12 @@ pub fn Backlog.has_room(self, line: Line, keep: Keep) -> Bool {
 // Says that the message has joined the others, or replaced them and taken over the oldest's times.
 pub spec fn has_added(message: Message, keep: Keep, was: Backlog, backlog: Backlog) -> Bool {
   before = was.messages.items()
-  backlog.deadline == was.deadline
-    and backlog.messages.items() == match keep {
-      :all => before + [message]
-      :latest => [Message { ..before[0], line: message.line }]
-    }
+  after = backlog.messages.items()
+  backlog.deadline == was.deadline and match keep {
+    :all => after == before + [message] and backlog.leaving == was.leaving
+    :latest => after == [Message { ..before[0], line: message.line }]
+      and backlog.leaving == min(was.leaving, 1)
+  }
 }
 
 pub fn Backlog.add(edit self, take message: Message, keep: Keep) {
@@ -62,6 +64,7 @@ pub fn Backlog.add(edit self, take message: Message, keep: Keep) {
     message.deadline = @deadline
     @messages.clear()
     @byte_count = 0
+    @leaving = min(@leaving, 1)
   }
 
   @byte_count += message.line.size
@@ -70,10 +73,12 @@ pub fn Backlog.add(edit self, take message: Message, keep: Keep) {
 
 // Says that a shorter limit has been applied to what's waiting, and a longer one hasn't.
 pub spec fn has_tightened(limit: DelayLimit, was: Backlog, backlog: Backlog) -> Bool {
-  backlog.messages.size == was.messages.size and every at, before in was.messages.items() {
-    backlog.messages.items()[at]
-      == Message { ..before, deadline: min(before.deadline, before.since + limit) }
-  }
+  backlog.leaving == was.leaving
+    and backlog.messages.size == was.messages.size
+    and every at, before in was.messages.items() {
+      backlog.messages.items()[at]
+        == Message { ..before, deadline: min(before.deadline, before.since + limit) }
+    }
 }
 
 pub fn Backlog.tighten(edit self, limit: DelayLimit) {
@@ -87,10 +92,17 @@ pub fn Backlog.tighten(edit self, limit: DelayLimit) {
   @deadline = @messages[0].deadline
 }
 
-pub fn Backlog.drop_first(edit self) {
-  proved require @messages.size > 1
-  claim @messages.items() == (old @messages).items()[1..]
+pub fn Backlog.join_burst(edit self) {
+  claim @leaving == @messages.size and identical(@messages, old @messages)
 
+  @leaving = @messages.size
+}
+
+pub fn Backlog.drop_first(edit self) {
+  proved require @messages.size > 1 and @leaving > 0
+  claim @messages.items() == (old @messages).items()[1..] and @leaving == old @leaving - 1
+
+  @leaving -= 1
   @byte_count -= @messages[0].line.size
   @messages.pop_front()
   @deadline = @messages[0].deadline

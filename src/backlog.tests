@@ -18,6 +18,7 @@ test "a new limit can bring each deadline forward, but can't put it back" {
   backlog.tighten(2s)
   backlog.tighten(9s)
   expect backlog.deadline == start + 2s
+  backlog.join_burst()
   backlog.drop_first()
   expect backlog.deadline == start + 3s
 }

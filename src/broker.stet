@@ -3,7 +3,7 @@ import ./history { Arrival, History }
 import ./packing { Line }
 import ./protocol { Refusal }
 import ./report { Snapshot }
-import ./ring { Outcome, Ring }
+import ./ring { Datagram, Outcome, Ring }
 import ./tally { Tally }
 import ./terms { Margin, Name, SizeLimit, Terms }
 
@@ -43,6 +43,7 @@ fn Client.offer(edit self, topic: Name, line: Line, now: MonotonicTime) -> Outco
 pub type Broker<Address: Key + Plain> {
   pub readonly margin: Margin,
   pub readonly clients: Map<Name, Client<Address>>,
+  turn: Size = 0,  // where the search for a ring that's awake begins
 }
   claim @clients.size <= max_rings
 
@@ -249,65 +250,82 @@ pub fn Broker.time_until_due(self, now: MonotonicTime) -> Duration? {
   max((try @next_deadline()).time - now - @margin, 0s)
 }
 
-pub data Burst<Address> {
-  ring: Name,
-  address: Address,
-  deadline: MonotonicTime,
-  datagrams: List<List<u8>>,
-}
-
-// Returns the most urgent burst that's due.
-pub fn Broker.take_burst(edit self, now: MonotonicTime) -> Burst<Address>? {
-  claim (result is not none) == any _, client in old @clients {
-    any _, backlog in client.ring.backlogs { backlog.deadline <= now + @margin }
+fn Broker.first_awake(self, from: Size) -> Size? {
+  for position in from..@clients.size {
+    if @clients.value_at(position).ring.is_awake { return position }
   }
 
-  // Whichever ring is at the burst's address had something due, and can take each datagram.
-  claim if result is some(burst) {
-    every _, client in old @clients {
-      client.address != burst.address
-        or ((any _, backlog in client.ring.backlogs { backlog.deadline <= now + @margin })
-          and every datagram in burst.datagrams {
-            datagram.size <= client.ring.size_limit and datagram.last() == '\n'
-          })
+  none
+}
+
+// Rings take turns, so that no burst stops for long enough to cost another wakeup.
+fn Broker.take_turn(edit self) -> Size? {
+  position = try (@first_awake(@turn) else @first_awake(0))
+  @turn = position + 1
+  position
+}
+
+pub data Outgoing<Address> { ring: Name, address: Address, datagram: Datagram, is_due: Bool }
+
+// Returns the most urgent datagram that's due, or else one from a burst that's under way. So a
+// message that can wait holds up one that can't for a datagram at most.
+pub fn Broker.take_datagram(edit self, now: MonotonicTime) -> Outgoing<Address>? {
+  claim (result is not none) == any _, client in old @clients {
+    client.ring.is_awake or client.ring.is_due_by(now + @margin)
+  }
+
+  // Whatever is due, in any ring, nothing with a later deadline goes ahead of it.
+  claim every _, client in old @clients {
+    every _, backlog in client.ring.backlogs {
+      if backlog.deadline <= now + @margin {
+        result is some(outgoing)
+          and outgoing.is_due
+          and outgoing.datagram.deadline <= backlog.deadline
+      }
     }
   }
 
-  // The burst has all that was waiting for that ring, and no other ring is touched.
+  // The ring at the datagram's address was awake or had something due, and no other is touched.
   claim every name, before in old @clients {
     @clients.get(name) is some(after)
-      and if result is some(burst) and burst.address == before.address {
-        after.ring.backlogs.is_empty()
+      and if result is some(outgoing) and outgoing.address == before.address {
+        outgoing.ring == name
+          and (before.ring.is_awake or before.ring.is_due_by(now + @margin))
+          and identical(after, Client { ..before, ring: after.ring })
+          and ring.has_sent(outgoing.datagram, now + @margin, before.ring, after.ring)
       } else {
         identical(after, before)
       }
   }
 
-  // Its lateness is counted against that ring, from the ring's earliest deadline.
-  claim if result is some(burst) {
-    (old @clients).get(burst.ring) is some(client)
-      and client.address == burst.address
-      and client.ring.deadline == burst.deadline
-  }
+  claim @clients.size == old @clients.size and @margin == old @margin
+  claim if result is some(outgoing) { @clients.get(outgoing.ring)?.address == outgoing.address }
 
   next = try @next_deadline()
-  name = copy @clients.key_at(next.position)
-  edit client = @clients.value_at(next.position)
-  datagrams = try client.ring.take_burst(now + @margin)
-  Burst { ring: name, address: client.address, deadline: next.time, datagrams }
+  is_due = next.time <= now + @margin
+  position = if is_due { next.position } else { try @take_turn() }
+  name = copy @clients.key_at(position)
+  edit client = @clients.value_at(position)
+  datagram = try client.ring.take_datagram(now + @margin)
+  Outgoing { ring: name, address: client.address, datagram, is_due }
 }
 
-pub fn Broker.count_burst(edit self, burst: Burst<Address>, ended: MonotonicTime, was_sent: Bool) {
-  proved require @clients.has(burst.ring)
-  claim differ_only_in(burst.ring, self, old self)
-  claim (old @clients).get(burst.ring) is some(before)
-    and @clients.get(burst.ring) is some(after)
+pub fn Broker.count(edit self, outgoing: Outgoing<Address>, ended: MonotonicTime, was_sent: Bool) {
+  proved require @clients.has(outgoing.ring)
+  claim differ_only_in(outgoing.ring, self, old self)
+  claim (old @clients).get(outgoing.ring) is some(before)
+    and @clients.get(outgoing.ring) is some(after)
     and identical(after, Client { ..before, tally: after.tally })
-    and after.tally.bursts == before.tally.bursts + 1
-    and after.tally.failed == before.tally.failed + (if was_sent { 0 } else { 1 })
-    and after.tally.late == before.tally.late + (if ended - burst.deadline >= 1ms { 1 } else { 0 })
+    and tally.has_counted(
+      outgoing.datagram.begins_burst,
+      ended - outgoing.datagram.deadline >= 1ms,
+      not was_sent,
+      before.tally,
+      after.tally,
+    )
 
-  @clients[burst.ring].tally.add(ended - burst.deadline, was_sent)
+  datagram = outgoing.datagram
+  @clients[outgoing.ring].tally.add(datagram.begins_burst, ended - datagram.deadline, was_sent)
 }
 
 pub fn Broker.snapshot(self, name: Name, now: MonotonicTime) -> Snapshot fails Refusal {

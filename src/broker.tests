@@ -2,6 +2,30 @@ import sim
 import ./costs { Analysis }
 import ./terms { DelayLimit, Keep }
 
+fn Broker.take_bursts(edit self, now: MonotonicTime) -> List<Outgoing<Address>> {
+  var datagrams = List<Outgoing<Address>>()
+  while @take_datagram(now) is some(outgoing) { datagrams.push(outgoing) }
+
+  datagrams
+}
+
+test "what's due goes first, and then the rings that are awake take turns" {
+  var broker = Broker.new<Int>(0s)
+  for n in 0..4 {
+    broker.register(n, "ring{n}", 20)
+    broker.subscribe(n, "log", terms_of(1h * (n + 1), :all))
+    if n != 1 { broker.subscribe(n, "call", terms_of(1s * (4 - n), :all)) }
+  }
+
+  line = Line.of(copy "a whole datagram\n".bytes) else panic("not a line")
+  now = Clock.monotonic()
+  for topic in ["log", "log", "call"] { _ = broker.publish(name_of(topic), line, now) }
+
+  datagrams = broker.take_bursts(now + 4s)
+  expect datagrams.map(each => each.address) == [3, 2, 0, 0, 2, 3, 0, 2, 3]
+  expect datagrams.count(each => each.is_due) == 3
+}
+
 test "a full broker refuses only new rings" {
   var broker = Broker.new<Int>(0s)
   for n in 0..max_rings { broker.register(n, "ring{n}", 20) }
@@ -46,7 +70,7 @@ test "no publication takes much memory at once, whatever came before" {
 
     match interlude {
       :nothing => {}
-      :burst => _ = broker.take_burst(now + 24h)
+      :burst => _ = broker.take_bursts(now + 24h)
       :resubscribe => broker.unsubscribe(0, "a")
       :move => for address in [1, 0] { broker.register(address, "ann", 20) }
       :start_over => {
@@ -106,18 +130,22 @@ fn Rig.publish(edit self, topic: Topic, text: Str) {
   _ = @broker.publish(name_of(topic.name), line, @now())
 }
 
-fn Rig.send_burst(edit self) {
-  burst = @broker.take_burst(@now()) else panic("it woke with nothing due")
-  expect burst.datagrams.all(datagram => datagram.size <= size_limits[Int(burst.address)])
-  lines = burst.datagrams.flat_map(bytes => bytes.utf8_lossy().lines().map(line => Text(line)))
-  @wakeups.push(Wakeup { ms: @ms, wearer: burst.address, lines: by_topic(lines) })
+fn Rig.send_bursts(edit self) {
+  datagrams = @broker.take_bursts(@now())
+  if datagrams.is_empty() { panic("it woke with nothing due") }
+  for wearer, burst in datagrams.group_by(each => each.address) {
+    expect burst.all(each => each.datagram.bytes.size <= size_limits[Int(wearer)])
+    expect burst[0].datagram.begins_burst and not burst[1..].any(each => each.datagram.begins_burst)
+    text = burst.flat_map(each => each.datagram.bytes).utf8_lossy()
+    @wakeups.push(Wakeup { ms: @ms, wearer, lines: by_topic(text.lines().map(line => Text(line))) })
+  }
 }
 
 fn Rig.wait(edit self, ms: Int) {
   end = @ms + ms
   while @broker.time_until_due(@now()) is some(sleep) and @ms + sleep.ms() < end {
     @ms += sleep.ms()
-    @send_burst()
+    @send_bursts()
   }
 
   @ms = end
@@ -244,7 +272,7 @@ fn run_traffic(terms: [Terms], traffic: [Publication]) -> (Analysis, Int) {
     rig.publish(each.topic, each.topic.name)
 
     // The server sends such a message before it reads the next, even one that came with it.
-    if terms[Int(each.topic)].limit <= 1ms * margin_ms { rig.send_burst() }
+    if terms[Int(each.topic)].limit <= 1ms * margin_ms { rig.send_bursts() }
   }
 
   analysis = rig.broker.snapshot("ann", rig.now()).analyze()
@@ -286,17 +314,17 @@ fn run_flurries(terms: [Terms], flurries: [Flurry]) -> (Analysis, Int, Bool) {
   line = Line.of(concat(["x".repeat(1400), "\n"])) else panic("not a line")
   for flurry in flurries {
     now += 250ms * flurry.pause
-    if broker.take_burst(now - 1us) is not none { wakeups += 1 }
+    if not broker.take_bursts(now - 1us).is_empty() { wakeups += 1 }
     for _ in 0..flurry.count {
       if broker.publish(name_of(flurry.topic.name), line, now).skipped > 0 { has_missed = true }
-      if terms[Int(flurry.topic)].limit <= 2ms and broker.take_burst(now) is not none {
+      if terms[Int(flurry.topic)].limit <= 2ms and not broker.take_bursts(now).is_empty() {
         wakeups += 1
       }
     }
   }
 
   analysis = broker.snapshot("ann", now).analyze()
-  if broker.take_burst(now + 25h) is not none { wakeups += 1 }
+  if not broker.take_bursts(now + 25h).is_empty() { wakeups += 1 }
   (analysis, wakeups, has_missed)
 }
 

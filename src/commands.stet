@@ -70,6 +70,7 @@ spec fn invents_nothing<Address: Key + Plain>(
         or (request is :publish(published, line)
           and published == topic
           and after.messages.items() is [message]
+          and after.leaving == 0
           and message.line == line
           and message.since == now)
     }

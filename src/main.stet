@@ -19,8 +19,8 @@ import ./terms { Margin, min_datagram_size }
 claim never uses costs.analyze except [reporter.write_on_helper_thread]
 
 // There's no other way to take a ring's messages, or to send a datagram.
-claim never uses Broker.take_burst except [send_due_bursts]
-claim never uses Udp except [net.listen_udp, receive, send_due_bursts, send_report, answer]
+claim never uses Broker.take_datagram except [send_bursts]
+claim never uses Udp except [net.listen_udp, receive, send_bursts, send_report, answer]
 
 // This is more than UDP can carry, so a request that's too long is refused and not dropped.
 const max_request_size = 65_535
@@ -31,43 +31,38 @@ data Options is cli.Cli {
   margin: Margin = 10ms,  // how long before a deadline its burst begins
 }
 
-// Returns false if the system refused a datagram, which doesn't stop the others from being tried.
-fn send(socket: net.Socket, address: net.Peer, datagrams: [List<u8>]) -> Bool {
-  claim Udp.reply.calls.map(call => call.args.bytes) == datagrams
-  claim before Udp.reply(_, to, _) { to == address }
-  claim result == every Udp.reply returned outcome { outcome is :sent }
-
-  var were_all_sent = true
-  for datagram in datagrams {
-    if Udp.reply(socket, address, datagram) is not :sent { were_all_sent = false }
+// Sends all that's due, and then one more datagram of a burst that's under way. Returns false if
+// there was none. A datagram that the system refuses doesn't stop the others from being tried.
+fn send_bursts(socket: net.Socket, edit broker: Broker<net.Peer>) -> Bool {
+  // Each datagram that's taken is sent once, and only counts as sent if it was.
+  claim before Udp.reply(_, address, bytes) {
+    last Broker<net.Peer>.take_datagram returned some(outgoing)
+      and address == outgoing.address
+      and bytes == outgoing.datagram.bytes
+      and Udp.reply.calls.size == Broker<net.Peer>.take_datagram.calls.size - 1
   }
 
-  were_all_sent
-}
+  claim Udp.reply.calls.size
+    == Broker<net.Peer>.take_datagram.calls.size - (if result { 0 } else { 1 })
 
-fn send_due_bursts(socket: net.Socket, edit broker: Broker<net.Peer>) {
-  // Each burst that's taken is sent once, and only counts as sent if it was.
-  claim before send(_, address, datagrams) {
-    last Broker<net.Peer>.take_burst returned some(burst)
-      and address == burst.address
-      and datagrams == burst.datagrams
-      and send.calls.size == Broker<net.Peer>.take_burst.calls.size - 1
+  claim before Broker<net.Peer>.count(_, _, _, was_sent) {
+    last Udp.reply returned outcome and was_sent == (outcome is :sent)
   }
 
-  claim send.calls.size == Broker<net.Peer>.take_burst.calls.size - 1
-  claim before Broker<net.Peer>.count_burst(_, _, _, was_sent) {
-    last send returned outcome and outcome == was_sent
-  }
+  claim last Broker<net.Peer>.take_datagram returned taken
+    and if taken is some(outgoing) { result and not outgoing.is_due } else { not result }
 
-  claim last Broker<net.Peer>.take_burst returned none
-  claim before Broker<net.Peer>.take_burst(_, now) {
+  claim before Broker<net.Peer>.take_datagram(_, now) {
     last Clock.monotonic returned time and time == now
   }
 
-  while broker.take_burst(Clock.monotonic()) is some(burst) {
-    was_sent = send(socket, burst.address, burst.datagrams)
-    broker.count_burst(burst, Clock.monotonic(), was_sent)
+  while broker.take_datagram(Clock.monotonic()) is some(outgoing) {
+    was_sent = Udp.reply(socket, outgoing.address, outgoing.datagram.bytes) is :sent
+    broker.count(outgoing, Clock.monotonic(), was_sent)
+    if not outgoing.is_due { return true }
   }
+
+  false
 }
 
 // Linux lets a sleep overrun by up to 0.5% of its length, which soon exceeds the margin. So a long
@@ -83,7 +78,8 @@ fn sleep_for(until_due: Duration) -> Duration {
 fn send_report(socket: net.Socket, broker: Broker<net.Peer>, report: Finished) {
   claim if broker.has_ring_at(report.address) { Udp.reply never called }
 
-  if broker.name_at(report.address) is none { _ = send(socket, report.address, report.datagrams) }
+  if broker.name_at(report.address) is not none { return }
+  for datagram in report.datagrams { _ = Udp.reply(socket, report.address, datagram) }
 }
 
 fn answer(socket: net.Socket, edit broker: Broker<net.Peer>, sender: net.Peer, request: [u8]) {
@@ -98,32 +94,49 @@ fn answer(socket: net.Socket, edit broker: Broker<net.Peer>, sender: net.Peer, r
   }
 }
 
-// Also stops waiting when a report has been written.
+// Also stops waiting when a report has been written. With no wait, reads a request if one has come.
 fn receive(socket: net.Socket, edit request: List<u8>, wait: Duration) -> Udp.receive {
   request.clear()
+  if wait == 0s {
+    return match Udp.receive_now(socket, edit request, max_request_size) {
+      :ok(size, sender) => :ok(size, sender)
+      :empty => :timed_out
+      :refused => :refused
+      :closed => :closed
+    }
+  }
+
   tasks.cancel_on_wake(reporter.has_finished, () => {
     tasks.limit_waits(wait, () => Udp.receive(socket, edit request, max_request_size))
   })
 }
 
 // Returns when it's canceled, or if the socket fails. What's due is sent before each request is
-// read and each report is sent, so a flood of those can't hold up a burst.
+// read and each report is sent, so a flood of those can't hold it up. The rest of a burst takes
+// turns with requests, since a message's wait only begins when it's read.
 fn serve(socket: net.Socket, edit broker: Broker<net.Peer>) {
   claim before receive(_, _, wait) {
-    send_due_bursts.calls.size > receive.calls.size + send_report.calls.size
-      and last Broker<net.Peer>.time_until_due returned until_due
-      and if until_due is some(time) { wait <= sleep_for(time) }
+    send_bursts.calls.size > receive.calls.size + send_report.calls.size
+      and (wait == 0s
+        or (last send_bursts returned false
+          and last Broker<net.Peer>.time_until_due returned until_due
+          and if until_due is some(time) { wait <= sleep_for(time) }))
   }
 
   var request = List<u8>()
   while tasks.yield_now() {
-    send_due_bursts(socket, edit broker)
+    is_sending = send_bursts(socket, edit broker)
     if Reports.take_finished() is some(report) {
       send_report(socket, broker, report)
       continue
     }
 
-    wait = broker.time_until_due(Clock.monotonic()).map(sleep_for) else forever
+    wait = if is_sending {
+      0s
+    } else {
+      broker.time_until_due(Clock.monotonic()).map(sleep_for) else forever
+    }
+
     match receive(socket, edit request, wait) {
       :ok(_, sender) => answer(socket, edit broker, sender, request)
       :refused | :timed_out | :canceled => {}

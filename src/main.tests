@@ -314,13 +314,14 @@ test "a refused datagram fails its own burst, and the others are still sent" {
   })
 }
 
+// The slow message's own deadline is 3 ms after the quick one's.
 test "a burst is late if its last datagram is, though it began on time" {
   scenarios.run(flaky_main, settings: ["--listen", "127.0.0.1:8090"], () => {
     add_ring("ann", 20, ["a 1000 all"])
     for message in ["a quick datagram", "a slow datagram"] { _ = publish(message) }
 
     expect hear("ann", 1s) == "a quick datagram\n" and hear("ann", 1s) == "a slow datagram\n"
-    expect ask("developer", "report ann").contains("bursts: 1 in all, 1 late (by up to 5ms)")
+    expect ask("developer", "report ann").contains("bursts: 1 in all, 1 late (by up to 2ms)")
   })
 }
 

@@ -11,6 +11,7 @@ pub type Ring {
   pub readonly subscriptions: Map<Name, Terms>,
   pub readonly backlogs: Map<Name, Backlog>,
   pub readonly deadline: MonotonicTime?,
+  pub readonly is_awake: Bool,  // whether a burst is under way
 }
   claim @subscriptions.size <= max_subscriptions
 
@@ -22,6 +23,7 @@ pub type Ring {
   }
 
   claim is_earliest(@deadline, @backlogs)
+  claim @is_awake == any _, backlog in @backlogs { backlog.leaving > 0 }
 
 spec fn is_earliest(deadline: MonotonicTime?, backlogs: Map<Name, Backlog>) -> Bool {
   earliest = deadline else return backlogs.is_empty()
@@ -35,6 +37,10 @@ fn earliest_deadline(backlogs: Map<Name, Backlog>) -> MonotonicTime? {
   backlogs.map((_, backlog) => backlog.deadline).min()
 }
 
+fn are_any_leaving(backlogs: Map<Name, Backlog>) -> Bool {
+  backlogs.any((_, backlog) => backlog.leaving > 0)
+}
+
 // Says that the two rings have the same messages waiting, and deadlines, on every other topic.
 pub spec fn differ_only_on(topic: Name, a: Ring, b: Ring) -> Bool {
   a.size_limit == b.size_limit and every other: Name {
@@ -45,7 +51,7 @@ pub spec fn differ_only_on(topic: Name, a: Ring, b: Ring) -> Bool {
 }
 
 pub fn Ring.new(size_limit: SizeLimit) -> Ring {
-  Ring { size_limit, subscriptions: Map(), backlogs: Map(), deadline: none }
+  Ring { size_limit, subscriptions: Map(), backlogs: Map(), deadline: none, is_awake: false }
 }
 
 // Says that only the topic's terms have changed, which may bring its deadline forward.
@@ -81,6 +87,7 @@ pub fn Ring.unsubscribe(edit self, topic: Name) {
   @subscriptions.swap_remove(topic)
   @backlogs.swap_remove(topic)
   @deadline = earliest_deadline(@backlogs)
+  @is_awake = are_any_leaving(@backlogs)
 }
 
 pub spec fn Ring.can_hold(self, topic: Name, line: Line) -> Bool {
@@ -99,7 +106,7 @@ pub spec fn has_added(topic: Name, line: Line, now: MonotonicTime, was: Ring, ri
     and if was.backlogs.get(topic) is some(before) {
       backlog.has_added(Message(line, now, terms.limit), terms.keep, before, after)
     } else {
-      after.messages.items() == [Message(line, now, terms.limit)]
+      after.messages.items() == [Message(line, now, terms.limit)] and after.leaving == 0
     }
 }
 
@@ -127,33 +134,28 @@ pub fn Ring.offer(edit self, topic: Name, line: Line, now: MonotonicTime) -> Out
   :accepted
 }
 
-// If any deadline comes by `horizon`, takes everything that's waiting, and returns its datagrams.
-pub fn Ring.take_burst(edit self, horizon: MonotonicTime) -> List<List<u8>>? {
-  claim (result is not none) == any _, backlog in old @backlogs { backlog.deadline <= horizon }
-  claim if result is none { identical(self, old self) } else { @backlogs.is_empty() }
-  claim identical(@subscriptions, old @subscriptions) and @size_limit == old @size_limit
-  claim if result is some(datagrams) {
-    every datagram in datagrams { datagram.size <= @size_limit and datagram.last() == '\n' }
-  }
-
-  if (try @deadline) > horizon { return none }
-  var datagrams = List<List<u8>>()
-  while @take_datagram() is some(datagram) { datagrams.push(datagram.bytes) }
-
-  datagrams
-}
-
 pub spec data Entry { topic: Name, message: Message }
 
 pub data Datagram {
   bytes: List<u8>,
   deadline: MonotonicTime,  // that of its first message, which is the most urgent
+  begins_burst: Bool,
   entries: ProofOnly<List<Entry>>,
 }
 
 pub spec fn Ring.waiting_on(self, topic: Name) -> [Message] {
   backlog = @backlogs.get(topic) else return []
   backlog.messages.items()
+}
+
+// How many of the topic's messages are left for a later burst.
+spec fn Ring.staying_on(self, topic: Name) -> Int {
+  backlog = @backlogs.get(topic) else return 0
+  backlog.messages.size - backlog.leaving
+}
+
+pub spec fn Ring.is_due_by(self, horizon: MonotonicTime) -> Bool {
+  any _, backlog in @backlogs { backlog.deadline <= horizon }
 }
 
 // Says that each topic has given up its oldest messages, which are those entries, and no others.
@@ -167,19 +169,32 @@ spec fn has_given(entries: [Entry], was: Ring, ring: Ring) -> Bool {
     }
 }
 
-// Says that the datagram is made of whole messages that were waiting, and no longer are.
-pub spec fn has_sent(datagram: Datagram, was: Ring, ring: Ring) -> Bool {
+// Says that the datagram is made of whole messages that were waiting, and no longer are. If any
+// was due, all the rest are now leaving. Otherwise no more and no fewer are staying behind.
+pub spec fn has_sent(datagram: Datagram, horizon: MonotonicTime, was: Ring, ring: Ring) -> Bool {
   has_given(datagram.entries, was, ring)
     and datagram.bytes == datagram.entries.flat_map(entry => entry.message.line)
     and 0 < datagram.bytes.size <= was.size_limit
+    and datagram.begins_burst == not was.is_awake
+    and every topic: Name {
+      ring.staying_on(topic) == if was.is_due_by(horizon) { 0 } else { was.staying_on(topic) }
+    }
 }
 
-// Returns the position of the backlog whose first message is the most urgent.
+// Has everything that's waiting join the burst.
+fn Ring.wake(edit self) {
+  for at in 0..@backlogs.size { @backlogs.value_at(at).join_burst() }
+
+  @is_awake = are_any_leaving(@backlogs)
+}
+
+// Returns the position of the backlog that has the burst's most urgent message.
 fn Ring.next_to_leave(self) -> Size? {
   var next: Size? = none
   for at in 0..@backlogs.size {
-    deadline = @backlogs.value_at(at).deadline
-    if next is some(other) and @backlogs.value_at(other).deadline <= deadline { continue }
+    backlog = @backlogs.value_at(at)
+    if backlog.leaving == 0 { continue }
+    if next is some(other) and @backlogs.value_at(other).deadline <= backlog.deadline { continue }
     next = at
   }
 
@@ -187,7 +202,7 @@ fn Ring.next_to_leave(self) -> Size? {
 }
 
 fn Ring.drop_first(edit self, position: Size) {
-  proved require position < @backlogs.size
+  proved require position < @backlogs.size and @backlogs.value_at(position).leaving > 0
 
   if @backlogs.value_at(position).messages.size > 1 {
     @backlogs.value_at(position).drop_first()
@@ -196,14 +211,24 @@ fn Ring.drop_first(edit self, position: Size) {
   }
 
   @deadline = earliest_deadline(@backlogs)
+  @is_awake = are_any_leaving(@backlogs)
 }
 
-// Takes the most urgent messages, until the next doesn't fit.
-fn Ring.take_datagram(edit self) -> Datagram? {
-  claim if result is some(datagram) { has_sent(datagram, old self, self) }
+// Returns the next datagram of a burst. One begins if any deadline comes by `horizon`, and is over
+// when all that was waiting then has gone. What comes meanwhile stays unless something is due, or
+// a steady stream could keep the ring awake.
+pub fn Ring.take_datagram(edit self, horizon: MonotonicTime) -> Datagram? {
+  claim (result is not none) == (old @is_awake or (old self).is_due_by(horizon))
+  claim if result is some(datagram) {
+    has_sent(datagram, horizon, old self, self)
+  } else {
+    identical(self, old self)
+  }
 
+  begins_burst = not @is_awake
+  if (try @deadline) <= horizon { @wake() }
   deadline = @backlogs.value_at(try @next_to_leave()).deadline
-  var datagram = Datagram { bytes: [], deadline, entries: proof_only([]) }
+  var datagram = Datagram { bytes: [], deadline, begins_burst, entries: proof_only([]) }
   while @next_to_leave() is some(at) {
     message = @backlogs.value_at(at).messages[0]
     if datagram.bytes.size + message.line.size > @size_limit { break }

@@ -15,8 +15,15 @@ fn Ring.put(edit self, topic: Name, value: Str, time: Duration) -> Outcome {
   @offer(topic, Line.of(copy "{topic} {value}\n".bytes) else panic("not a line"), at(time))
 }
 
+fn Ring.datagram_at(edit self, time: Duration) -> Text? {
+  @take_datagram(at(time))?.bytes.utf8_lossy()
+}
+
 fn Ring.burst_at(edit self, time: Duration) -> List<Text>? {
-  @take_burst(at(time)).map(datagrams => datagrams.map(datagram => datagram.utf8_lossy()))
+  var datagrams: List<Text> = [try @datagram_at(time)]
+  while @datagram_at(time) is some(datagram) { datagrams.push(datagram) }
+
+  datagrams
 }
 
 test "nothing leaves until a deadline, and then everything does, most urgent first" {
@@ -36,6 +43,44 @@ test "a burst's messages go in order of their own deadlines, whatever their topi
   }
 
   expect ring.burst_at(11s) == ["a 1\nb 0\na 3\na 5\nb 4\n"]
+}
+
+// Returns a ring whose burst has "log the second" and "steps 1000" still to go.
+fn ring_in_a_burst() -> Ring {
+  var ring = ring_with([("call", 1s, :all), ("log", 1h, :all), ("steps", 2h, :latest)])
+  _ = ring.put("call", "mum", 0s)
+  _ = ring.put("log", "the first", 0s)
+  _ = ring.put("log", "the second", 0s)
+  _ = ring.put("steps", "1000", 0s)
+  expect ring.datagram_at(1s) == "call mum\n" and ring.datagram_at(1s) == "log the first\n"
+  ring
+}
+
+test "what comes during a burst waits for the next, unless it replaces a value" {
+  var ring = ring_in_a_burst()
+  _ = ring.put("log", "x", 2s)
+  _ = ring.put("call", "dad", 2s)
+  _ = ring.put("steps", "1001", 2s)
+  expect ring.burst_at(2s) == ["log the second\n", "steps 1001\n"]
+  expect ring.burst_at(3s) == ["call dad\nlog x\n"]
+}
+
+test "what falls due during a burst goes ahead of the rest, and brings what else has come" {
+  var ring = ring_in_a_burst()
+  _ = ring.put("log", "x", 2s)
+  _ = ring.put("call", "dad", 2s)
+  datagram = ring.take_datagram(at(3s)) else panic("a call is due")
+  expect datagram.bytes == "call dad\n" and not datagram.begins_burst
+  expect ring.burst_at(3s) == ["log the second\n", "log x\nsteps 1000\n"]
+}
+
+test "a burst ends if its topics are unsubscribed from" {
+  var ring = ring_in_a_burst()
+  _ = ring.put("call", "dad", 2s)
+  ring.unsubscribe("log")
+  ring.unsubscribe("steps")
+  expect not ring.is_awake and ring.burst_at(2s) is none
+  expect ring.take_datagram(at(3s))?.begins_burst == true
 }
 
 test "a stream of replacements can't put off a burst" {

@@ -85,6 +85,24 @@ def a_full_backlog_arrives_whole(publisher):
         expect(publisher, "forget full", "+forget")
 
 
+def a_call_overtakes_the_longest_burst(publisher, broker):
+    with connect() as ring:
+        expect(ring, "ring long 20", "+ring")
+        expect(ring, "sub call 0 all", "+sub")
+        for topic in TOPICS[1:]:
+            expect(ring, f"sub {topic} {DAY_MS} all", "+sub")
+            for n in range(1000):
+                expect(publisher, f"pub {topic} {n:014}", "+pub 1 0")
+        broker.send_signal(signal.SIGSTOP)  # so that the second call is read during the burst
+        publisher.send(b"pub call 1")
+        publisher.send(b"pub call 2")
+        broker.send_signal(signal.SIGCONT)
+        assert read_lines(publisher, 20, 2) == ["+pub 1 0"] * 2
+        lines = read_lines(ring, 20, 10)
+        assert [line for line in lines if line.startswith("call")] == ["call 1", "call 2"], lines
+        expect(publisher, "forget long", "+forget")
+
+
 def the_largest_replay_agrees_with_the_bursts(publisher, ring):
     expect(ring, "ring busy 20", "+ring")
     for topic in TOPICS:
@@ -139,6 +157,7 @@ with subprocess.Popen(command, stdout=subprocess.PIPE) as broker, connect() as p
         assert broker.stdout.readline().startswith(b"listening on ")
         every_ring_gets_one_burst_on_time(publisher)
         a_full_backlog_arrives_whole(publisher)
+        a_call_overtakes_the_longest_burst(publisher, broker)
         with connect() as ring:  # stays open, so that no developer is given the ring's port
             the_largest_replay_agrees_with_the_bursts(publisher, ring)
             a_request_overtakes_the_largest_reports(broker)
