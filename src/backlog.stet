@@ -17,6 +17,10 @@ pub fn Message.new(line: Line, now: MonotonicTime, limit: DelayLimit) -> Message
   Message { line, since: now, deadline: now + limit }
 }
 
+spec fn Message.tightened(self, limit: DelayLimit) -> Message {
+  Message { ..self, deadline: min(@deadline, @since + limit) }
+}
+
 pub type Backlog {
   pub readonly messages: Deque<Message>,
   pub readonly byte_count: Size,
@@ -74,10 +78,10 @@ pub fn Backlog.add(edit self, take message: Message, keep: Keep) {
 // Says that a shorter limit has been applied to what's waiting, and a longer one hasn't.
 pub spec fn has_tightened(limit: DelayLimit, was: Backlog, backlog: Backlog) -> Bool {
   backlog.leaving == was.leaving
+    and backlog.deadline <= was.deadline
     and backlog.messages.size == was.messages.size
     and every at, before in was.messages.items() {
-      backlog.messages.items()[at]
-        == Message { ..before, deadline: min(before.deadline, before.since + limit) }
+      backlog.messages.items()[at] == before.tightened(limit)
     }
 }
 
@@ -85,6 +89,12 @@ pub fn Backlog.tighten(edit self, limit: DelayLimit) {
   claim has_tightened(limit, old self, self)
 
   for at in 0..@messages.size {
+    invariant @messages.size == old @messages.size
+    invariant @byte_count == @messages.items().sum(each => each.line.size)
+    invariant every i, before in (old @messages).items() {
+      @messages.items()[i] == if i < at { before.tightened(limit) } else { before }
+    }
+
     edit message = @messages[at]
     message.deadline = min(message.deadline, message.since + limit)
   }

@@ -176,10 +176,8 @@ pub fn Broker.publish(edit self, topic: Name, line: Line, now: MonotonicTime) ->
   // Every subscriber that can hold the message does, and its wait begins now, if not earlier.
   claim every name, client in old @clients {
     if client.ring.can_hold(topic, line) {
-      @clients.get(name)?.ring.backlogs.get(topic) is some(after)
-        and after.messages.last() is some(message)
-        and message.line == line
-        and (message.since == now or message.since == client.ring.waiting_on(topic).first()?.since)
+      @clients.get(name) is some(after)
+        and ring.ends_with(topic, line, now, client.ring, after.ring)
     }
   }
 
@@ -251,6 +249,12 @@ pub fn Broker.time_until_due(self, now: MonotonicTime) -> Duration? {
 }
 
 fn Broker.first_awake(self, from: Size) -> Size? {
+  claim if result is some(position) {
+    position < @clients.size and @clients.value_at(position).ring.is_awake
+  } else {
+    every position in from..@clients.size { not @clients.value_at(position).ring.is_awake }
+  }
+
   for position in from..@clients.size {
     if @clients.value_at(position).ring.is_awake { return position }
   }
@@ -260,6 +264,13 @@ fn Broker.first_awake(self, from: Size) -> Size? {
 
 // Rings take turns, so that no burst stops for long enough to cost another wakeup.
 fn Broker.take_turn(edit self) -> Size? {
+  claim identical(@clients, old @clients) and @margin == old @margin
+  claim if result is some(position) {
+    position < @clients.size and @clients.value_at(position).ring.is_awake
+  } else {
+    every _, client in @clients { not client.ring.is_awake }
+  }
+
   position = try (@first_awake(@turn) else @first_awake(0))
   @turn = position + 1
   position
@@ -278,11 +289,13 @@ pub fn Broker.take_datagram(edit self, now: MonotonicTime) -> Outgoing<Address>?
   claim every _, client in old @clients {
     every _, backlog in client.ring.backlogs {
       if backlog.deadline <= now + @margin {
-        result is some(outgoing)
-          and outgoing.is_due
-          and outgoing.datagram.deadline <= backlog.deadline
+        result is some(outgoing) and outgoing.datagram.deadline <= backlog.deadline
       }
     }
+  }
+
+  claim if result is some(outgoing) {
+    outgoing.is_due == (outgoing.datagram.deadline <= now + @margin)
   }
 
   // The ring at the datagram's address was awake or had something due, and no other is touched.

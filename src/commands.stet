@@ -47,7 +47,7 @@ spec fn keeps_messages(
   before: Backlog,
   after: Backlog,
 ) -> Bool {
-  after == before or match request {
+  identical(after, before) or match request {
     :subscribe(changed, terms) =>
       changed == topic and backlog.has_tightened(terms.limit, before, after)
     :publish(published, line) => published == topic

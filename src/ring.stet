@@ -45,7 +45,7 @@ fn are_any_leaving(backlogs: Map<Name, Backlog>) -> Bool {
 pub spec fn differ_only_on(topic: Name, a: Ring, b: Ring) -> Bool {
   a.size_limit == b.size_limit and every other: Name {
     other == topic
-      or (a.backlogs.get(other) == b.backlogs.get(other)
+      or (identical(a.backlogs.get(other), b.backlogs.get(other))
         and a.subscriptions.get(other) == b.subscriptions.get(other))
   }
 }
@@ -96,11 +96,23 @@ pub spec fn Ring.can_hold(self, topic: Name, line: Line) -> Bool {
   line.size <= @size_limit and backlog.has_room(line, terms.keep)
 }
 
+// Says that the line is the topic's newest, and that its wait began now unless it replaced another.
+pub spec fn ends_with(topic: Name, line: Line, now: MonotonicTime, was: Ring, ring: Ring) -> Bool {
+  newest = ring.waiting_on(topic).last() else return false
+  newest.line == line
+    and if was.subscriptions.get(topic)?.keep == :latest {
+      newest.since == (was.waiting_on(topic).first()?.since else now)
+    } else {
+      newest.since == now
+    }
+}
+
 // Says that the line has joined or replaced what's waiting on its topic, and nothing else has
 // changed.
 pub spec fn has_added(topic: Name, line: Line, now: MonotonicTime, was: Ring, ring: Ring) -> Bool {
   identical(ring.subscriptions, was.subscriptions)
     and differ_only_on(topic, ring, was)
+    and ends_with(topic, line, now, was, ring)
     and ring.backlogs.get(topic) is some(after)
     and ring.subscriptions.get(topic) is some(terms)
     and if was.backlogs.get(topic) is some(before) {
@@ -169,12 +181,28 @@ spec fn has_given(entries: [Entry], was: Ring, ring: Ring) -> Bool {
     }
 }
 
-// Says that the datagram is made of whole messages that were waiting, and no longer are. If any
-// was due, all the rest are now leaving. Otherwise no more and no fewer are staying behind.
-pub spec fn has_sent(datagram: Datagram, horizon: MonotonicTime, was: Ring, ring: Ring) -> Bool {
+// Says that the burst is over, or that its most urgent message wouldn't have fitted.
+spec fn is_full(datagram: Datagram, ring: Ring) -> Bool {
+  not ring.is_awake or any _, next in ring.backlogs {
+    next.leaving > 0
+      and datagram.bytes.size + next.messages.items()[0].line.size > ring.size_limit
+      and every _, other in ring.backlogs { other.leaving == 0 or next.deadline <= other.deadline }
+  }
+}
+
+// Says that the datagram is made of whole messages that were waiting, and no longer are.
+spec fn is_packed(datagram: Datagram, was: Ring, ring: Ring) -> Bool {
   has_given(datagram.entries, was, ring)
     and datagram.bytes == datagram.entries.flat_map(entry => entry.message.line)
     and 0 < datagram.bytes.size <= was.size_limit
+    and datagram.entries.first()?.message.deadline == datagram.deadline
+    and is_full(datagram, ring)
+}
+
+// Also says that if any message was due, all the rest are now leaving. Otherwise no more and no
+// fewer are staying behind.
+pub spec fn has_sent(datagram: Datagram, horizon: MonotonicTime, was: Ring, ring: Ring) -> Bool {
+  is_packed(datagram, was, ring)
     and datagram.begins_burst == not was.is_awake
     and every topic: Name {
       ring.staying_on(topic) == if was.is_due_by(horizon) { 0 } else { was.staying_on(topic) }
@@ -183,15 +211,46 @@ pub spec fn has_sent(datagram: Datagram, horizon: MonotonicTime, was: Ring, ring
 
 // Has everything that's waiting join the burst.
 fn Ring.wake(edit self) {
-  for at in 0..@backlogs.size { @backlogs.value_at(at).join_burst() }
+  claim @size_limit == old @size_limit and identical(@subscriptions, old @subscriptions)
+  claim @deadline == old @deadline
+  claim every topic: Name {
+    @waiting_on(topic) == (old self).waiting_on(topic) and @staying_on(topic) == 0
+  }
+
+  claim every _, backlog in @backlogs { backlog.leaving > 0 }
+
+  for at in 0..@backlogs.size {
+    invariant @backlogs.size == old @backlogs.size
+    invariant every i in 0..@backlogs.size {
+      @backlogs.key_at(i) == (old @backlogs).key_at(i)
+        and identical(@backlogs.value_at(i).messages, (old @backlogs).value_at(i).messages)
+        and (i >= at or @backlogs.value_at(i).leaving == @backlogs.value_at(i).messages.size)
+    }
+
+    @backlogs.value_at(at).join_burst()
+  }
 
   @is_awake = are_any_leaving(@backlogs)
 }
 
 // Returns the position of the backlog that has the burst's most urgent message.
 fn Ring.next_to_leave(self) -> Size? {
+  claim (result is not none) == @is_awake
+  claim if result is some(at) {
+    at < @backlogs.size and @backlogs.value_at(at).leaving > 0 and every _, other in @backlogs {
+      other.leaving == 0 or @backlogs.value_at(at).deadline <= other.deadline
+    }
+  }
+
   var next: Size? = none
   for at in 0..@backlogs.size {
+    invariant if next is some(best) { best < at and @backlogs.value_at(best).leaving > 0 }
+    invariant every i in 0..at {
+      @backlogs.value_at(i).leaving == 0
+        or (next is some(best)
+          and @backlogs.value_at(best).deadline <= @backlogs.value_at(i).deadline)
+    }
+
     backlog = @backlogs.value_at(at)
     if backlog.leaving == 0 { continue }
     if next is some(other) and @backlogs.value_at(other).deadline <= backlog.deadline { continue }
@@ -203,6 +262,13 @@ fn Ring.next_to_leave(self) -> Size? {
 
 fn Ring.drop_first(edit self, position: Size) {
   proved require position < @backlogs.size and @backlogs.value_at(position).leaving > 0
+  claim @size_limit == old @size_limit and identical(@subscriptions, old @subscriptions)
+  claim every topic: Name {
+    before = (old self).waiting_on(topic)
+    @staying_on(topic) == (old self).staying_on(topic)
+      and @waiting_on(topic)
+        == if topic == (old @backlogs).key_at(position) { before[1..] } else { before }
+  }
 
   if @backlogs.value_at(position).messages.size > 1 {
     @backlogs.value_at(position).drop_first()
@@ -225,11 +291,46 @@ pub fn Ring.take_datagram(edit self, horizon: MonotonicTime) -> Datagram? {
     identical(self, old self)
   }
 
+  // It begins with the ring's most urgent message if that's due, and otherwise with one that isn't.
+  claim if result is some(datagram) {
+    if (old self).is_due_by(horizon) {
+      datagram.deadline == old @deadline
+    } else {
+      datagram.deadline > horizon
+    }
+  }
+
   begins_burst = not @is_awake
   if (try @deadline) <= horizon { @wake() }
+  @fill_datagram(begins_burst)
+}
+
+// Takes the burst's most urgent messages, until the next doesn't fit.
+fn Ring.fill_datagram(edit self, begins_burst: Bool) -> Datagram? {
+  claim if result is none { not @is_awake and identical(self, old self) } else { old @is_awake }
+  claim every topic: Name { @staying_on(topic) == (old self).staying_on(topic) }
+  claim if result is some(datagram) {
+    is_packed(datagram, old self, self)
+      and datagram.begins_burst == begins_burst
+      and (any _, first in old @backlogs { first.deadline == datagram.deadline })
+      and every _, other in old @backlogs {
+        other.leaving == 0 or datagram.deadline <= other.deadline
+      }
+  }
+
   deadline = @backlogs.value_at(try @next_to_leave()).deadline
   var datagram = Datagram { bytes: [], deadline, begins_burst, entries: proof_only([]) }
   while @next_to_leave() is some(at) {
+    invariant has_given(datagram.entries, old self, self)
+    invariant datagram.bytes == datagram.entries.flat_map(entry => entry.message.line)
+    invariant datagram.bytes.size <= @size_limit
+    invariant every topic: Name { @staying_on(topic) == (old self).staying_on(topic) }
+    invariant if datagram.entries.is_empty() {
+      identical(self, old self)
+    } else {
+      datagram.bytes.size > 0 and datagram.entries[0].message.deadline == deadline
+    }
+
     message = @backlogs.value_at(at).messages[0]
     if datagram.bytes.size + message.line.size > @size_limit { break }
     datagram.bytes.extend(message.line)
