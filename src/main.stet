@@ -45,8 +45,14 @@ fn send_bursts(socket: net.Socket, edit broker: Broker<net.Peer>) -> Bool {
   claim Udp.reply.calls.size
     == Broker<net.Peer>.take_datagram.calls.size - (if result { 0 } else { 1 })
 
-  claim before Broker<net.Peer>.count(_, _, _, was_sent) {
-    last Udp.reply returned outcome and was_sent == (outcome is :sent)
+  claim Broker<net.Peer>.count.calls.size == Udp.reply.calls.size
+  claim before Broker<net.Peer>.count(_, counted, ended, was_sent) {
+    last Broker<net.Peer>.take_datagram returned some(outgoing)
+      and identical(counted, outgoing)
+      and last Udp.reply returned outcome
+      and was_sent == (outcome is :sent)
+      and last Clock.monotonic returned time
+      and time == ended
   }
 
   claim last Broker<net.Peer>.take_datagram returned taken
@@ -76,7 +82,7 @@ fn sleep_for(until_due: Duration) -> Duration {
 
 // The address may have become a ring's while the report was written, and then it might not fit.
 fn send_report(socket: net.Socket, broker: Broker<net.Peer>, report: Finished) {
-  claim if broker.has_ring_at(report.address) { Udp.reply never called }
+  claim before Udp.reply(_, to, _) { to == report.address and not broker.has_ring_at(to) }
 
   if broker.name_at(report.address) is not none { return }
   for datagram in report.datagrams { _ = Udp.reply(socket, report.address, datagram) }
@@ -85,6 +91,12 @@ fn send_report(socket: net.Socket, broker: Broker<net.Peer>, report: Finished) {
 fn answer(socket: net.Socket, edit broker: Broker<net.Peer>, sender: net.Peer, request: [u8]) {
   claim Udp.reply.calls.size <= 1
   claim before Udp.reply(_, to, reply) { to == sender and reply.size <= min_datagram_size }
+
+  // The request is carried out once, as it came, and a message's wait begins at the clock's time.
+  claim commands.answer<net.Peer>.calls.size == 1
+  claim before commands.answer<net.Peer>(_, from, datagram, now, _) {
+    from == sender and datagram == request and last Clock.monotonic returned time and time == now
+  }
 
   match take commands.answer(edit broker, sender, request, Clock.monotonic(), Reports.is_full()) {
     :nothing => {}
@@ -96,6 +108,8 @@ fn answer(socket: net.Socket, edit broker: Broker<net.Peer>, sender: net.Peer, r
 
 // Also stops waiting when a report has been written. With no wait, reads a request if one has come.
 fn receive(socket: net.Socket, edit request: List<u8>, wait: Duration) -> Udp.receive {
+  claim never uses Udp except [Udp.receive, Udp.receive_now]
+
   request.clear()
   if wait == 0s {
     return match Udp.receive_now(socket, edit request, max_request_size) {
@@ -122,6 +136,12 @@ fn serve(socket: net.Socket, edit broker: Broker<net.Peer>) {
           and last Broker<net.Peer>.time_until_due returned until_due
           and if until_due is some(time) { wait <= sleep_for(time) }))
   }
+
+  claim before Broker<net.Peer>.time_until_due(_, now) {
+    last Clock.monotonic returned time and time == now
+  }
+
+  claim before answer(_, _, sender, _) { last receive returned :ok(_, from) and from == sender }
 
   var request = List<u8>()
   while tasks.yield_now() {

@@ -111,6 +111,15 @@ test "each ring has its own deadlines and size limit" {
   })
 }
 
+test "a value may fill the largest datagram" {
+  message = "a {"x".repeat(1469)}"
+  with_broker(() => {
+    add_ring("ann", 1472, ["a 0 all"])
+    expect publish("{message}x") == "+pub 0 1\n" and publish(message) == "+pub 1 0\n"
+    expect hear("ann", 1s) == "{message}\n"
+  })
+}
+
 test "a value that ends with a carriage return arrives whole" {
   with_broker(() => {
     add_ring("ann", 20, ["count 0 all"])
