@@ -90,6 +90,52 @@ spec fn offers_to_all<Address: Key + Plain>(
   }
 }
 
+// Says that the limits which the broker now keeps to are the ones that were asked for.
+spec fn is_carried_out<Address: Key + Plain>(
+  request: Request,
+  sender: Address,
+  broker: Broker<Address>,
+) -> Bool {
+  match request {
+    :register(name, size_limit) => broker.clients.get(name) is some(client)
+      and client.address == sender
+      and client.ring.size_limit == size_limit
+    :forget(name) => not broker.clients.has(name)
+    :subscribe(topic, terms) => every _, client in broker.clients {
+      client.address != sender or client.ring.subscriptions.get(topic) == terms
+    }
+    :unsubscribe(topic) => every _, client in broker.clients {
+      client.address != sender or not client.ring.subscriptions.has(topic)
+    }
+    :publish(_, _) | :report(_) => true
+  }
+}
+
+// Says that no ring has an address, a size limit or terms that it didn't have or ask for.
+spec fn changes_no_other_terms<Address: Key + Plain>(
+  request: Request,
+  sender: Address,
+  was: Broker<Address>,
+  broker: Broker<Address>,
+) -> Bool {
+  broker.margin == was.margin and every name, before in was.clients {
+    request == :forget(name)
+      or (broker.clients.get(name) is some(after)
+        and after.ring.size_limit == before.ring.size_limit
+        and (after.address == before.address or request == :register(name, after.ring.size_limit))
+        and every topic: Name {
+          after.ring.subscriptions.get(topic) == before.ring.subscriptions.get(topic)
+            or (before.address == sender and changes_terms_of(topic, request))
+        })
+  }
+}
+
+spec fn changes_terms_of(topic: Name, request: Request) -> Bool {
+  request is :subscribe(changed, _) | :unsubscribe(changed) and changed == topic
+}
+
+spec fn is_refusal(answer: Answer) -> Bool { answer is :reply(text) and text.first() == '-' }
+
 // `is_busy` says that there's no room for another report.
 pub fn answer<Address: Key + Plain>(
   edit broker: Broker<Address>,
@@ -103,6 +149,12 @@ pub fn answer<Address: Key + Plain>(
     loses_nothing(request, sender, now, old broker, broker)
       and invents_nothing(request, now, old broker, broker)
       and offers_to_all(request, now, old broker, broker)
+      and changes_no_other_terms(request, sender, old broker, broker)
+      and if is_refusal(result) {
+        identical(broker, old broker)
+      } else {
+        is_carried_out(request, sender, broker)
+      }
   } else {
     identical(broker, old broker)
   }
@@ -129,6 +181,11 @@ fn run<Address: Key + Plain>(
   claim loses_nothing(request, sender, now, old broker, broker)
   claim invents_nothing(request, now, old broker, broker)
   claim offers_to_all(request, now, old broker, broker)
+  claim changes_no_other_terms(request, sender, old broker, broker)
+  claim if succeeds {
+    is_carried_out(request, sender, broker) and not is_refusal(result)
+  }
+
   claim if fails or request is :report(_) { identical(broker, old broker) }
 
   match request {
