@@ -58,8 +58,11 @@ fn send_bursts(socket: net.Socket, edit broker: Broker<net.Peer>) -> Bool {
   claim last Broker<net.Peer>.take_datagram returned taken
     and if taken is some(outgoing) { result and not outgoing.is_due } else { not result }
 
+  // It goes by the clock, and only carries on for as long as what it takes is due.
   claim before Broker<net.Peer>.take_datagram(_, now) {
-    last Clock.monotonic returned time and time == now
+    last Clock.monotonic returned time
+      and time == now
+      and every Broker<net.Peer>.take_datagram returned taken { taken?.is_due == true }
   }
 
   while broker.take_datagram(Clock.monotonic()) is some(outgoing) {
