@@ -57,9 +57,9 @@ Each request is one datagram with one line, whose newline is optional.
 | `report NAME` | Reports on a ring, to any address that isn't a ring's | `+report NAME N`, and N more lines |
 | `forget NAME` | Removes a ring | `+forget` |
 
-A name or topic has 1 to 32 letters, digits and `_ . / -`, and doesn't begin with `-`. A refusal begins with `-`, as in `-not a ring`. A burst's datagrams hold whole `TOPIC VALUE` lines, with the most urgent topic first. Nothing is acknowledged or sent again, since that would cost wakeups.
+A name or topic has 1 to 32 letters, digits and `_ . / -`, and doesn't begin with `-`. A refusal begins with `-`, as in `-not a ring`. A burst's datagrams hold whole `TOPIC VALUE` lines, with the most urgent message first. Nothing is acknowledged or sent again, since that would cost wakeups.
 
-`+pub` counts the subscribed rings that accepted the message and those that skipped it. A ring skips a line that's longer than its size limit, or one that would take a subscription's backlog past 1,000 messages or 64 KiB. The broker takes 256 rings, with 32 subscriptions each, and uses about 1 GB if all their backlogs are full.
+`+pub` counts the subscribed rings that accepted the message and those that skipped it. A ring skips a line that's longer than its size limit, or one that would take a subscription's backlog past 1,000 messages or 64 KiB. The broker takes 256 rings, with 32 subscriptions each, and uses about 1.1 GB if all their backlogs are full.
 
 ## The report
 
@@ -67,27 +67,35 @@ It replays the ring's last hour, or its last 5,000 messages, under its present s
 
 Reports are written one at a time on another thread, or in short turns if there's only one CPU, so that a replay doesn't hold up a burst. The replies to later requests may therefore come first, and while 256 reports are pending another is refused with `-busy`.
 
-`bursts` is what really happened. A burst begins one margin before its deadline, which is 10 ms unless you pass another, as in `--margin 50ms`. A stalled machine or a great deal of sending can still make it late, and then it's counted here. On our test machine the default was enough for 256 rings that were due together with 300 messages each. With every backlog full, the last ring was a second late.
+`bursts` is what really happened, and a burst is late if any of its messages was.
+
+## Being on time
+
+A burst begins one margin before its deadline, which is 10 ms unless you pass another, as in `--margin 50ms`. It's sent a datagram at a time. Whatever is due goes first, in order of deadline across all the rings. The messages that ride along follow, with the rings taking turns, and requests are read in between. So a long burst doesn't hold up an urgent message, even with every backlog full.
+
+A message can still be late if the machine stalls, or if more falls due within one margin than can be sent in it. Our test machine sends about 250 datagrams in a millisecond. With 256 rings of 20 bytes, 8 messages that were published together were on time, and 30 were up to 22 ms late. For such flurries, use a wider margin.
 
 ## What's proved
 
 The numbers are those of the rules in NOTES.md.
 
-- **Deadlines (1, 2).** A waiting message's deadline is within its subscription's limit, and no request puts it back. No publication moves it at all. The loop sends what's due before it reads each request, doesn't ask to sleep for longer than the scheduler allows, and never stops to replay a history.
-- **Bursts (3).** A burst is taken exactly when a ring has something due by the clock. It has all of that ring's waiting messages, and no other ring's are touched.
-- **Datagrams (4).** Every datagram of a burst fits the ring's size limit and holds only whole messages, and no two neighbors would have fitted in one. Every reply but a report fits the smallest size limit, and a report is never sent to a ring.
-- **Delivery (5).** Every subscribed ring that has room for a message accepts it. No request removes a waiting message, but for `forget` of its ring, its ring's `unsub` of its topic, or a newer value under `latest`. Only a publication adds one, once and at the end of its topic. A report or a request that can't be parsed changes nothing, and a ring that moves keeps everything. A burst has each message once and in its topic's order, with the most urgent topic first, and each of its datagrams is handed to the system once, for that ring's address.
+- **Limits.** A request that's refused changes nothing. Otherwise a `ring`, `sub`, `unsub` or `forget` is carried out as it was asked, and no request changes any other address, size limit or subscription.
+- **Deadlines (1, 2).** Each message's deadline is within its subscription's limit, counted from the clock's time when it was read. No request puts it back, and a new value takes over that of the oldest one it replaces. Nothing with a later deadline is sent ahead of what's due, in any ring, unless they share a datagram. The loop sends what's due before it reads each request, and then one more datagram at most. It doesn't ask to sleep during a burst or for longer than the scheduler allows, and never stops to replay a history.
+- **Bursts (3).** A burst begins only when its ring has something due by the clock. It takes in all of that ring's waiting messages, and takes in later ones only when something is due or they replace a value. There's a datagram to send exactly when something is due or a burst is under way, and taking it touches no other ring.
+- **Datagrams (4).** Every datagram of a burst fits the ring's size limit and holds only whole messages, and the burst's next message wouldn't have fitted in it. Every reply but a report fits the smallest size limit, and a report is never sent to a ring.
+- **Delivery (5).** Every subscribed ring that has room for a message accepts it. No request removes a waiting message, but for `forget` of its ring, its ring's `unsub` of its topic, or a newer value under `latest`. Only a publication adds one, once and at the end of its topic. A report or a request that can't be parsed changes nothing, and a ring that moves keeps everything. A datagram holds exactly the messages that were taken for it, which are the oldest of their topics, and it's handed to the system once, for that ring's address.
 - **The replay (part of 6).** It's always given messages in order of arrival. Its wakeups serve each of them by the time that it's due, and no schedule does that with fewer.
 - The broker's own code can't overflow a number or index out of range, apart from counters of 128 bits.
 
-The proofs about requests begin once a request has been parsed, and those about sending end where a datagram is handed to the system, which may refuse or lose it. They assume that Stet's library does what it says.
+The proofs about requests begin once a request has been parsed, and those about sending end where a datagram is handed to the system, which may refuse or lose it. They assume that Stet's library does what it says. They judge what's due by each topic's oldest message, which is its most urgent as long as the clock doesn't go backward.
 
 ## What's only tested
 
-- **Being on time.** No proof says how long a sleep, a request or a send takes, and that depends on the machine. The loop is tested on a simulated network, with stalls, sleeps that overrun and slow reports, and on real sockets with 256 rings.
+- **Being on time.** No proof says how long a sleep, a request or a send takes, and that depends on the machine. The loop is tested on a simulated network, with stalls, sleeps that overrun, slow reports and a slow link, and on real sockets with 256 rings. That no publication takes much memory at once is tested too.
 - **Rule 6 itself.** A report's counts, savings and `*` are compared with real runs of the broker under those limits, including limits within the margin. What a history records, the `bursts` line and a report's wording are tested too.
 - That a replay runs on another thread, and that each report gets back to whoever asked.
-- Parsing, the counts in `+pub`, and that each datagram is filled before the next begins.
+- That a request is parsed whole and correctly, that a good one isn't refused, and the counts in `+pub`.
+- That rings take turns, and the order of different topics within a datagram.
 - That the broker sends what a plain model does, at the same times.
 
 ## What's checked at run time
