@@ -244,7 +244,6 @@ fn Ring.next_to_leave(self) -> Size? {
 
   var next: Size? = none
   for at in 0..@backlogs.size {
-    invariant if next is some(best) { best < at and @backlogs.value_at(best).leaving > 0 }
     invariant every i in 0..at {
       @backlogs.value_at(i).leaving == 0
         or (next is some(best)
