@@ -320,6 +320,7 @@ fn Ring.fill_datagram(edit self, begins_burst: Bool) -> Datagram? {
   deadline = @backlogs.value_at(try @next_to_leave()).deadline
   var datagram = Datagram { bytes: [], deadline, begins_burst, entries: proof_only([]) }
   while @next_to_leave() is some(at) {
+    decreases @size_limit - datagram.bytes.size  // A loop that never ended would stop every burst.
     invariant has_given(datagram.entries, old self, self)
     invariant datagram.bytes == datagram.entries.flat_map(entry => entry.message.line)
     invariant datagram.bytes.size <= @size_limit
