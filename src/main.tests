@@ -536,3 +536,40 @@ test "a limit within the margin costs a wakeup for each message, even if they co
     expect report.contains("2 at 1s, 2 at 10s, 2 at 24h")
   })
 }
+
+fn call_ann() {
+  expect publish("call mum") == "+pub 1 0\n" and hear("ann", 1s) != ""
+}
+
+fn wake_ann_with_30_calls() {
+  add_ring("ann", 64, ["call 0 all", "motion 3600000 latest"])
+  for _ in 0..30 { call_ann() }
+}
+
+fn publish_motion(count: Int) {
+  for n in 0..count { expect publish("motion {n}") == "+pub 1 0\n" }
+}
+
+test "a busy topic that fills the replay isn't blamed for another's bursts" {
+  with_broker(() => {
+    wake_ann_with_30_calls()
+    publish_motion(5_000)
+    report = ask("developer", "report ann")
+    expect report == """
+      +report ann 7
+      bursts: 30 in all, 0 late, 0 failed
+      replayed: 5,000 messages over 14s, 1 wakeup
+      cut short: older messages of the last hour were left out
+      costliest: call (real bursts: 30 of 30)
+      topic   limit  keep    messages  wakeups  would save
+      motion     1h  latest      5000        1  0 at 2h, 0 at 10h, 0 at 24h
+      call       0s  all            0        0  0 at 1s, 0 at 10s, 0 at 24h
+
+      """
+
+    // None of these changes a subscription.
+    expect ask("ann", "sub call 0 all") == "+sub\n" and ask("ann", "unsub other") == "+unsub\n"
+    expect ask("elsewhere", "ring ann 64") == "+ring\n"
+    expect ask("developer", "report ann") == report
+  })
+}
