@@ -1,0 +1,171 @@
+// These tests speak the protocol to a broker with one ring, and compare its reports with all that
+// was published and all that the ring was sent.
+import ./terms { Keep }
+
+type Topic = a | b | c
+
+// The tables have few values, so that counts often tie and land on a history's limits.
+table Limit | ms: Int {
+  at_once   | 0
+  second    | 1_000
+  hour      | 3_600_000
+}
+
+table Amount | count: Int {
+  one        | 1
+  two        | 2
+  half       | 2_500
+  almost_all | 4_999
+  all        | 5_000
+}
+
+table Pause | length: Duration {
+  tick      | 1us
+  second    | 1s
+  half_hour | 30m
+  hour      | 1h
+}
+
+type Step =
+  | subscribe(Topic, Limit, Keep)
+  | unsubscribe(Topic)
+  | publish(Topic, Amount)
+  | publish_too_large(Topic)
+  | wait(Pause)
+  | move
+  | start_over
+
+type Steps = List<Step> where it.size <= 12
+
+// What a report has to go by, with no limit on memory.
+type Diary {
+  subscriptions: Map<Topic, (Limit, Keep)> = Map(),
+  kept: Deque<(Topic, MonotonicTime)> = Deque(),
+  pushed_out: List<(Topic, MonotonicTime)> = [],
+  woken_by: List<Text> = [],  // each burst's first topic, since the subscriptions last changed
+}
+
+fn Diary.subscribe(edit self, topic: Topic, terms: (Limit, Keep)) {
+  if @subscriptions.put(topic, terms) != terms { @woken_by.clear() }
+}
+
+fn Diary.unsubscribe(edit self, topic: Topic) {
+  if @subscriptions.swap_remove(topic) is not none { @woken_by.clear() }
+  @kept.retain(each => each.0 != topic)
+  @pushed_out.retain(each => each.0 != topic)
+}
+
+fn Diary.publish(edit self, topic: Topic, now: MonotonicTime) {
+  if @subscriptions.has(topic) { @kept.push_back((topic, now)) }
+  if @kept.size > 5_000 and @kept.pop_front() is some(oldest) { @pushed_out.push(oldest) }
+}
+
+// The lines between `replayed:` and the table, whose first row is given.
+fn Diary.verdict(self, now: MonotonicTime, first_row: [Str]) -> List<Text> {
+  if not @pushed_out.any(each => now - each.1 <= 1h) {
+    [topic, _, _, _, wakeups, ..] = first_row else return []
+    return if wakeups == "0" { [] } else { ["costliest: {topic}"] }
+  }
+
+  var lines: List<Text> = ["cut short: older messages of the last hour were left out"]
+  counts = Topic.all.map(topic => @woken_by.count(each => each == topic.name))
+  if counts.max() is some(most) and most > 0 and counts.find(most) is some(at) {
+    lines.push("costliest: {Topic.all[at].name} (real bursts: {most} of {@woken_by.size})")
+  }
+
+  lines
+}
+
+const developer = -1
+
+// Sends what's due after each request and sleeps for as long as the broker says, as the server
+// does.
+type Bench { broker: Broker<Int>, now: MonotonicTime, address: Int = 0, diary: Diary = Diary {} }
+
+fn Bench.new() -> Bench {
+  var bench = Bench { broker: Broker.new<Int>(10ms), now: Clock.monotonic() }
+  bench.request("ring ann 20")
+  bench
+}
+
+fn Bench.request(edit self, request: Str) {
+  outcome = answer(edit @broker, @address, request, @now, false)
+  expect outcome is :reply(text) and text.starts_with("+")
+  @send_bursts()
+}
+
+fn Bench.send_bursts(edit self) {
+  var is_first = true
+  while @broker.take_datagram(@now) is some(outgoing) {
+    @broker.count(outgoing, @now, true)
+    if is_first {
+      @diary.woken_by.push(outgoing.datagram.bytes.cut(' ').0.utf8_lossy())
+    }
+
+    is_first = false
+  }
+}
+
+fn Bench.run(edit self, step: Step) {
+  match step {
+    :subscribe(topic, limit, keep) => {
+      @diary.subscribe(topic, (limit, keep))
+      @request("sub {topic.name} {limit.ms} {keep.name}")
+    }
+    :unsubscribe(topic) => {
+      @diary.unsubscribe(topic)
+      @request("unsub {topic.name}")
+    }
+    :publish(topic, amount) => for _ in 0..amount.count {
+      @diary.publish(topic, @now)
+      @request("pub {topic.name} 1234")
+    }
+    :publish_too_large(topic) => @request("pub {topic.name} {"x".repeat(20)}")
+    :wait(pause) => {
+      end = @now + pause.length
+      while @broker.time_until_due(@now) is some(sleep) and @now + sleep <= end {
+        @now += sleep
+        @send_bursts()
+      }
+
+      @now = end
+    }
+    :move => {
+      @address += 1
+      @request("ring ann 20")
+    }
+    :start_over => {
+      @diary = Diary {}
+      @request("forget ann")
+      @request("ring ann 20")
+    }
+  }
+}
+
+fn Bench.check_report(edit self) {
+  :report(snapshot) =
+    answer(edit @broker, developer, "report ann", @now, false) else panic("it was refused")
+  text = snapshot.write().flat_map(datagram => datagram).utf8_lossy()
+  lines = text.lines()
+  heading = lines.find_where(line => line.starts_with("topic ")) else panic("it has no table")
+  first_row = (lines.get(heading + 1) else "").words().list()
+  replayed = @diary.kept.count(each => @now - each.1 <= 1h)
+
+  expect lines[0] == "+report ann {lines.size - 1}"
+  expect lines[2].starts_with("replayed: {replayed.with_commas()} message")
+  expect lines[3..heading].map(line => Text(line)) == @diary.verdict(@now, first_row)
+}
+
+test "a report says when it has lost messages, and then blames what really woke the ring most" (
+  limits: [Limit; 3],
+  steps: Steps,
+) {
+  // It begins with every topic and a full history, so that most runs lose something.
+  opening = Topic.all.reversed().map(topic => Step.subscribe(topic, limits[Int(topic)], :all))
+    + [Step.publish(:c, :one), Step.publish(:b, :almost_all)]
+  var bench = Bench()
+  for step in opening + steps {
+    bench.run(step)
+    bench.check_report()
+  }
+}
