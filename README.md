@@ -69,6 +69,25 @@ Reports are written one at a time on another thread, or in short turns if there'
 
 `bursts` is what really happened, and a burst is late if any of its messages was.
 
+### A replay that's cut short
+
+A busy topic can fill the replay, and push out the messages that woke the ring. A replay is cut short when the limit of 5,000 has pushed out a message from the last hour, of a subscription that hasn't ended since. The report then says so, and the costliest is the subscription that really began the most bursts:
+
+```
++report ann 7
+bursts: 30 in all, 0 late, 0 failed
+replayed: 5,000 messages over 0s, 1 wakeup
+cut short: older messages of the last hour were left out
+costliest: call (real bursts: 30 of 30)
+topic   limit  keep    messages  wakeups  would save
+motion     1h  latest      5000        1  0 at 2h, 0 at 10h, 0 at 24h
+call       0s  all            0        0  0 at 1s, 0 at 10s, 0 at 24h
+```
+
+A burst counts once, for the topic of its first message, and a tie goes to the first by name. The counts run from the last change in the ring's subscriptions: a new one, different terms, or the end of one. A repeated `sub` or a move leaves them alone. If no burst has been counted, there's no `costliest:` line.
+
+The table and its order still describe only what was replayed.
+
 ## Being on time
 
 A burst begins one margin before its deadline, which is 10 ms unless you pass another, as in `--margin 50ms`. It's sent a datagram at a time. Whatever is due goes first, in order of deadline across all the rings. The messages that ride along follow, with the rings taking turns, and requests are read in between. So a long burst doesn't hold up an urgent message, even with every backlog full.

@@ -1,4 +1,5 @@
 // All of the broker's state: the rings, and where each one is.
+import ./causes { Causes }
 import ./history { Arrival, History }
 import ./packing { Line }
 import ./protocol { Refusal }
@@ -9,7 +10,13 @@ import ./terms { Margin, Name, SizeLimit, Terms }
 
 pub const max_rings = 256
 
-pub data Client<Address> { address: Address, ring: Ring, history: History, tally: Tally = Tally {} }
+pub data Client<Address> {
+  address: Address,
+  ring: Ring,
+  history: History,
+  tally: Tally = Tally {},
+  causes: Causes = Causes(),  // since the ring's subscriptions last changed
+}
 
 // Says that the ring added the message if it could hold it, and otherwise is as it was.
 pub spec fn was_offered<Address: Key + Plain>(
@@ -145,7 +152,10 @@ pub fn Broker.subscribe(edit self, address: Address, topic: Name, terms: Terms) 
   }
 
   name = @name_at(address) else fail :not_a_ring
-  @clients[name].ring.subscribe(topic, terms)
+  edit client = @clients[name]
+  is_change = client.ring.subscriptions.get(topic) != terms
+  client.ring.subscribe(topic, terms)
+  if is_change { client.causes = Causes() }
 }
 
 pub fn Broker.unsubscribe(edit self, address: Address, topic: Name) fails Refusal {
@@ -163,6 +173,7 @@ pub fn Broker.unsubscribe(edit self, address: Address, topic: Name) fails Refusa
 
   name = @name_at(address) else fail :not_a_ring
   edit client = @clients[name]
+  if client.ring.subscriptions.has(topic) { client.causes = Causes() }
   client.ring.unsubscribe(topic)
   client.history.forget(topic)
 }
@@ -338,12 +349,16 @@ pub fn Broker.count(edit self, outgoing: Outgoing<Address>, ended: MonotonicTime
     )
 
   datagram = outgoing.datagram
-  @clients[outgoing.ring].tally.add(datagram.begins_burst, ended - datagram.deadline, was_sent)
+  edit client = @clients[outgoing.ring]
+  client.tally.add(datagram.begins_burst, ended - datagram.deadline, was_sent)
+  if datagram.begins_burst { client.causes.add(datagram.topic) }
 }
 
 pub fn Broker.snapshot(self, name: Name, now: MonotonicTime) -> Snapshot fails Refusal {
   client = @clients.get(name) else fail :no_such_ring
-  Snapshot(name, client.ring.subscriptions, client.history, now, @margin, client.tally)
+  Snapshot(
+    name, client.ring.subscriptions, client.history, now, @margin, client.tally, client.causes,
+  )
 }
 
 pub fn Broker.waiting_count(self) -> i128 {

@@ -12,7 +12,10 @@ pub spec fn are_in_order(arrivals: [Arrival]) -> Bool {
   }
 }
 
-pub type History { pub readonly arrivals: Deque<Arrival> }
+pub type History {
+  pub readonly arrivals: Deque<Arrival>,
+  pushed_out: Map<Name, MonotonicTime>,  // when each topic's newest message to be pushed out came
+}
   claim @arrivals.size <= max_arrivals
   claim are_in_order(@arrivals.items())
 
@@ -21,7 +24,7 @@ pub type History { pub readonly arrivals: Deque<Arrival> }
 pub fn History.new() -> History {
   var arrivals = Deque<Arrival>()
   arrivals.reserve(max_arrivals)
-  History { arrivals }
+  History { arrivals, pushed_out: Map() }
 }
 
 // The clock shouldn't go backward, but a proof can't know that, and it's no reason to stop the
@@ -32,7 +35,10 @@ pub fn History.record(edit self, take arrival: Arrival) {
   }
 
   if @arrivals.last() is some(previous) { arrival.time = max(arrival.time, previous.time) }
-  if @arrivals.size == max_arrivals { @arrivals.pop_front() }
+  if @arrivals.size == max_arrivals and @arrivals.pop_front() is some(oldest) {
+    @pushed_out[oldest.topic] = oldest.time
+  }
+
   @arrivals.push_back(arrival)
 }
 
@@ -40,6 +46,7 @@ pub fn History.forget(edit self, topic: Name) {
   claim @arrivals.items() == (old @arrivals).items().filter(arrival => arrival.topic != topic)
 
   @arrivals.retain(arrival => arrival.topic != topic)
+  @pushed_out.swap_remove(topic)
 }
 
 // Returns the oldest first.
@@ -47,4 +54,9 @@ pub fn History.recent(self, now: MonotonicTime) -> List<Arrival> {
   claim result.size <= max_arrivals and are_in_order(result)
 
   @arrivals.filter(arrival => now - arrival.time <= max_age).into_list()
+}
+
+// Whether `recent` would have more messages if there were room for them.
+pub fn History.is_cut_short(self, now: MonotonicTime) -> Bool {
+  @pushed_out.any((_, time) => now - time <= max_age)
 }

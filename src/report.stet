@@ -1,16 +1,22 @@
 // Words a ring's costs for its developer.
 import unicode
+import ./causes { Causes, Costliest }
 import ./costs { Analysis, Cost, Saving }
 import ./history { Arrival, History }
 import ./packing { Line }
 import ./tally { Tally }
 import ./terms { Margin, Name, Terms, max_datagram_size }
 
+// A replay that's cut short may have lost the very messages that woke the ring, so the costliest
+// subscription then goes by the real bursts.
+pub type Coverage = whole | cut_short(Costliest?)
+
 // A copy of all that a report needs, so that the broker can carry on while it's written.
 pub type Snapshot {
   ring: Name,
   subscriptions: Map<Name, Terms>,
   arrivals: List<Arrival>,
+  coverage: Coverage,
   margin: Margin,
   tally: Tally,
 }
@@ -23,29 +29,44 @@ pub fn Snapshot.new(
   now: MonotonicTime,
   margin: Margin,
   tally: Tally,
+  causes: Causes,
 ) -> Snapshot {
-  Snapshot { ring, subscriptions, arrivals: history.recent(now), margin, tally }
+  coverage: Coverage = if history.is_cut_short(now) {
+    :cut_short(causes.costliest())
+  } else {
+    :whole
+  }
+
+  Snapshot { ring, subscriptions, arrivals: history.recent(now), coverage, margin, tally }
 }
 
 pub fn Snapshot.analyze(self) -> Analysis { costs.analyze(@subscriptions, @arrivals, @margin) }
 
-pub fn Snapshot.write(self) -> List<List<u8>> { datagrams(@ring, @analyze(), @tally) }
+pub fn Snapshot.write(self) -> List<List<u8>> { datagrams(@ring, @analyze(), @coverage, @tally) }
 
 // The first line says how many follow, since a long report takes several datagrams.
-fn datagrams(ring: Name, analysis: Analysis, tally: Tally) -> List<List<u8>> {
-  body = "bursts: {tally.describe()}\n{describe(analysis)}"
+fn datagrams(ring: Name, analysis: Analysis, coverage: Coverage, tally: Tally) -> List<List<u8>> {
+  body = "bursts: {tally.describe()}\n{describe(analysis, coverage)}"
   text = "+report {ring} {body.lines().size}\n{body}"
   lines = text.lines().map(line => Line.of(concat([line, "\n"])) else panic("it has no newline"))
   if lines.any(line => line.size > max_datagram_size) { panic("a row has a few short cells") }
   packing.pack(lines, max_datagram_size)
 }
 
-fn describe(analysis: Analysis) -> Text {
+fn describe(analysis: Analysis, coverage: Coverage) -> Text {
   messages = analysis.messages.with_noun("message", "messages")
   wakeups = analysis.wakeups.with_noun("wakeup", "wakeups")
   var text = "replayed: {messages} over {analysis.span.seconds()}s, {wakeups}\n"
-  if analysis.costs.first() is some(cost) and cost.wakeups > 0 {
-    text += "costliest: {cost.topic}\n"
+  match coverage {
+    :whole => if analysis.costs.first() is some(cost) and cost.wakeups > 0 {
+      text += "costliest: {cost.topic}\n"
+    }
+    :cut_short(costliest) => {
+      text += "cut short: older messages of the last hour were left out\n"
+      if costliest is some(cause) {
+        text += "costliest: {cause.topic} (real bursts: {cause.bursts} of {cause.total})\n"
+      }
+    }
   }
 
   var rows: List<List<Text>> = [["topic", "limit", "keep", "messages", "wakeups", "would save"]]

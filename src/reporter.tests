@@ -1,11 +1,12 @@
 import net { fake_sender }
+import ./causes { Causes }
 import ./history { History }
 import ./tally { Tally }
 
 fn address(n: Int) -> net.Peer { fake_sender([10, 0, 0, 1], u16(n)) }
 
 fn Queues.ask(edit self, n: Int) {
-  snapshot = Snapshot("ann", Map(), History(), Clock.monotonic(), 10ms, Tally {})
+  snapshot = Snapshot("ann", Map(), History(), Clock.monotonic(), 10ms, Tally {}, Causes())
   @add(Job { address: address(n), snapshot })
 }
 

@@ -150,7 +150,8 @@ pub spec data Entry { topic: Name, message: Message }
 
 pub data Datagram {
   bytes: List<u8>,
-  deadline: MonotonicTime,  // that of its first message, which is the most urgent
+  topic: Name,              // that of its first message, which is the most urgent
+  deadline: MonotonicTime,  // that message's too
   begins_burst: Bool,
   entries: ProofOnly<List<Entry>>,
 }
@@ -317,8 +318,15 @@ fn Ring.fill_datagram(edit self, begins_burst: Bool) -> Datagram? {
       }
   }
 
-  deadline = @backlogs.value_at(try @next_to_leave()).deadline
-  var datagram = Datagram { bytes: [], deadline, begins_burst, entries: proof_only([]) }
+  first = try @next_to_leave()
+  var datagram = Datagram {
+    bytes: [],
+    topic: @backlogs.key_at(first),
+    deadline: @backlogs.value_at(first).deadline,
+    begins_burst,
+    entries: proof_only([]),
+  }
+
   while @next_to_leave() is some(at) {
     decreases @size_limit - datagram.bytes.size  // A loop that never ended would stop every burst.
     invariant has_given(datagram.entries, old self, self)
@@ -328,7 +336,7 @@ fn Ring.fill_datagram(edit self, begins_burst: Bool) -> Datagram? {
     invariant if datagram.entries.is_empty() {
       identical(self, old self)
     } else {
-      datagram.bytes.size > 0 and datagram.entries[0].message.deadline == deadline
+      datagram.bytes.size > 0 and datagram.entries[0].message.deadline == datagram.deadline
     }
 
     message = @backlogs.value_at(at).messages[0]

@@ -113,7 +113,9 @@ def the_largest_replay_agrees_with_the_bursts(publisher, ring):
     lines = report("busy")
     assert lines[1].startswith("bursts: 5001 in all"), lines
     assert "5,000 messages" in lines[2] and lines[2].endswith(" 5,000 wakeups"), lines
-    assert len(lines) == 5 + len(TOPICS), lines
+    assert lines[3] == "cut short: older messages of the last hour were left out", lines
+    assert lines[4] == "costliest: t0 (real bursts: 157 of 5001)", lines
+    assert len(lines) == 6 + len(TOPICS), lines
 
 
 def a_request_overtakes_the_largest_reports(broker):
@@ -125,9 +127,9 @@ def a_request_overtakes_the_largest_reports(broker):
             developer.send(b"report busy")
         developer.send(b"pub t0")
         broker.send_signal(signal.SIGCONT)
-        lines = read_lines(developer, 1472, count * (5 + len(TOPICS)) + 1)
+        lines = read_lines(developer, 1472, count * (6 + len(TOPICS)) + 1)
     replies = [line for line in lines if line.startswith("+")]
-    assert sorted(replies) == ["+pub 1 0"] + ["+report busy 36"] * count, replies
+    assert sorted(replies) == ["+pub 1 0"] + ["+report busy 37"] * count, replies
     assert replies[-1] != "+pub 1 0", "the publication waited for every report"
 
 
