@@ -280,12 +280,8 @@ fn run_traffic(terms: [Terms], traffic: [Publication]) -> (Analysis, Int) {
   (analysis, rig.wakeups.size)
 }
 
-test "a report's savings are what the broker really saves with those limits" (
-  choices: [(Limit, Keep); 3],
-  traffic: List<Publication>,
-) {
-  terms = choices.map(((limit, keep)) => terms_of(limit.duration(), keep))
-  (analysis, wakeups) = run_traffic(terms, traffic)
+fn expect_real_savings(analysis: Analysis, terms: [Terms], traffic: [Publication]) {
+  wakeups = run_traffic(terms, traffic).1
   expect analysis.wakeups == wakeups and analysis.costs.sum(cost => cost.wakeups) == wakeups
 
   for cost in analysis.costs {
@@ -296,6 +292,27 @@ test "a report's savings are what the broker really saves with those limits" (
       expect saving.wakeups == wakeups - run_traffic(relaxed, traffic).1 and saving.wakeups >= 0
     }
   }
+}
+
+test "a report's savings are what the broker really saves with those limits" (
+  choices: [(Limit, Keep); 3],
+  traffic: List<Publication>,
+) {
+  terms = choices.map(((limit, keep)) => terms_of(limit.duration(), keep))
+  expect_real_savings(run_traffic(terms, traffic).0, terms, traffic)
+}
+
+test "a replay that's cut short saves what the broker really would on the traffic that it has" (
+  choices: [(Limit, Keep); 3],
+  pattern: [Publication; 7],
+) {
+  // No pause is long enough for the traffic to last an hour.
+  traffic =
+    List.filled_by(5_100, n => Publication { ..pattern[n % 7], pause: pattern[n % 7].pause % 3 })
+  terms = choices.map(((limit, keep)) => terms_of(limit.duration(), keep))
+  (analysis, _) = run_traffic(terms, traffic)
+  expect analysis.messages == 5_000
+  expect_real_savings(analysis, terms, traffic.last_items(5_000))
 }
 
 // A flurry's lines come together, and are so long that 46 of them fill a backlog.

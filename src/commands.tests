@@ -142,10 +142,14 @@ fn Bench.run(edit self, step: Step) {
   }
 }
 
+fn Bench.report(edit self) -> Text {
+  outcome = answer(edit @broker, developer, "report ann", @now, false)
+  :report(snapshot) = outcome else panic("it was refused")
+  snapshot.write().flat_map(datagram => datagram).utf8_lossy()
+}
+
 fn Bench.check_report(edit self) {
-  :report(snapshot) =
-    answer(edit @broker, developer, "report ann", @now, false) else panic("it was refused")
-  text = snapshot.write().flat_map(datagram => datagram).utf8_lossy()
+  text = @report()
   lines = text.lines()
   heading = lines.find_where(line => line.starts_with("topic ")) else panic("it has no table")
   first_row = (lines.get(heading + 1) else "").words().list()
@@ -168,4 +172,45 @@ test "a report says when it has lost messages, and then blames what really woke 
     bench.run(step)
     bench.check_report()
   }
+}
+
+test "15,000 values between calls never take the blame" {
+  var bench = Bench()
+  bench.run(:subscribe(:b, :at_once, :all))
+  bench.run(:subscribe(:a, :hour, :latest))
+  for _ in 0..30 { bench.run(:publish(:b, :one)) }
+
+  for _ in 0..10 {
+    bench.run(:publish(:b, :one))
+    for _ in 0..6 {
+      bench.run(:publish(:a, :half))
+      bench.check_report()
+      expect bench.report().contains("\ncostliest: b")
+    }
+  }
+}
+
+test "a lost message counts until it's over an hour old" {
+  var bench = Bench()
+  for step in [Step.subscribe(:a, :hour, :latest), :publish(:a, :one), :publish(:a, :all)] {
+    bench.run(step)
+  }
+
+  bench.run(:wait(:hour))
+  expect bench.report().contains("\ncut short: ")
+  bench.run(:wait(:tick))
+  expect not bench.report().contains("\ncut short: ")
+}
+
+test "a subscription that's refused leaves the count of real bursts alone" {
+  var bench = Bench()
+  for n in 0..31 { bench.request("sub other{n} 0 all") }
+
+  for step in [Step.subscribe(:a, :at_once, :all), :publish(:a, :one), :publish(:a, :all)] {
+    bench.run(step)
+  }
+
+  expect answer(edit bench.broker, bench.address, "sub b 0 all", bench.now, false) is :reply(text)
+    and text == "-too many topics\n"
+  expect bench.report().contains("\ncostliest: a (real bursts: 5001 of 5001)\n")
 }

@@ -573,3 +573,82 @@ test "a busy topic that fills the replay isn't blamed for another's bursts" {
     expect ask("developer", "report ann") == report
   })
 }
+
+// The report's first line, and those between `replayed:` and the table.
+fn verdict_on_ann() -> List<Text> {
+  lines = ask("developer", "report ann").lines().map(line => Text(line))
+  heading = lines.find_where(line => line.starts_with("topic ")) else panic("it has no table")
+  lines[..1] + lines[3..heading]
+}
+
+const cut_short = "cut short: older messages of the last hour were left out"
+
+test "a replay that's just full isn't cut short" {
+  with_broker(() => {
+    wake_ann_with_30_calls()
+    publish_motion(4_970)
+    expect verdict_on_ann() == ["+report ann 6", "costliest: call"]
+    report = ask("developer", "report ann")
+    expect report.contains("replayed: 5,000 messages") and report.contains(", 31 wakeups\n")
+  })
+}
+
+test "real bursts are counted from the last change in a ring's subscriptions" {
+  with_broker(() => {
+    wake_ann_with_30_calls()
+    publish_motion(5_000)
+    expect ask("ann", "sub call 5 all") == "+sub\n"
+    expect verdict_on_ann() == ["+report ann 6", cut_short]
+
+    call_ann()
+    expect verdict_on_ann() == ["+report ann 7", cut_short, "costliest: call (real bursts: 1 of 1)"]
+    expect ask("developer", "report ann").contains("bursts: 31 in all")
+  })
+}
+
+test "a replay is whole again once the subscription that lost messages has ended" {
+  with_broker(() => {
+    wake_ann_with_30_calls()
+    publish_motion(5_000)
+    expect ask("ann", "unsub call") == "+unsub\n"
+    expect verdict_on_ann() == ["+report ann 5", "costliest: motion"]
+  })
+}
+
+test "a replay stays cut short when the subscription that filled it has ended" {
+  with_broker(() => {
+    wake_ann_with_30_calls()
+    publish_motion(5_000)
+    expect ask("ann", "unsub motion") == "+unsub\n"
+    expect verdict_on_ann() == ["+report ann 5", cut_short]
+    expect ask("developer", "report ann").contains("replayed: 0 messages")
+  })
+}
+
+test "a real burst counts once, for its first message, and a tie goes to the first by name" {
+  with_broker(() => {
+    add_ring("ann", 20, ["b 0 all", "a 0 all", "log 3600000 all", "motion 3600000 latest"])
+    logs = List.filled_by(10, n => "log {n.zero_pad(15)}")
+    for log in logs { expect publish(log) == "+pub 1 0\n" }
+
+    for n, topic in ["b", "b", "a", "a"] {
+      expect publish(topic) == "+pub 1 0\n" and hear("ann", 1s) == "{topic}\n"
+      if n > 0 { continue }
+      for log in logs { expect hear("ann", 1s) == "{log}\n" }
+    }
+
+    publish_motion(5_000)
+    expect verdict_on_ann() == ["+report ann 9", cut_short, "costliest: a (real bursts: 2 of 4)"]
+  })
+}
+
+test "a replay is whole again once what it lost is over an hour old" {
+  with_broker(() => {
+    wake_ann_with_30_calls()
+    wait(50m)
+    publish_motion(5_000)
+    expect verdict_on_ann().has(cut_short)
+    wait(11m)
+    expect verdict_on_ann() == ["+report ann 6", "costliest: motion"]
+  })
+}
