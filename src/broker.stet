@@ -28,11 +28,24 @@ pub spec fn was_offered<Address: Key + Plain>(
 ) -> Bool {
   after.address == before.address
     and after.tally == before.tally
+    and identical(after.causes, before.causes)
     and if before.ring.can_hold(topic, line) {
       ring.has_added(topic, line, now, before.ring, after.ring)
     } else {
       identical(after.ring, before.ring)
     }
+}
+
+// Says that the count of real bursts has begun again if any subscription changed, and only then.
+pub spec fn counts_from_last_change<Address: Key + Plain>(
+  before: Client<Address>,
+  after: Client<Address>,
+) -> Bool {
+  if after.ring.subscriptions == before.ring.subscriptions {
+    identical(after.causes, before.causes)
+  } else {
+    after.causes.bursts.is_empty()
+  }
 }
 
 fn Client.offer(edit self, topic: Name, line: Line, now: MonotonicTime) -> Outcome {
@@ -113,7 +126,9 @@ pub fn Broker.register(edit self, address: Address, name: Name, size_limit: Size
       and if (old @clients).get(name) is some(before) {
         identical(after, Client { ..before, address })
       } else {
-        after.ring.subscriptions.is_empty() and after.ring.backlogs.is_empty()
+        after.ring.subscriptions.is_empty()
+          and after.ring.backlogs.is_empty()
+          and after.causes.bursts.is_empty()
       }
   }
 
@@ -146,7 +161,8 @@ pub fn Broker.subscribe(edit self, address: Address, topic: Name, terms: Terms) 
     if succeeds and before.address == address {
       differ_only_in(name, self, old self)
         and @clients.get(name) is some(after)
-        and identical(after, Client { ..before, ring: after.ring })
+        and identical(after, Client { ..before, ring: after.ring, causes: after.causes })
+        and counts_from_last_change(before, after)
         and ring.has_new_terms(topic, terms, before.ring, after.ring)
     }
   }
@@ -165,7 +181,13 @@ pub fn Broker.unsubscribe(edit self, address: Address, topic: Name) fails Refusa
     if before.address == address {
       differ_only_in(name, self, old self)
         and @clients.get(name) is some(after)
-        and identical(after, Client { ..before, ring: after.ring, history: after.history })
+        and identical(after, Client {
+          ..before,
+          ring: after.ring,
+          history: after.history,
+          causes: after.causes,
+        })
+        and counts_from_last_change(before, after)
         and not after.ring.subscriptions.has(topic)
         and ring.differ_only_on(topic, after.ring, before.ring)
     }
@@ -339,7 +361,7 @@ pub fn Broker.count(edit self, outgoing: Outgoing<Address>, ended: MonotonicTime
   claim differ_only_in(outgoing.ring, self, old self)
   claim (old @clients).get(outgoing.ring) is some(before)
     and @clients.get(outgoing.ring) is some(after)
-    and identical(after, Client { ..before, tally: after.tally })
+    and identical(after, Client { ..before, tally: after.tally, causes: after.causes })
     and tally.has_counted(
       outgoing.datagram.begins_burst,
       ended - outgoing.datagram.deadline >= 1ms,
@@ -347,6 +369,11 @@ pub fn Broker.count(edit self, outgoing: Outgoing<Address>, ended: MonotonicTime
       before.tally,
       after.tally,
     )
+    and if outgoing.datagram.begins_burst {
+      causes.has_added(outgoing.datagram.topic, before.causes, after.causes)
+    } else {
+      identical(after.causes, before.causes)
+    }
 
   datagram = outgoing.datagram
   edit client = @clients[outgoing.ring]
@@ -355,6 +382,12 @@ pub fn Broker.count(edit self, outgoing: Outgoing<Address>, ended: MonotonicTime
 }
 
 pub fn Broker.snapshot(self, name: Name, now: MonotonicTime) -> Snapshot fails Refusal {
+  claim succeeds == @clients.has(name)
+  claim if succeeds {
+    @clients.get(name) is some(client)
+      and report.is_true_to(result.coverage, client.history, client.causes, now)
+  }
+
   client = @clients.get(name) else fail :no_such_ring
   Snapshot(
     name, client.ring.subscriptions, client.history, now, @margin, client.tally, client.causes,

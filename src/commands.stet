@@ -1,6 +1,6 @@
 // Carries out each request, and words its reply.
 import ./backlog { Backlog, Message }
-import ./broker { Broker, was_offered }
+import ./broker { Broker, counts_from_last_change, was_offered }
 import ./protocol { Refusal, Request }
 import ./report { Snapshot }
 import ./ring { Ring }
@@ -134,6 +134,17 @@ spec fn changes_terms_of(topic: Name, request: Request) -> Bool {
   request is :subscribe(changed, _) | :unsubscribe(changed) and changed == topic
 }
 
+// Says that a ring's count of real bursts begins when it registers or its subscriptions change.
+spec fn keeps_counts<Address: Key + Plain>(was: Broker<Address>, broker: Broker<Address>) -> Bool {
+  every name, after in broker.clients {
+    if was.clients.get(name) is some(before) {
+      counts_from_last_change(before, after)
+    } else {
+      after.causes.bursts.is_empty()
+    }
+  }
+}
+
 spec fn is_refusal(answer: Answer) -> Bool { answer is :reply(text) and text.first() == '-' }
 
 // `is_busy` says that there's no room for another report.
@@ -150,6 +161,7 @@ pub fn answer<Address: Key + Plain>(
       and invents_nothing(request, now, old broker, broker)
       and offers_to_all(request, now, old broker, broker)
       and changes_no_other_terms(request, sender, old broker, broker)
+      and keeps_counts(old broker, broker)
       and if is_refusal(result) {
         identical(broker, old broker)
       } else {
@@ -182,6 +194,7 @@ fn run<Address: Key + Plain>(
   claim invents_nothing(request, now, old broker, broker)
   claim offers_to_all(request, now, old broker, broker)
   claim changes_no_other_terms(request, sender, old broker, broker)
+  claim keeps_counts(old broker, broker)
   claim if succeeds {
     is_carried_out(request, sender, broker) and not is_refusal(result)
   }

@@ -14,17 +14,26 @@ pub spec fn are_in_order(arrivals: [Arrival]) -> Bool {
 
 pub type History {
   pub readonly arrivals: Deque<Arrival>,
-  pushed_out: Map<Name, MonotonicTime>,  // when each topic's newest message to be pushed out came
+  pub readonly lost: ProofOnly<List<Arrival>>,  // all that `arrivals` would have with more room
+  pushed_out: Map<Name, MonotonicTime>,         // when each topic's newest lost message came
 }
   claim @arrivals.size <= max_arrivals
   claim are_in_order(@arrivals.items())
+  claim every arrival in @lost {
+    @pushed_out.get(arrival.topic) is some(time) and arrival.time <= time
+  }
+  claim every topic, time in @pushed_out {
+    any arrival in @lost { arrival.topic == topic and arrival.time == time }
+  }
 
 // All the rings on a topic would outgrow their room in the same request, which would take longer
 // than the margin. So a history begins with all the room that it will need.
 pub fn History.new() -> History {
+  claim result.arrivals.is_empty() and result.lost.is_empty()
+
   var arrivals = Deque<Arrival>()
   arrivals.reserve(max_arrivals)
-  History { arrivals, pushed_out: Map() }
+  History { arrivals, lost: proof_only([]), pushed_out: Map() }
 }
 
 // The clock shouldn't go backward, but a proof can't know that, and it's no reason to stop the
@@ -34,9 +43,14 @@ pub fn History.record(edit self, take arrival: Arrival) {
     @arrivals.items() == (old @arrivals).items().last_items(max_arrivals - 1) + [old arrival]
   }
 
+  claim @lost
+    == old @lost + (old @arrivals).items().first_items(old @arrivals.size + 1 - @arrivals.size)
+
   if @arrivals.last() is some(previous) { arrival.time = max(arrival.time, previous.time) }
   if @arrivals.size == max_arrivals and @arrivals.pop_front() is some(oldest) {
-    @pushed_out[oldest.topic] = oldest.time
+    @lost = proof_only(@lost + [oldest])
+    edit newest = @pushed_out.get_or_insert(oldest.topic, oldest.time)
+    newest = max(newest, oldest.time)
   }
 
   @arrivals.push_back(arrival)
@@ -44,19 +58,28 @@ pub fn History.record(edit self, take arrival: Arrival) {
 
 pub fn History.forget(edit self, topic: Name) {
   claim @arrivals.items() == (old @arrivals).items().filter(arrival => arrival.topic != topic)
+  claim @lost == (old @lost).filter(arrival => arrival.topic != topic)
 
   @arrivals.retain(arrival => arrival.topic != topic)
+  @lost = proof_only(@lost.filter(arrival => arrival.topic != topic))
   @pushed_out.swap_remove(topic)
 }
 
 // Returns the oldest first.
 pub fn History.recent(self, now: MonotonicTime) -> List<Arrival> {
   claim result.size <= max_arrivals and are_in_order(result)
+  claim result == @arrivals.items().filter(arrival => now - arrival.time <= 1h)
 
   @arrivals.filter(arrival => now - arrival.time <= max_age).into_list()
 }
 
+pub spec fn History.has_lost_recent(self, now: MonotonicTime) -> Bool {
+  any arrival in @lost { now - arrival.time <= 1h }
+}
+
 // Whether `recent` would have more messages if there were room for them.
 pub fn History.is_cut_short(self, now: MonotonicTime) -> Bool {
+  claim result == @has_lost_recent(now)
+
   @pushed_out.any((_, time) => now - time <= max_age)
 }

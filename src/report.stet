@@ -11,12 +11,26 @@ import ./terms { Margin, Name, Terms, max_datagram_size }
 // subscription then goes by the real bursts.
 pub type Coverage = whole | cut_short(Costliest?)
 
+// Says that a replay is called cut short exactly if it has lost messages of the last hour, and that
+// the blame then goes to what really began the most bursts.
+pub spec fn is_true_to(
+  coverage: Coverage,
+  history: History,
+  counts: Causes,
+  now: MonotonicTime,
+) -> Bool {
+  match coverage {
+    :whole => not history.has_lost_recent(now)
+    :cut_short(costliest) => history.has_lost_recent(now) and causes.is_costliest(costliest, counts)
+  }
+}
+
 // A copy of all that a report needs, so that the broker can carry on while it's written.
 pub type Snapshot {
   ring: Name,
   subscriptions: Map<Name, Terms>,
   arrivals: List<Arrival>,
-  coverage: Coverage,
+  pub readonly coverage: Coverage,
   margin: Margin,
   tally: Tally,
 }
@@ -31,6 +45,8 @@ pub fn Snapshot.new(
   tally: Tally,
   causes: Causes,
 ) -> Snapshot {
+  claim is_true_to(result.coverage, history, causes, now)
+
   coverage: Coverage = if history.is_cut_short(now) {
     :cut_short(causes.costliest())
   } else {

@@ -196,6 +196,7 @@ spec fn is_packed(datagram: Datagram, was: Ring, ring: Ring) -> Bool {
   has_given(datagram.entries, was, ring)
     and datagram.bytes == datagram.entries.flat_map(entry => entry.message.line)
     and 0 < datagram.bytes.size <= was.size_limit
+    and datagram.entries.first()?.topic == datagram.topic
     and datagram.entries.first()?.message.deadline == datagram.deadline
     and is_full(datagram, ring)
 }
@@ -336,7 +337,9 @@ fn Ring.fill_datagram(edit self, begins_burst: Bool) -> Datagram? {
     invariant if datagram.entries.is_empty() {
       identical(self, old self)
     } else {
-      datagram.bytes.size > 0 and datagram.entries[0].message.deadline == datagram.deadline
+      datagram.bytes.size > 0
+        and datagram.entries[0].topic == datagram.topic
+        and datagram.entries[0].message.deadline == datagram.deadline
     }
 
     message = @backlogs.value_at(at).messages[0]
