@@ -100,14 +100,14 @@ The numbers are those of the rules in NOTES.md.
 
 - **Limits.** A request that's refused changes nothing. Otherwise a `ring`, `sub`, `unsub` or `forget` is carried out as it was asked, and no request changes any other address, size limit or subscription.
 - **Deadlines (1, 2).** Each message's deadline is within its subscription's limit, counted from the clock's time when it was read. No request puts it back, and a new value takes over that of the oldest one it replaces. While anything is due, the next datagram begins with the most urgent message of any ring. The loop sends what's due before it reads each request, and then one more datagram at most. It doesn't ask to sleep during a burst or for longer than the scheduler allows, and never stops to replay a history.
-- **Bursts (3).** A burst begins only when its ring has something due by the clock. It takes in all of that ring's waiting messages, and takes in later ones only when something is due or they replace a value. There's a datagram to send exactly when something is due or a burst is under way, and taking it touches no other ring.
+- **Bursts (3).** A burst begins only when its ring has something due by the clock. It takes in all of that ring's waiting messages, and takes in later ones only when something is due or they replace a value. Within a datagram and from one to the next, no message goes ahead of a more urgent one that's the oldest of its topic and is part of the burst. There's a datagram to send exactly when something is due or a burst is under way, and taking it touches no other ring.
 - **Datagrams (4).** Every datagram of a burst fits the ring's size limit and holds only whole messages, and the burst's next message wouldn't have fitted in it. Every reply but a report fits the smallest size limit, and a report is never sent to a ring.
 - **Delivery (5).** Every subscribed ring that has room for a message accepts it. No request removes a waiting message, but for `forget` of its ring, its ring's `unsub` of its topic, or a newer value under `latest`. Only a publication adds one, once and at the end of its topic. A report or a request that can't be parsed changes nothing, and a ring that moves keeps everything. A datagram holds exactly the messages that were taken for it, which are the oldest of their topics, and it's handed to the system once, for that ring's address.
 - **The replay (part of 6).** It's always given messages in order of arrival. Its wakeups serve each of them by the time that it's due, and no schedule does that with fewer.
 - **A replay that's cut short (7, 8).** A history keeps track of the messages that it pushes out, and a replay is taken to be cut short exactly when one of those is from the last hour. The costliest then has begun a burst, no other subscription has begun more, and it's the first by name in a tie. Each burst is counted once, for the topic of its first message. A request clears a ring's counts if it changes that ring's subscriptions, and otherwise leaves them alone.
 - The broker's own code can't overflow a number or index out of range, apart from counters of 128 bits.
 
-The proofs about requests begin once a request has been parsed, and those about sending end where a datagram is handed to the system, which may refuse or lose it. They assume that Stet's library does what it says. They judge what's due by each topic's oldest message, which is its most urgent as long as the clock doesn't go backward.
+The proofs about requests begin once a request has been parsed, and those about sending end where a datagram is handed to the system, which may refuse or lose it. They assume that Stet's library does what it says. They judge what's due, and the order of topics, by each topic's oldest message, which is its most urgent as long as the clock doesn't go backward.
 
 ## What's only tested
 
@@ -116,7 +116,7 @@ The proofs about requests begin once a request has been parsed, and those about 
 - Which messages a history is given and told to forget, the `bursts` line, and a report's wording, including its `cut short:` and `costliest:` lines.
 - That a replay runs on another thread, and that each report gets back to whoever asked.
 - That a request is parsed whole and correctly, that a good one isn't refused, and the counts in `+pub`.
-- That rings take turns, and the order of different topics within a datagram.
+- That rings take turns.
 - That the broker sends what a plain model does, at the same times.
 
 ## What's checked at run time

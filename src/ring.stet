@@ -191,6 +191,26 @@ spec fn is_full(datagram: Datagram, ring: Ring) -> Bool {
   }
 }
 
+spec fn has_topic(entries: [Entry], from: Int, to: Int, topic: Name) -> Bool {
+  any at in 0..entries.size { from <= at < to and entries[at].topic == topic }
+}
+
+// Says that each entry was as urgent as the oldest message that any other topic still had to send,
+// whether that comes later in the datagram or later in the burst.
+spec fn is_most_urgent_first(entries: [Entry], ring: Ring) -> Bool {
+  every at, entry in entries {
+    (every later in at..entries.size {
+      has_topic(entries, at, later, entries[later].topic)
+        or entry.message.deadline <= entries[later].message.deadline
+    })
+      and every topic, backlog in ring.backlogs {
+        backlog.leaving == 0
+          or has_topic(entries, at, entries.size, topic)
+          or entry.message.deadline <= backlog.deadline
+      }
+  }
+}
+
 // Says that the datagram is made of whole messages that were waiting, and no longer are.
 spec fn is_packed(datagram: Datagram, was: Ring, ring: Ring) -> Bool {
   has_given(datagram.entries, was, ring)
@@ -198,6 +218,7 @@ spec fn is_packed(datagram: Datagram, was: Ring, ring: Ring) -> Bool {
     and 0 < datagram.bytes.size <= was.size_limit
     and datagram.entries.first()?.topic == datagram.topic
     and datagram.entries.first()?.message.deadline == datagram.deadline
+    and is_most_urgent_first(datagram.entries, ring)
     and is_full(datagram, ring)
 }
 
@@ -333,6 +354,7 @@ fn Ring.fill_datagram(edit self, begins_burst: Bool) -> Datagram? {
     invariant has_given(datagram.entries, old self, self)
     invariant datagram.bytes == datagram.entries.flat_map(entry => entry.message.line)
     invariant datagram.bytes.size <= @size_limit
+    invariant is_most_urgent_first(datagram.entries, self)
     invariant every topic: Name { @staying_on(topic) == (old self).staying_on(topic) }
     invariant if datagram.entries.is_empty() {
       identical(self, old self)
