@@ -98,7 +98,7 @@ A message can still be late if the machine stalls, or if more falls due within o
 
 The numbers are those of the rules in NOTES.md.
 
-- **Limits.** A request that's refused changes nothing. Otherwise a `ring`, `sub`, `unsub` or `forget` is carried out as it was asked, and no request changes any other address, size limit or subscription.
+- **Limits.** Every read, even during a burst, has room for the largest datagram. A request that's refused changes nothing. Otherwise a `ring`, `sub`, `unsub` or `forget` is carried out as it was asked, and no request changes any other address, size limit or subscription.
 - **Deadlines (1, 2).** Each message's deadline is within its subscription's limit, counted from the clock's time when it was read. No request puts it back, and a new value takes over that of the oldest one it replaces. While anything is due, the next datagram begins with the most urgent message of any ring. The loop sends what's due before it reads each request, and then one more datagram at most. It doesn't ask to sleep during a burst or for longer than the scheduler allows, and never stops to replay a history.
 - **Bursts (3).** A burst begins only when its ring has something due by the clock. It takes in all of that ring's waiting messages, and takes in later ones only when something is due or they replace a value. Within a datagram and from one to the next, no message goes ahead of a more urgent one that's the oldest of its topic and is part of the burst. There's a datagram to send exactly when something is due or a burst is under way, and taking it touches no other ring.
 - **Datagrams (4).** Every datagram of a burst fits the ring's size limit and holds only whole messages, and the burst's next message wouldn't have fitted in it. Every reply but a report fits the smallest size limit, and a report is never sent to a ring.

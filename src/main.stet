@@ -113,6 +113,10 @@ fn answer(socket: net.Socket, edit broker: Broker<net.Peer>, sender: net.Peer, r
 fn receive(socket: net.Socket, edit request: List<u8>, wait: Duration) -> Udp.receive {
   claim never uses Udp except [Udp.receive, Udp.receive_now]
 
+  // Either way, there's room for the most that a datagram can carry.
+  claim before Udp.receive(_, _, max_bytes) { max_bytes >= 65_527 }
+  claim before Udp.receive_now(_, _, max_bytes) { max_bytes >= 65_527 }
+
   request.clear()
   if wait == 0s {
     return match Udp.receive_now(socket, edit request, max_request_size) {

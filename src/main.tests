@@ -652,3 +652,26 @@ test "a replay is whole again once what it lost is over an hour old" {
     expect verdict_on_ann() == ["+report ann 6", "costliest: motion"]
   })
 }
+
+// Begins a burst of 31,001 datagrams, which takes 31 s over the slow link.
+fn begin_the_longest_burst() {
+  add_ring("long", 20, ["call 0 all"])
+  add_ring("bob", 1472, ["doc 0 all"])
+  for topic in 1..32 {
+    expect ask("long", "sub t{topic} 86400000 all") == "+sub\n"
+    for n in 0..1000 { expect publish("t{topic} {n.zero_pad(14)}") == "+pub 1 0\n" }
+  }
+
+  expect publish("call 1") == "+pub 1 0\n"
+}
+
+test "a request is read whole during a burst" with Wire = Departures {} {
+  message = "doc {"x".repeat(1467)}"
+  with_slow_link(() => {
+    begin_the_longest_burst()
+    expect publish(message) == "+pub 1 0\n"
+    expect hear("bob", 1s) == "{message}\n"
+    expect Wire.list().size < 1000
+    expect hear("bob", 1m) == ""
+  })
+}

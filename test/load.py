@@ -85,22 +85,38 @@ def a_full_backlog_arrives_whole(publisher):
         expect(publisher, "forget full", "+forget")
 
 
+def send_during_the_longest_burst(publisher, broker, ring, request):
+    expect(ring, "ring long 20", "+ring")
+    expect(ring, "sub call 0 all", "+sub")
+    for topic in TOPICS[1:]:
+        expect(ring, f"sub {topic} {DAY_MS} all", "+sub")
+        for n in range(1000):
+            expect(publisher, f"pub {topic} {n:014}", "+pub 1 0")
+    broker.send_signal(signal.SIGSTOP)  # so that the request is waiting when the burst begins
+    publisher.send(b"pub call 1")
+    publisher.send(request.encode())
+    broker.send_signal(signal.SIGCONT)
+
+
 def a_call_overtakes_the_longest_burst(publisher, broker):
     with connect() as ring:
-        expect(ring, "ring long 20", "+ring")
-        expect(ring, "sub call 0 all", "+sub")
-        for topic in TOPICS[1:]:
-            expect(ring, f"sub {topic} {DAY_MS} all", "+sub")
-            for n in range(1000):
-                expect(publisher, f"pub {topic} {n:014}", "+pub 1 0")
-        broker.send_signal(signal.SIGSTOP)  # so that the second call is read during the burst
-        publisher.send(b"pub call 1")
-        publisher.send(b"pub call 2")
-        broker.send_signal(signal.SIGCONT)
+        send_during_the_longest_burst(publisher, broker, ring, "pub call 2")
         assert read_lines(publisher, 20, 2) == ["+pub 1 0"] * 2
         lines = read_lines(ring, 20, 10)
         assert [line for line in lines if line.startswith("call")] == ["call 1", "call 2"], lines
         expect(publisher, "forget long", "+forget")
+
+
+def a_request_is_read_whole_during_a_burst(publisher, broker):
+    message = "doc " + "x" * 1467
+    with connect() as ring, connect() as bob:
+        expect(bob, "ring bob 1472", "+ring")
+        expect(bob, "sub doc 0 all", "+sub")
+        send_during_the_longest_burst(publisher, broker, ring, f"pub {message}")
+        assert read_lines(publisher, 20, 2) == ["+pub 1 0"] * 2
+        assert bob.recv(65536).decode() == message + "\n"
+        expect(publisher, "forget long", "+forget")
+        expect(publisher, "forget bob", "+forget")
 
 
 def the_largest_replay_agrees_with_the_bursts(publisher, ring):
@@ -160,6 +176,7 @@ with subprocess.Popen(command, stdout=subprocess.PIPE) as broker, connect() as p
         every_ring_gets_one_burst_on_time(publisher)
         a_full_backlog_arrives_whole(publisher)
         a_call_overtakes_the_longest_burst(publisher, broker)
+        a_request_is_read_whole_during_a_burst(publisher, broker)
         with connect() as ring:  # stays open, so that no developer is given the ring's port
             the_largest_replay_agrees_with_the_bursts(publisher, ring)
             a_request_overtakes_the_largest_reports(broker)
