@@ -103,6 +103,7 @@ The numbers are those of the rules in NOTES.md.
 - **Bursts (3).** A burst begins only when its ring has something due by the clock. It takes in all of that ring's waiting messages, and takes in later ones only when something is due or they replace a value. Within a datagram and from one to the next, no message goes ahead of a more urgent one that's the oldest of its topic and is part of the burst. There's a datagram to send exactly when something is due or a burst is under way, and taking it touches no other ring.
 - **Datagrams (4).** Every datagram of a burst fits the ring's size limit and holds only whole messages, and the burst's next message wouldn't have fitted in it. Every reply but a report fits the smallest size limit, and a report is never sent to a ring.
 - **Delivery (5).** Every subscribed ring that has room for a message accepts it. No request removes a waiting message, but for `forget` of its ring, its ring's `unsub` of its topic, or a newer value under `latest`. Only a publication adds one, once and at the end of its topic. A report or a request that can't be parsed changes nothing, and a ring that moves keeps everything. A datagram holds exactly the messages that were taken for it, which are the oldest of their topics, and it's handed to the system once, for that ring's address.
+- **Sending a report.** Each written report that the loop collects is handed to the system whole and once, even during a burst, unless its address has become a ring's.
 - **The replay (part of 6).** It's always given messages in order of arrival. Its wakeups serve each of them by the time that it's due, and no schedule does that with fewer.
 - **A replay that's cut short (7, 8).** A history keeps track of the messages that it pushes out, and a replay is taken to be cut short exactly when one of those is from the last hour. The costliest then has begun a burst, no other subscription has begun more, and it's the first by name in a tie. Each burst is counted once, for the topic of its first message. A request clears a ring's counts if it changes that ring's subscriptions, and otherwise leaves them alone.
 - The broker's own code can't overflow a number or index out of range, apart from counters of 128 bits.
@@ -114,7 +115,7 @@ The proofs about requests begin once a request has been parsed, and those about 
 - **Being on time.** No proof says how long a sleep, a request or a send takes, and that depends on the machine. The loop is tested on a simulated network, with stalls, sleeps that overrun, slow reports and a slow link, and on real sockets with 256 rings. That no publication takes much memory at once is tested too.
 - **Rule 6 itself.** A report's counts, savings and `*` are compared with real runs of the broker under those limits, including limits within the margin. So are the savings of a replay that's cut short.
 - Which messages a history is given and told to forget, the `bursts` line, and a report's wording, including its `cut short:` and `costliest:` lines.
-- That a replay runs on another thread, and that each report gets back to whoever asked.
+- That a replay runs on another thread, and that each report comes back from there to the loop, with the address that asked.
 - That a request is parsed whole and correctly, that a good one isn't refused, and the counts in `+pub`.
 - That rings take turns.
 - That the broker sends what a plain model does, at the same times.

@@ -87,6 +87,10 @@ fn sleep_for(until_due: Duration) -> Duration {
 fn send_report(socket: net.Socket, broker: Broker<net.Peer>, report: Finished) {
   claim before Udp.reply(_, to, _) { to == report.address and not broker.has_ring_at(to) }
 
+  // Otherwise each of its datagrams is sent once, in order.
+  claim before Udp.reply(_, _, bytes) { report.datagrams.get(Udp.reply.calls.size) == bytes }
+  claim broker.has_ring_at(report.address) or Udp.reply.calls.size == report.datagrams.size
+
   if broker.name_at(report.address) is not none { return }
   for datagram in report.datagrams { _ = Udp.reply(socket, report.address, datagram) }
 }
@@ -149,6 +153,16 @@ fn serve(socket: net.Socket, edit broker: Broker<net.Peer>) {
   }
 
   claim before answer(_, _, sender, _) { last receive returned :ok(_, from) and from == sender }
+
+  // Each report that's collected is sent once, before the next request is read.
+  claim before receive { last Reports.take_finished returned none }
+  claim before send_report(_, _, sent) {
+    last Reports.take_finished returned some(report) and identical(sent, report)
+  }
+
+  claim before Reports.take_finished {
+    Reports.take_finished.calls.size == send_report.calls.size + receive.calls.size
+  }
 
   var request = List<u8>()
   while tasks.yield_now() {

@@ -675,3 +675,19 @@ test "a request is read whole during a burst" with Wire = Departures {} {
     expect hear("bob", 1m) == ""
   })
 }
+
+test "a report that's written during a burst arrives whole, and once" with Wire = Departures {} {
+  with_slow_link(() => {
+    begin_the_longest_burst()
+    expect ask("developer", "report bob") == """
+      +report bob 4
+      bursts: 0 in all, 0 late, 0 failed
+      replayed: 0 messages over 0s, 0 wakeups
+      topic  limit  keep  messages  wakeups  would save
+      doc       0s  all          0        0  0 at 1s, 0 at 10s, 0 at 24h
+
+      """
+    expect Wire.list().size < 1000
+    expect hear("developer", 1m) == ""
+  })
+}

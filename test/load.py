@@ -119,6 +119,16 @@ def a_request_is_read_whole_during_a_burst(publisher, broker):
         expect(publisher, "forget bob", "+forget")
 
 
+def a_report_arrives_once_during_a_burst(publisher, broker):
+    with connect() as ring, connect() as bob:
+        expect(bob, "ring bob 1472", "+ring")
+        expect(bob, "sub doc 0 all", "+sub")
+        send_during_the_longest_burst(publisher, broker, ring, "report bob")
+        assert read_lines(publisher, 1472, 6) == ["+pub 1 0"] + report("bob")
+        expect(publisher, "forget long", "+forget")  # which a second copy would come ahead of
+        expect(publisher, "forget bob", "+forget")
+
+
 def the_largest_replay_agrees_with_the_bursts(publisher, ring):
     expect(ring, "ring busy 20", "+ring")
     for topic in TOPICS:
@@ -177,6 +187,7 @@ with subprocess.Popen(command, stdout=subprocess.PIPE) as broker, connect() as p
         a_full_backlog_arrives_whole(publisher)
         a_call_overtakes_the_longest_burst(publisher, broker)
         a_request_is_read_whole_during_a_burst(publisher, broker)
+        a_report_arrives_once_during_a_burst(publisher, broker)
         with connect() as ring:  # stays open, so that no developer is given the ring's port
             the_largest_replay_agrees_with_the_bursts(publisher, ring)
             a_request_overtakes_the_largest_reports(broker)
