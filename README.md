@@ -94,6 +94,8 @@ A burst begins one margin before its deadline, which is 10 ms unless you pass an
 
 A message can still be late if the machine stalls, or if more falls due within one margin than can be sent in it. Our test machine sends about 250 datagrams in a millisecond. With 256 rings of 20 bytes, 8 messages that were published together were on time, and 30 were up to 22 ms late. For such flurries, use a wider margin.
 
+A full send buffer can hold up every ring. They all share one socket, and a send waits up to 10 s for room, during which nothing else is sent or read.
+
 ## What's proved
 
 The numbers are those of the rules in NOTES.md.
