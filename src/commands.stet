@@ -145,6 +145,19 @@ spec fn keeps_counts<Address: Key + Plain>(was: Broker<Address>, broker: Broker<
   }
 }
 
+// Says that a report goes by what the ring that was asked about has lost by now, and by its bursts.
+spec fn reports_truly<Address: Key + Plain>(
+  request: Request,
+  now: MonotonicTime,
+  broker: Broker<Address>,
+  answer: Answer,
+) -> Bool {
+  :report(snapshot) = answer else return true
+  request is :report(name)
+    and broker.clients.get(name) is some(client)
+    and report.is_true_to(snapshot.coverage, client.history, client.causes, now)
+}
+
 spec fn is_refusal(answer: Answer) -> Bool { answer is :reply(text) and text.first() == '-' }
 
 // `is_busy` says that there's no room for another report.
@@ -162,6 +175,7 @@ pub fn answer<Address: Key + Plain>(
       and offers_to_all(request, now, old broker, broker)
       and changes_no_other_terms(request, sender, old broker, broker)
       and keeps_counts(old broker, broker)
+      and reports_truly(request, now, broker, result)
       and if is_refusal(result) {
         identical(broker, old broker)
       } else {
@@ -195,6 +209,7 @@ fn run<Address: Key + Plain>(
   claim offers_to_all(request, now, old broker, broker)
   claim changes_no_other_terms(request, sender, old broker, broker)
   claim keeps_counts(old broker, broker)
+  claim if succeeds { reports_truly(request, now, broker, result) }
   claim if succeeds {
     is_carried_out(request, sender, broker) and not is_refusal(result)
   }

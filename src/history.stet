@@ -14,7 +14,7 @@ pub spec fn are_in_order(arrivals: [Arrival]) -> Bool {
 
 pub type History {
   pub readonly arrivals: Deque<Arrival>,
-  pub readonly lost: ProofOnly<List<Arrival>>,  // all that `arrivals` would have with more room
+  pub readonly lost: ProofOnly<List<Arrival>>,  // what else `arrivals` would have with more room
   pushed_out: Map<Name, MonotonicTime>,         // when each topic's newest lost message came
 }
   claim @arrivals.size <= max_arrivals
@@ -43,6 +43,7 @@ pub fn History.record(edit self, take arrival: Arrival) {
     @arrivals.items() == (old @arrivals).items().last_items(max_arrivals - 1) + [old arrival]
   }
 
+  // Whatever makes way for it is noted as lost.
   claim @lost
     == old @lost + (old @arrivals).items().first_items(old @arrivals.size + 1 - @arrivals.size)
 
