@@ -1,7 +1,7 @@
 # Notes
 
 ## Open questions about the spec
-- **Did a burst that the system refused to send wake the ring (rule 8)?** It's counted among the real bursts, as it is in the `bursts:` line, which also says how many failed. The broker can't tell which datagrams arrive anyway. The alternative is to leave out a burst none of whose datagrams was sent.
+- **Is the number after `saves` a count, and so written with commas?** It's taken to be one, as in `tried: 1 wakeup, saves 1,199` and `saves -1,199`. The ticket shows no saving over 999, and a report's table writes its savings without commas.
 
 ## Rules that must always hold
 1. No message is held past its subscription's limit.
@@ -10,8 +10,11 @@
 4. Every datagram fits my ring's size limit and contains only whole messages.
 5. A message that was accepted for my ring is sent once, in its topic's order, unless I asked for only the newest value and a newer one came, or I unsubscribed.
 6. The wakeups that a report says I'd save are the ones that the broker would really have saved on the replayed traffic.
-7. A report tells me whenever its replay has lost messages of the last hour for lack of room.
+7. A report, a try or a plan tells me whenever its replay has lost messages of the last hour for lack of room.
 8. Such a report blames only a subscription that really woke my ring, and no other woke it more often since my subscriptions last changed.
+9. A plan meets my budget whenever my caps allow, never relaxes a subscription beyond its cap, and would miss its goal if any one subscription had a shorter choice.
+10. The wakeups that a try or a plan gives are the ones that the broker would really have made under those limits, on the replayed traffic.
+11. Asking for a report, a try or a plan changes nothing, and makes no ring's message late.
 
 ## Other rules
 - A message is due one margin before its deadline, since a timer never fires early and sending takes time. That's 10 ms, unless `--margin` says otherwise.
@@ -37,8 +40,11 @@
 - A burst is late if any of its messages leaves at least 1 ms after its own deadline.
 - A message that comes during a burst waits for the next one, unless it replaces a value that's still to go, or something is due for that ring before the burst ends. Then it's part of the same burst.
 - A message takes up room in its backlog until it's sent, even once its burst has begun.
-- A report describes the moment when its request was read. It's dropped if the address that asked has become a ring's by the time it's written.
+- A report, a try or a plan describes the moment when its request was read. It's dropped if the address that asked has become a ring's by the time it's written.
 - A replay includes messages that were skipped for lack of room, but not those that were too large, or those of a subscription that has ended.
-- A replay takes timers to be exact and sending to take no time, and lets a message that comes just as a burst is due join it. So a report can be off by a wakeup, or miss a `*`, for each message that comes as a real burst begins or while it's being sent.
+- A replay takes timers to be exact and sending to take no time, and lets a message that comes just as a burst is due join it. So a report, a try or a plan can be off by a wakeup, or miss a `*`, for each message that comes as a real burst begins or while it's being sent.
+- A burst that the system refused to send still counts as a real burst.
 - A burst that's under way when the ring's subscriptions change isn't among the real bursts that are counted from then on.
 - If two messages are due at the same moment, a replay charges the wakeup to the one that came first. Subscriptions that cost the same are listed by name.
+- A plan never shortens a limit, even if its cap is shorter.
+- A plan's budget goes by the time from the replay's first message to its last, so quiet time before or after those earns no wakeups.
