@@ -1,3 +1,4 @@
+import ./history { Arrival }
 import ./terms { Keep }
 
 // Publishes `count` messages of `size` bytes on the topic, one in each period.
@@ -18,7 +19,7 @@ fn analyze_streams(streams: [Stream]) -> Analysis {
     Arrival { topic: each.topic, size: each.size, time: start + each.period * n }
   }))
 
-  analyze(subscriptions, arrivals.sorted_by(arrival => arrival.time), 10ms)
+  analyze(Traffic(subscriptions, arrivals.sorted_by(arrival => arrival.time), 10ms))
 }
 
 fn Cost.saved(self) -> List<(DelayLimit, Int)> {

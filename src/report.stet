@@ -6,6 +6,7 @@ import ./history { Arrival, History }
 import ./packing { Line }
 import ./tally { Tally }
 import ./terms { Margin, Name, Terms, max_datagram_size }
+import ./traffic { Traffic }
 
 // A replay that's cut short may have lost the very messages that woke the ring, so the costliest
 // subscription then goes by the real bursts.
@@ -56,7 +57,9 @@ pub fn Snapshot.new(
   Snapshot { ring, subscriptions, arrivals: history.recent(now), coverage, margin, tally }
 }
 
-pub fn Snapshot.analyze(self) -> Analysis { costs.analyze(@subscriptions, @arrivals, @margin) }
+pub fn Snapshot.traffic(self) -> Traffic { Traffic(@subscriptions, @arrivals, @margin) }
+
+pub fn Snapshot.analyze(self) -> Analysis { costs.analyze(@traffic()) }
 
 pub fn Snapshot.write(self) -> List<List<u8>> { datagrams(@ring, @analyze(), @coverage, @tally) }
 

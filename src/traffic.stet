@@ -1,0 +1,108 @@
+// A ring's recent messages, to be replayed under any limits.
+import ./backlog
+import ./history { Arrival }
+import ./replay { Window }
+import ./terms { DelayLimit, Margin, Name, Terms }
+
+// An arrival, with its subscription's position in place of the topic.
+pub data Message { subscription: Size, size: u16, time: MonotonicTime }
+
+// A list of limits has one for each subscription, in the same order.
+pub type Traffic {
+  pub readonly subscriptions: Map<Name, Terms>,
+  pub readonly messages: List<Message>,
+  pub readonly margin: Margin,
+}
+  claim every message in @messages { message.subscription < @subscriptions.size }
+  claim every i in 0..@messages.size {
+    every j in i..@messages.size { @messages[i].time <= @messages[j].time }
+  }
+
+pub fn Traffic.new(
+  subscriptions: Map<Name, Terms>,
+  arrivals: [Arrival],
+  margin: Margin,
+) -> Traffic {
+  proved require history.are_in_order(arrivals)
+
+  messages = arrivals.filter_map(arrival => {
+    subscription = try subscriptions.position(arrival.topic)
+    Message { subscription, size: arrival.size, time: arrival.time }
+  })
+
+  Traffic { subscriptions, messages, margin }
+}
+
+// From the first message to the last.
+pub fn Traffic.span(self) -> Duration {
+  if @messages[..] is [first, .., last] { last.time - first.time } else { 0s }
+}
+
+pub fn Traffic.present_limits(self) -> List<DelayLimit> {
+  @subscriptions.map((_, terms) => terms.limit)
+}
+
+// A replaced value needs no special case. It hands its deadline on to the newer one, so a burst
+// comes at the same time as if both had been kept.
+fn Traffic.windows(self, limits: [DelayLimit]) -> List<Window> {
+  proved require limits.size == @subscriptions.size
+  claim result.size == @messages.size and replay.is_traffic(result)
+
+  var windows = List<Window>(), shift = 0s
+  windows.reserve(@messages.size)
+  for message in @messages {
+    arrived = message.time + shift
+    wait = max(limits[message.subscription] - @margin, 0s)
+    windows.push(Window { subscription: message.subscription, arrived, due: arrived + wait })
+
+    // A message that can't wait is sent before the next is read, even if the clock hasn't moved.
+    // That leaves nothing waiting, so moving all the later ones by a tick changes nothing else.
+    if wait == 0s { shift += 1us }
+  }
+
+  windows
+}
+
+// Returns the message that forces each wakeup, starting with nothing waiting.
+pub fn Traffic.wakeups(self, limits: [DelayLimit]) -> List<Window> {
+  proved require limits.size == @subscriptions.size
+
+  replay.wakeups(@windows(limits))
+}
+
+// What one subscription has waiting for the wakeup at that position.
+data Load { wakeup: Int = 0, messages: Int = 0, bytes: Int = 0 }
+
+fn Traffic.overflows(self, windows: [Window], wakeups: [Window]) -> Bool {
+  proved require windows.size == @messages.size
+
+  var loads = List.filled(@subscriptions.size, Load {}), next = 0
+  for at, message in @messages {
+    while next < wakeups.size and wakeups[next].due < windows[at].arrived { next += 1 }
+
+    if @subscriptions.value_at(message.subscription).keep == :latest { continue }
+    edit load = loads[message.subscription]
+    if load.wakeup != next { load = Load { wakeup: next } }
+    if load.messages >= backlog.max_messages or load.bytes > backlog.max_bytes - Int(message.size) {
+      return true
+    }
+
+    load.messages += 1
+    load.bytes += message.size
+  }
+
+  false
+}
+
+pub data Outcome {
+  wakeups: Size,
+  overflows: Bool,  // whether some backlog would fill up, so that the ring would miss messages
+}
+
+pub fn Traffic.outcome(self, limits: [DelayLimit]) -> Outcome {
+  proved require limits.size == @subscriptions.size
+
+  windows = @windows(limits)
+  wakeups = replay.wakeups(windows)
+  Outcome { wakeups: wakeups.size, overflows: @overflows(windows, wakeups) }
+}
