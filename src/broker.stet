@@ -2,7 +2,7 @@
 import ./causes { Causes }
 import ./history { Arrival, History }
 import ./packing { Line }
-import ./protocol { Refusal }
+import ./protocol { Question, Refusal }
 import ./report { Snapshot }
 import ./ring { Datagram, Outcome, Ring }
 import ./tally { Tally }
@@ -381,17 +381,21 @@ pub fn Broker.count(edit self, outgoing: Outgoing<Address>, ended: MonotonicTime
   if datagram.begins_burst { client.causes.add(datagram.topic) }
 }
 
-pub fn Broker.snapshot(self, name: Name, now: MonotonicTime) -> Snapshot fails Refusal {
-  claim succeeds == @clients.has(name)
+pub fn Broker.snapshot(self, name: Name, question: Question, now: MonotonicTime) -> Snapshot
+    fails Refusal {
+  claim succeeds
+    == (@clients.get(name) is some(client)
+      and every topic in question.topics() { client.ring.subscriptions.has(topic) })
+
   claim if succeeds {
     @clients.get(name) is some(client)
       and report.is_true_to(result.coverage, client.history, client.causes, now)
   }
 
   client = @clients.get(name) else fail :no_such_ring
-  Snapshot(
-    name, client.ring.subscriptions, client.history, now, @margin, client.tally, client.causes,
-  )
+  subscriptions = client.ring.subscriptions
+  if not question.topics().all(topic => subscriptions.has(topic)) { fail :no_such_topic }
+  Snapshot(name, question, subscriptions, client.history, now, @margin, client.tally, client.causes)
 }
 
 pub fn Broker.waiting_count(self) -> i128 {

@@ -275,7 +275,7 @@ fn run_traffic(terms: [Terms], traffic: [Publication]) -> (Analysis, Int) {
     if terms[Int(each.topic)].limit <= 1ms * margin_ms { rig.send_bursts() }
   }
 
-  analysis = rig.broker.snapshot("ann", rig.now()).analyze()
+  analysis = rig.broker.snapshot("ann", :report, rig.now()).analyze()
   rig.wait(25h.ms())
   (analysis, rig.wakeups.size)
 }
@@ -340,7 +340,7 @@ fn run_flurries(terms: [Terms], flurries: [Flurry]) -> (Analysis, Int, Bool) {
     }
   }
 
-  analysis = broker.snapshot("ann", now).analyze()
+  analysis = broker.snapshot("ann", :report, now).analyze()
   if not broker.take_bursts(now + 25h).is_empty() { wakeups += 1 }
   (analysis, wakeups, has_missed)
 }

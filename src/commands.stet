@@ -9,7 +9,7 @@ import ./terms { Name, min_datagram_size }
 pub type Answer =
   | nothing
   | reply(List<u8>)   // to send back at once
-  | report(Snapshot)  // to send back when it has been written
+  | report(Snapshot)  // to send back when it has been written, as a try is too
 
 // A reply fits the smallest size limit, and a report isn't for a ring.
 spec fn suits_sender(answer: Answer, is_ring: Bool) -> Bool {
@@ -107,7 +107,7 @@ spec fn is_carried_out<Address: Key + Plain>(
     :unsubscribe(topic) => every _, client in broker.clients {
       client.address != sender or not client.ring.subscriptions.has(topic)
     }
-    :publish(_, _) | :report(_) => true
+    :publish(_, _) | :ask(_, _) => true
   }
 }
 
@@ -153,7 +153,7 @@ spec fn reports_truly<Address: Key + Plain>(
   answer: Answer,
 ) -> Bool {
   :report(snapshot) = answer else return true
-  request is :report(name)
+  request is :ask(name, _)
     and broker.clients.get(name) is some(client)
     and report.is_true_to(snapshot.coverage, client.history, client.causes, now)
 }
@@ -214,7 +214,7 @@ fn run<Address: Key + Plain>(
     is_carried_out(request, sender, broker) and not is_refusal(result)
   }
 
-  claim if fails or request is :report(_) { identical(broker, old broker) }
+  claim if fails or request is :ask(_, _) { identical(broker, old broker) }
 
   match request {
     :register(ring, size_limit) => {
@@ -237,11 +237,11 @@ fn run<Address: Key + Plain>(
       receipt = broker.publish(topic, line, now)
       reply("+pub {receipt.accepted} {receipt.skipped}\n")
     }
-    :report(ring) => {
+    :ask(ring, question) => {
       // A report's rows might not fit a ring's size limit.
       if broker.name_at(sender) is not none { fail :not_for_rings }
       if is_busy { fail :busy }
-      :report(broker.snapshot(ring, now))
+      :report(broker.snapshot(ring, question, now))
     }
   }
 }

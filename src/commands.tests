@@ -106,6 +106,16 @@ fn Bench.send_bursts(edit self) {
   }
 }
 
+fn Bench.wait(edit self, length: Duration) {
+  end = @now + length
+  while @broker.time_until_due(@now) is some(sleep) and @now + sleep <= end {
+    @now += sleep
+    @send_bursts()
+  }
+
+  @now = end
+}
+
 fn Bench.run(edit self, step: Step) {
   match step {
     :subscribe(topic, limit, keep) => {
@@ -121,15 +131,7 @@ fn Bench.run(edit self, step: Step) {
       @request("pub {topic.name} 1234")
     }
     :publish_too_large(topic) => @request("pub {topic.name} {"x".repeat(20)}")
-    :wait(pause) => {
-      end = @now + pause.length
-      while @broker.time_until_due(@now) is some(sleep) and @now + sleep <= end {
-        @now += sleep
-        @send_bursts()
-      }
-
-      @now = end
-    }
+    :wait(pause) => @wait(pause.length)
     :move => {
       @address += 1
       @request("ring ann 20")
@@ -142,11 +144,15 @@ fn Bench.run(edit self, step: Step) {
   }
 }
 
-fn Bench.report(edit self) -> Text {
-  outcome = answer(edit @broker, developer, "report ann", @now, false)
-  :report(snapshot) = outcome else panic("it was refused")
-  snapshot.write().flat_map(datagram => datagram).utf8_lossy()
+fn Bench.ask(edit self, request: Str, sender: Int = developer, is_busy: Bool = false) -> Text {
+  match answer(edit @broker, sender, request, @now, is_busy) {
+    :nothing => ""
+    :reply(text) => text.utf8_lossy()
+    :report(snapshot) => snapshot.write().flat_map(datagram => datagram).utf8_lossy()
+  }
 }
+
+fn Bench.report(edit self) -> Text { @ask("report ann") }
 
 fn Bench.check_report(edit self) {
   text = @report()
@@ -213,4 +219,102 @@ test "a subscription that's refused leaves the count of real bursts alone" {
   expect answer(edit bench.broker, bench.address, "sub b 0 all", bench.now, false) is :reply(text)
     and text == "-too many topics\n"
   expect bench.report().contains("\ncostliest: a (real bursts: 5001 of 5001)\n")
+}
+
+fn ring_with(subscriptions: [Str]) -> Bench {
+  var bench = Bench { broker: Broker.new<Int>(10ms), now: Clock.monotonic() }
+  bench.request("ring ann 64")
+  for subscription in subscriptions { bench.request("sub {subscription}") }
+
+  bench
+}
+
+// A minute in which `hr` and `spo2` come on the same tick.
+fn the_minute(hr_ms: Int = 200, spo2_ms: Int = 250) -> Bench {
+  var bench =
+    ring_with(["hr {hr_ms} latest", "spo2 {spo2_ms} latest", "call 0 all", "steps 30000 all"])
+  for second in 0..60 {
+    for topic in ["hr", "spo2", "steps"] { bench.request("pub {topic} {second}") }
+
+    bench.wait(500ms)
+    if second is 10 | 30 | 59 { bench.request("pub call mum") }
+    bench.wait(500ms)
+  }
+
+  bench
+}
+
+const replayed_minute = "replayed: 183 messages over 59s, 63 wakeups"
+const would_fill = "* a backlog would fill up, and the ring would miss messages"
+
+fn as_lines(lines: [Str]) -> Text { lines.join("\n") + "\n" }
+
+test "a try replays with all of its limits together, longer or shorter" {
+  (pairs, tried) = each(
+    ("hr 2000", "tried: 63 wakeups, saves 0"),
+    ("hr 2000 spo2 2000", "tried: 31 wakeups, saves 32"),
+    ("hr 0 spo2 0 steps 0", "tried: 183 wakeups, saves -120"),
+  )
+  var bench = the_minute()
+  expect bench.ask("try ann {pairs}") == as_lines(["+try ann 2", replayed_minute, tried])
+}
+
+fn steady_log() -> Bench {
+  var bench = ring_with(["log 1000 all"])
+  for _ in 0..1051 {
+    bench.request("pub log 1")
+    bench.wait(10ms)
+  }
+
+  bench
+}
+
+const replayed_log = "replayed: 1,051 messages over 10s, 11 wakeups"
+
+test "a try warns if a backlog would fill up, and writes its counts with commas" {
+  var bench = steady_log()
+  expect bench.ask("try ann log 5000")
+    == as_lines(["+try ann 2", replayed_log, "tried: 3 wakeups, saves 8"])
+  expect bench.ask("try ann log 10600")
+    == as_lines(["+try ann 3", replayed_log, "tried: 1 wakeup, saves 10", would_fill])
+  expect bench.ask("try ann log 0")
+    == as_lines(["+try ann 2", replayed_log, "tried: 1,051 wakeups, saves -1,040"])
+}
+
+fn calls_and_then_motion() -> Bench {
+  var bench = ring_with(["call 0 all", "motion 3600000 latest"])
+  for _ in 0..30 { bench.request("pub call mum") }
+
+  for n in 0..5_000 {
+    bench.request("pub motion {n}")
+    bench.wait(100us)
+  }
+
+  bench
+}
+
+test "a try says when its replay is cut short" {
+  var bench = calls_and_then_motion()
+  expect bench.ask("try ann call 1000") == """
+    +try ann 3
+    replayed: 5,000 messages over 0s, 1 wakeup
+    cut short: older messages of the last hour were left out
+    tried: 1 wakeup, saves 0
+
+    """
+}
+
+test "a try needs whole pairs, with no topic twice and no limit over a day" {
+  request = each("try ann", "try ann hr", "try ann hr 1 hr 2", "try ann hr 86400001")
+  var bench = the_minute()
+  expect bench.ask(request) == "-bad request\n"
+}
+
+test "a question gets the first refusal that applies" {
+  var bench = the_minute()
+  expect bench.ask("try bob temp", bench.address, is_busy: true) == "-bad request\n"
+  expect bench.ask("try bob temp 0", bench.address, is_busy: true) == "-not for rings\n"
+  expect bench.ask("try bob temp 0", is_busy: true) == "-busy\n"
+  expect bench.ask("try bob temp 0") == "-no such ring\n"
+  expect bench.ask("try ann hr 0 temp 0") == "-no such topic\n"
 }

@@ -2,18 +2,31 @@
 import ./packing { Line }
 import ./terms { DelayLimit, Keep, Name, SizeLimit, Terms }
 
+const max_pairs = 32
+
+// What a developer may ask about a ring's recent traffic.
+pub type Question = report | trial(limits: Map<Name, DelayLimit>)
+
+pub fn Question.topics(self) -> List<Name> {
+  match self {
+    :report => []
+    :trial(limits) => limits.keys()
+  }
+}
+
 pub type Request =
   | register(ring: Name, size_limit: SizeLimit)
   | forget(ring: Name)
   | subscribe(topic: Name, terms: Terms)
   | unsubscribe(topic: Name)
   | publish(topic: Name, line: Line)
-  | report(ring: Name)
+  | ask(ring: Name, question: Question)
 
 // Each reply has to fit the smallest size limit that a ring can have.
 pub table Refusal | reply: Str {
   bad_request     | "-bad request\n"
   no_such_ring    | "-no such ring\n"
+  no_such_topic   | "-no such topic\n"
   not_a_ring      | "-not a ring\n"
   not_for_rings   | "-not for rings\n"
   address_in_use  | "-address in use\n"
@@ -34,7 +47,8 @@ pub fn parse(datagram: [u8]) -> Request? fails Refusal {
     "sub" => parse_subscribe(operands)
     "unsub" => parse_name(operands).map(topic => Request.unsubscribe(topic))
     "pub" => parse_publish(operands)
-    "report" => parse_name(operands).map(ring => Request.report(ring))
+    "report" => parse_name(operands).map(ring => Request.ask(ring, :report))
+    "try" => parse_try(operands)
     else => return none
   }
 
@@ -50,6 +64,8 @@ fn without_line_ending(request: [u8]) -> [u8] {
 
 fn parse_name(word: [u8]) -> Name? { Name.of(try word.utf8()) }
 
+fn parse_limit(ms: [u8]) -> DelayLimit? { DelayLimit.of(Duration.from_ms(try ms.parse_digits(10))) }
+
 fn parse_register(operands: [u8]) -> Request? {
   [ring, size] = operands.split(' ').list()[..] else return none
   :register(try parse_name(ring), try SizeLimit.of(try size.parse_digits(10)))
@@ -57,7 +73,7 @@ fn parse_register(operands: [u8]) -> Request? {
 
 fn parse_subscribe(operands: [u8]) -> Request? {
   [topic, ms, keep] = operands.split(' ').list()[..] else return none
-  limit = try DelayLimit.of(Duration.from_ms(try ms.parse_digits(10)))
+  limit = try parse_limit(ms)
   :subscribe(try parse_name(topic), Terms { limit, keep: try Keep.from_name(try keep.utf8()) })
 }
 
@@ -65,4 +81,23 @@ fn parse_subscribe(operands: [u8]) -> Request? {
 fn parse_publish(operands: [u8]) -> Request? {
   (topic, _) = operands.cut(' ')
   :publish(try parse_name(topic), try Line.of(concat([operands, "\n"])))
+}
+
+fn parse_try(operands: [u8]) -> Request? {
+  (ring, pairs) = operands.cut(' ')
+  :ask(try parse_name(ring), :trial(try parse_pairs(try pairs)))
+}
+
+// Reads at least one `TOPIC MS`, with no topic twice.
+fn parse_pairs(pairs: [u8]) -> Map<Name, DelayLimit>? {
+  words = pairs.split(' ').list()
+  if words.size > 2 * max_pairs { return none }
+
+  var limits = Map<Name, DelayLimit>()
+  for pair in words.chunks(2) {
+    [topic, ms] = pair else return none
+    if limits.put(try parse_name(topic), try parse_limit(ms)) is not none { return none }
+  }
+
+  limits
 }

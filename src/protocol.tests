@@ -42,6 +42,17 @@ test "a ring gets exactly the value that was published" (
   expect parse(request) is some(:publish("a", line)) and line == concat(["a ", value, "\n"])
 }
 
+fn pairs(count: Int) -> Text { List.filled_by(count, n => " t{n} {n}").join("") }
+
+test "a try has from 1 to 32 pairs, whose limits are from nothing to a day" {
+  expect parse("try ann a 0 b 86400000\r\n") is some(:ask("ann", :trial(limits)))
+    and limits.size == 2
+    and limits["a"] == 0s
+    and limits["b"] == 24h
+  expect parse("try ann{pairs(32)}") is some(:ask("ann", :trial(most))) and most.size == 32
+  expect parse("try ann{pairs(33)}") fails :bad_request
+}
+
 test "a command with bad operands is refused" {
   request = each(
     "ring",
@@ -64,6 +75,13 @@ test "a command with bad operands is refused" {
     "pub",
     "pub +a 1",
     "pub a 1\nb 2",
+    "try",
+    "try ann ",
+    "try ann a 1 ",
+    "try ann a 1 b",
+    "try ann a 1 b 2 a 1",
+    "try ann a -1",
+    "try ann -a 1",
     "forget",
     "forget a b",
     "forget {"a".repeat(33)}",

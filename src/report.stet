@@ -1,12 +1,13 @@
-// Words a ring's costs for its developer.
+// Words the answers to a developer's questions about a ring.
 import unicode
 import ./causes { Causes, Costliest }
 import ./costs { Analysis, Cost, Saving }
 import ./history { Arrival, History }
 import ./packing { Line }
+import ./protocol { Question }
 import ./tally { Tally }
-import ./terms { Margin, Name, Terms, max_datagram_size }
-import ./traffic { Traffic }
+import ./terms { DelayLimit, Margin, Name, Terms, max_datagram_size }
+import ./traffic { Outcome, Traffic }
 
 // A replay that's cut short may have lost the very messages that woke the ring, so the costliest
 // subscription then goes by the real bursts.
@@ -26,9 +27,10 @@ pub spec fn is_true_to(
   }
 }
 
-// A copy of all that a report needs, so that the broker can carry on while it's written.
+// A copy of all that an answer needs, so that the broker can carry on while it's written.
 pub type Snapshot {
   ring: Name,
+  question: Question,
   subscriptions: Map<Name, Terms>,
   arrivals: List<Arrival>,
   pub readonly coverage: Coverage,
@@ -39,6 +41,7 @@ pub type Snapshot {
 
 pub fn Snapshot.new(
   ring: Name,
+  question: Question,
   subscriptions: Map<Name, Terms>,
   history: History,
   now: MonotonicTime,
@@ -54,37 +57,64 @@ pub fn Snapshot.new(
     :whole
   }
 
-  Snapshot { ring, subscriptions, arrivals: history.recent(now), coverage, margin, tally }
+  Snapshot { ring, question, subscriptions, arrivals: history.recent(now), coverage, margin, tally }
 }
 
 pub fn Snapshot.traffic(self) -> Traffic { Traffic(@subscriptions, @arrivals, @margin) }
 
 pub fn Snapshot.analyze(self) -> Analysis { costs.analyze(@traffic()) }
 
-pub fn Snapshot.write(self) -> List<List<u8>> { datagrams(@ring, @analyze(), @coverage, @tally) }
+pub fn Snapshot.write(self) -> List<List<u8>> {
+  match @question {
+    :report => datagrams("+report {@ring}", describe_report(@analyze(), @coverage, @tally))
+    :trial(limits) => datagrams("+try {@ring}", describe_trial(@traffic(), @coverage, limits))
+  }
+}
 
-// The first line says how many follow, since a long report takes several datagrams.
-fn datagrams(ring: Name, analysis: Analysis, coverage: Coverage, tally: Tally) -> List<List<u8>> {
-  body = "bursts: {tally.describe()}\n{describe(analysis, coverage)}"
-  text = "+report {ring} {body.lines().size}\n{body}"
+// The first line says how many follow, since a long answer takes several datagrams.
+fn datagrams(heading: Str, body: Str) -> List<List<u8>> {
+  text = "{heading} {body.lines().size}\n{body}"
   lines = text.lines().map(line => Line.of(concat([line, "\n"])) else panic("it has no newline"))
   if lines.any(line => line.size > max_datagram_size) { panic("a row has a few short cells") }
   packing.pack(lines, max_datagram_size)
 }
 
-fn describe(analysis: Analysis, coverage: Coverage) -> Text {
-  messages = analysis.messages.with_noun("message", "messages")
-  wakeups = analysis.wakeups.with_noun("wakeup", "wakeups")
-  var text = "replayed: {messages} over {analysis.span.seconds()}s, {wakeups}\n"
+const overflow_warning = "* a backlog would fill up, and the ring would miss messages\n"
+
+fn describe_wakeups(count: Int) -> Text { count.with_noun("wakeup", "wakeups") }
+
+fn describe_replay(messages: Int, span: Duration, wakeups: Int, coverage: Coverage) -> Text {
+  count = messages.with_noun("message", "messages")
+  var text = "replayed: {count} over {span.seconds()}s, {describe_wakeups(wakeups)}\n"
+  if coverage is :cut_short(_) {
+    text += "cut short: older messages of the last hour were left out\n"
+  }
+
+  text
+}
+
+fn describe_outcome(outcome: Outcome, present_wakeups: Size) -> Text {
+  "{describe_wakeups(outcome.wakeups)}, saves {(present_wakeups - outcome.wakeups).with_commas()}"
+}
+
+fn describe_trial(traffic: Traffic, coverage: Coverage, limits: Map<Name, DelayLimit>) -> Text {
+  present = traffic.wakeups(traffic.present_limits()).size
+  outcome = traffic.outcome(traffic.limits_with(limits))
+  var text = describe_replay(traffic.messages.size, traffic.span(), present, coverage)
+  text += "tried: {describe_outcome(outcome, present)}\n"
+  if outcome.overflows { text += overflow_warning }
+  text
+}
+
+fn describe_report(analysis: Analysis, coverage: Coverage, tally: Tally) -> Text {
+  var text = "bursts: {tally.describe()}\n"
+  text += describe_replay(analysis.messages, analysis.span, analysis.wakeups, coverage)
   match coverage {
     :whole => if analysis.costs.first() is some(cost) and cost.wakeups > 0 {
       text += "costliest: {cost.topic}\n"
     }
-    :cut_short(costliest) => {
-      text += "cut short: older messages of the last hour were left out\n"
-      if costliest is some(cause) {
-        text += "costliest: {cause.topic} (real bursts: {cause.bursts} of {cause.total})\n"
-      }
+    :cut_short(costliest) => if costliest is some(cause) {
+      text += "costliest: {cause.topic} (real bursts: {cause.bursts} of {cause.total})\n"
     }
   }
 
@@ -93,7 +123,7 @@ fn describe(analysis: Analysis, coverage: Coverage) -> Text {
 
   text += unicode.format_table(rows, [:left, :right, :left, :right, :right, :left])
   if analysis.costs.any(cost => cost.savings.any(saving => saving.overflows)) {
-    text += "* a backlog would fill up, and the ring would miss messages\n"
+    text += overflow_warning
   }
 
   text

@@ -13,7 +13,8 @@ test "the longest report is split between rows, and says how many lines it has" 
   terms = Terms { limit: 8_639_999ms, keep: :latest }
   cost = Cost { topic: "t".repeat(32), terms, messages: 5_000, wakeups: 5_000, savings }
   analysis = Analysis { messages: 5_000, span: 1h, wakeups: 5_000, costs: List.filled(32, cost) }
-  parts = datagrams("ann", analysis, :whole, Tally {}).map(datagram => datagram.utf8_lossy())
+  body = describe_report(analysis, :whole, Tally {})
+  parts = datagrams("+report ann", body).map(datagram => datagram.utf8_lossy())
   expect parts.size > 1 and parts.all(part => part.size <= 1472 and part.ends_with("\n"))
 
   text = parts.join("")

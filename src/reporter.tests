@@ -6,7 +6,7 @@ import ./tally { Tally }
 fn address(n: Int) -> net.Peer { fake_sender([10, 0, 0, 1], u16(n)) }
 
 fn Queues.ask(edit self, n: Int) {
-  snapshot = Snapshot("ann", Map(), History(), Clock.monotonic(), 10ms, Tally {}, Causes())
+  snapshot = Snapshot("ann", :report, Map(), History(), Clock.monotonic(), 10ms, Tally {}, Causes())
   @add(Job { address: address(n), snapshot })
 }
 

@@ -42,6 +42,11 @@ pub fn Traffic.present_limits(self) -> List<DelayLimit> {
   @subscriptions.map((_, terms) => terms.limit)
 }
 
+// The present limits, but for those that are changed.
+pub fn Traffic.limits_with(self, changes: Map<Name, DelayLimit>) -> List<DelayLimit> {
+  @subscriptions.map((topic, terms) => changes.get(topic) else terms.limit)
+}
+
 // A replaced value needs no special case. It hands its deadline on to the newer one, so a burst
 // comes at the same time as if both had been kept.
 fn Traffic.windows(self, limits: [DelayLimit]) -> List<Window> {
