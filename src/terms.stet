@@ -30,3 +30,6 @@ pub type Keep = all | latest
 
 // What a ring asks for when it subscribes to a topic.
 pub data Terms { limit: DelayLimit, keep: Keep }
+
+// The wakeups an hour that a developer can afford.
+pub type Rate = Int where 0 <= it <= 3_600_000
