@@ -9,7 +9,7 @@ import ./terms { Name, min_datagram_size }
 pub type Answer =
   | nothing
   | reply(List<u8>)   // to send back at once
-  | report(Snapshot)  // to send back when it has been written, as a try is too
+  | report(Snapshot)  // a report, a try or a plan, to send back when it has been written
 
 // A reply fits the smallest size limit, and a report isn't for a ring.
 spec fn suits_sender(answer: Answer, is_ring: Bool) -> Bool {

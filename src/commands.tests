@@ -318,3 +318,132 @@ test "a question gets the first refusal that applies" {
   expect bench.ask("try bob temp 0") == "-no such ring\n"
   expect bench.ask("try ann hr 0 temp 0") == "-no such topic\n"
 }
+
+test "a plan relaxes two topics together, and really saves what it says" {
+  var bench = the_minute()
+  report = bench.report()
+  plan = bench.ask("plan ann 1800 call 0")
+  expect plan == """
+    +plan ann 5
+    replayed: 183 messages over 59s, 63 wakeups
+    budget: 30 wakeups
+    planned: 21 wakeups, saves 42
+    sub hr 2100 latest
+    sub spo2 2100 latest
+
+    """
+  expect bench.report() == report
+
+  for line in plan.lines()[4..] { bench.request(line) }
+
+  expect bench.report().contains("\nreplayed: 183 messages over 59s, 21 wakeups\n")
+
+  var fresh = the_minute(hr_ms: 2100, spo2_ms: 2100)
+  fresh.wait(1h)
+  expect fresh.diary.woken_by.size == 21
+}
+
+fn expect_plan_for_the_minute(request: Str, lines: [Str]) {
+  var bench = the_minute()
+  expect bench.ask(request) == "+plan ann {lines.size + 1}\n{replayed_minute}\n{as_lines(lines)}"
+}
+
+test "a plan relaxes no more than its budget needs" {
+  expect_plan_for_the_minute("plan ann 1800", [
+    "budget: 30 wakeups",
+    "planned: 30 wakeups, saves 33",
+    "sub call 600 all",
+    "sub hr 1600 latest",
+    "sub spo2 1600 latest",
+  ])
+  expect_plan_for_the_minute("plan ann 3784", [
+    "budget: 63 wakeups",
+    "planned: 63 wakeups, saves 0",
+  ])
+  expect_plan_for_the_minute("plan ann 3783", [
+    "budget: 62 wakeups",
+    "planned: 60 wakeups, saves 3",
+    "sub hr 600 latest",
+    "sub spo2 600 latest",
+  ])
+}
+
+test "a plan whose budget is out of reach saves all that its caps allow" {
+  expect_plan_for_the_minute("plan ann 600 call 0 hr 2050", [
+    "budget: 10 wakeups, out of reach",
+    "planned: 31 wakeups, saves 32",
+    "sub hr 1600 latest",
+    "sub spo2 1600 latest",
+  ])
+  expect_plan_for_the_minute("plan ann 600 hr 100", [
+    "budget: 10 wakeups, out of reach",
+    "planned: 61 wakeups, saves 2",
+    "sub call 600 all",
+  ])
+}
+
+test "a plan spares the shortest present limit first, and a tie goes by name" {
+  var bench = ring_with(["b 100 all", "a 100 all"])
+  for (pause, topic) in [(0s, "a"), (1s, "b"), (9.5s, "b"), (1s, "a")] {
+    bench.wait(pause)
+    bench.request("pub {topic}")
+  }
+
+  opening = """
+    +plan ann 4
+    replayed: 4 messages over 11s, 4 wakeups
+    budget: 3 wakeups
+    planned: 3 wakeups, saves 1
+    """
+  expect bench.ask("plan ann 700") == as_lines([opening, "sub b 1100 all"])
+  bench.request("sub a 200 all")
+  expect bench.ask("plan ann 700") == as_lines([opening, "sub a 1100 all"])
+}
+
+test "a backlog that would fill up is noted, and doesn't alter the plan" {
+  var bench = steady_log()
+  expect bench.ask("plan ann 0") == """
+    +plan ann 5
+    replayed: 1,051 messages over 10s, 11 wakeups
+    budget: 1 wakeup
+    planned: 1 wakeup, saves 10
+    sub log 10600 all
+    * a backlog would fill up, and the ring would miss messages
+
+    """
+  expect bench.ask("plan ann 3600000").contains("\nbudget: 10,001 wakeups\n")
+}
+
+test "a plan for no traffic changes nothing" {
+  var bench = ring_with(["call 0 all", "motion 3600000 latest"])
+  expect bench.ask("plan ann 60") == """
+    +plan ann 3
+    replayed: 0 messages over 0s, 0 wakeups
+    budget: 1 wakeup
+    planned: 0 wakeups, saves 0
+
+    """
+}
+
+test "a plan says when its replay is cut short" {
+  var bench = calls_and_then_motion()
+  expect bench.ask("plan ann 60") == """
+    +plan ann 4
+    replayed: 5,000 messages over 0s, 1 wakeup
+    cut short: older messages of the last hour were left out
+    budget: 1 wakeup
+    planned: 1 wakeup, saves 0
+
+    """
+}
+
+test "a plan is refused as a try is, or if its rate is missing or too high" {
+  var bench = the_minute()
+  for request in ["plan ann", "plan ann 3600001", "plan bob 60 hr"] {
+    expect bench.ask(request) == "-bad request\n"
+  }
+
+  expect bench.ask("plan bob 60 temp 0") == "-no such ring\n"
+  expect bench.ask("plan ann 60 temp 0") == "-no such topic\n"
+  expect bench.ask("plan ann 60", bench.address) == "-not for rings\n"
+}

@@ -1,7 +1,7 @@
 // wakeups --listen HOST:PORT [--margin 10ms]
 //
-// One task owns the broker and the socket, and another writes reports. README.md describes the
-// protocol.
+// One task owns the broker and the socket, and another writes reports, which here include tries and
+// plans. README.md describes the protocol.
 must only panic explicitly
 
 import cli
@@ -12,11 +12,13 @@ import tasks
 import ./broker { Broker }
 import ./commands
 import ./costs
+import ./replay
 import ./reporter { Finished, Job, Reports }
 import ./terms { Margin, min_datagram_size }
 
 // The task that sends the bursts never stops to replay a history.
 claim never uses costs.analyze except [reporter.write_on_helper_thread]
+claim never uses replay.wakeups except [reporter.write_on_helper_thread]
 
 // There's no other way to take a ring's messages, or to send a datagram.
 claim never uses Broker.take_datagram except [send_bursts]

@@ -1,16 +1,20 @@
 // Reads requests. Each is one datagram, which holds one line.
 import ./packing { Line }
-import ./terms { DelayLimit, Keep, Name, SizeLimit, Terms }
+import ./terms { DelayLimit, Keep, Name, Rate, SizeLimit, Terms }
 
 const max_pairs = 32
 
 // What a developer may ask about a ring's recent traffic.
-pub type Question = report | trial(limits: Map<Name, DelayLimit>)
+pub type Question =
+  | report
+  | trial(limits: Map<Name, DelayLimit>)
+  | plan(rate: Rate, caps: Map<Name, DelayLimit>)
 
 pub fn Question.topics(self) -> List<Name> {
   match self {
     :report => []
     :trial(limits) => limits.keys()
+    :plan(_, caps) => caps.keys()
   }
 }
 
@@ -49,6 +53,7 @@ pub fn parse(datagram: [u8]) -> Request? fails Refusal {
     "pub" => parse_publish(operands)
     "report" => parse_name(operands).map(ring => Request.ask(ring, :report))
     "try" => parse_try(operands)
+    "plan" => parse_plan(operands)
     else => return none
   }
 
@@ -86,6 +91,13 @@ fn parse_publish(operands: [u8]) -> Request? {
 fn parse_try(operands: [u8]) -> Request? {
   (ring, pairs) = operands.cut(' ')
   :ask(try parse_name(ring), :trial(try parse_pairs(try pairs)))
+}
+
+fn parse_plan(operands: [u8]) -> Request? {
+  (ring, rest) = operands.cut(' ')
+  (rate, pairs) = (try rest).cut(' ')
+  caps = if pairs is some(text) { try parse_pairs(text) } else { Map() }
+  :ask(try parse_name(ring), :plan(try Rate.of(try rate.parse_digits(10)), caps))
 }
 
 // Reads at least one `TOPIC MS`, with no topic twice.

@@ -53,6 +53,14 @@ test "a try has from 1 to 32 pairs, whose limits are from nothing to a day" {
   expect parse("try ann{pairs(33)}") fails :bad_request
 }
 
+test "a plan has a rate of up to 3,600,000, and up to 32 caps" {
+  expect parse("plan ann 0\r\n") is some(:ask("ann", :plan(0, no_caps))) and no_caps.is_empty()
+  expect parse("plan ann 3600000{pairs(32)}") is some(:ask("ann", :plan(3_600_000, caps)))
+    and caps.size == 32
+    and caps["t31"] == 31ms
+  expect parse("plan ann 60{pairs(33)}") fails :bad_request
+}
+
 test "a command with bad operands is refused" {
   request = each(
     "ring",
@@ -82,6 +90,12 @@ test "a command with bad operands is refused" {
     "try ann a 1 b 2 a 1",
     "try ann a -1",
     "try ann -a 1",
+    "plan",
+    "plan ann -1",
+    "plan ann a 1",
+    "plan ann 60 ",
+    "plan ann 60 a 1 a 1",
+    "plan ann 60 a 86400001",
     "forget",
     "forget a b",
     "forget {"a".repeat(33)}",

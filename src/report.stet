@@ -4,6 +4,7 @@ import ./causes { Causes, Costliest }
 import ./costs { Analysis, Cost, Saving }
 import ./history { Arrival, History }
 import ./packing { Line }
+import ./planning { Plan }
 import ./protocol { Question }
 import ./tally { Tally }
 import ./terms { DelayLimit, Margin, Name, Terms, max_datagram_size }
@@ -68,6 +69,11 @@ pub fn Snapshot.write(self) -> List<List<u8>> {
   match @question {
     :report => datagrams("+report {@ring}", describe_report(@analyze(), @coverage, @tally))
     :trial(limits) => datagrams("+try {@ring}", describe_trial(@traffic(), @coverage, limits))
+    :plan(rate, caps) => {
+      traffic = @traffic()
+      plan = planning.plan(traffic, rate, caps)
+      datagrams("+plan {@ring}", describe_plan(traffic, @coverage, plan))
+    }
   }
 }
 
@@ -103,6 +109,30 @@ fn describe_trial(traffic: Traffic, coverage: Coverage, limits: Map<Name, DelayL
   var text = describe_replay(traffic.messages.size, traffic.span(), present, coverage)
   text += "tried: {describe_outcome(outcome, present)}\n"
   if outcome.overflows { text += overflow_warning }
+  text
+}
+
+fn describe_plan(traffic: Traffic, coverage: Coverage, plan: Plan) -> Text {
+  proved require plan.limits.size == traffic.subscriptions.size
+
+  present = traffic.wakeups(traffic.present_limits()).size
+  reach = if plan.outcome.wakeups > plan.budget { ", out of reach" } else { "" }
+  var text = describe_replay(traffic.messages.size, traffic.span(), present, coverage)
+  text += "budget: {describe_wakeups(plan.budget)}{reach}\n"
+  text += "planned: {describe_outcome(plan.outcome, present)}\n"
+
+  var changes = List<(Name, Terms)>()
+  for at, limit in plan.limits {
+    terms = traffic.subscriptions.value_at(at)
+    if limit != terms.limit {
+      changes.push((traffic.subscriptions.key_at(at), Terms { ..terms, limit }))
+    }
+  }
+
+  changes.sort_by(change => change.0[..])
+  for (topic, terms) in changes { text += "sub {topic} {terms.limit.ms()} {terms.keep.name}\n" }
+
+  if plan.outcome.overflows { text += overflow_warning }
   text
 }
 

@@ -1,4 +1,5 @@
-// Writes reports on another thread, since a replay can take longer than the margin.
+// Writes reports on another thread, since a replay can take longer than the margin. Tries and plans
+// count as reports here.
 import cores
 import net
 import tasks
