@@ -1,6 +1,6 @@
 import sim
 import ./costs { Analysis }
-import ./terms { DelayLimit, Keep }
+import ./terms { DelayLimit, Keep, Rate }
 
 fn Broker.take_bursts(edit self, now: MonotonicTime) -> List<Outgoing<Address>> {
   var datagrams = List<Outgoing<Address>>()
@@ -320,8 +320,12 @@ type Count = Int where 1 <= it <= 30
 data Flurry { pause: Ms, topic: Topic, count: Count }
 type Flurries = List<Flurry> where it.size <= 12
 
-// Returns a ring's report on the traffic, how often it was woken, and whether it missed a message.
-fn run_flurries(terms: [Terms], flurries: [Flurry]) -> (Analysis, Int, Bool) {
+// Returns what the question goes by, how often the ring was woken, and whether it missed a message.
+fn run_flurries(
+  terms: [Terms],
+  flurries: [Flurry],
+  question: Question = :report,
+) -> (Snapshot, Int, Bool) {
   var broker = Broker.new<Wearer>(2ms), now = Clock.monotonic(), wakeups = 0, has_missed = false
   broker.register(:ann, "ann", 1472)
   for topic in Topic.all {
@@ -340,9 +344,9 @@ fn run_flurries(terms: [Terms], flurries: [Flurry]) -> (Analysis, Int, Bool) {
     }
   }
 
-  analysis = broker.snapshot("ann", :report, now).analyze()
+  snapshot = broker.snapshot("ann", question, now)
   if not broker.take_bursts(now + 25h).is_empty() { wakeups += 1 }
-  (analysis, wakeups, has_missed)
+  (snapshot, wakeups, has_missed)
 }
 
 test "a saving is flagged exactly when the broker would really skip a message" (
@@ -350,7 +354,8 @@ test "a saving is flagged exactly when the broker would really skip a message" (
   flurries: Flurries,
 ) {
   terms = choices.map(((limit, keep)) => terms_of(limit.duration(), keep))
-  (analysis, wakeups, _) = run_flurries(terms, flurries)
+  (snapshot, wakeups, _) = run_flurries(terms, flurries)
+  analysis = snapshot.analyze()
   expect analysis.wakeups == wakeups
 
   for cost in analysis.costs {
@@ -361,5 +366,61 @@ test "a saving is flagged exactly when the broker would really skip a message" (
       (_, relaxed_wakeups, has_missed) = run_flurries(relaxed, flurries)
       expect saving.wakeups == wakeups - relaxed_wakeups and saving.overflows == has_missed
     }
+  }
+}
+
+fn answer_lines(snapshot: Snapshot) -> List<Text> {
+  snapshot.write().flat_map(datagram => datagram).utf8_lossy().lines().map(line => Text(line))
+}
+
+// Checks what an answer says of the changed terms against a broker that had them from the start.
+fn expect_real_outcome(label: Str, lines: [Text], was: Int, changed: [Terms], flurries: [Flurry]) {
+  (_, wakeups, has_missed) = run_flurries(changed, flurries)
+  expect lines.has("{label}: {wakeups.with_noun("wakeup")}, saves {was - wakeups}")
+  expect lines[lines.size - 1].starts_with("* ") == has_missed
+}
+
+test "a try gives the wakeups and the warning that the broker really has with those limits" (
+  choices: [(Limit, Keep); 3],
+  changes: [Limit?; 3],
+  flurries: Flurries,
+) {
+  terms = choices.map(((limit, keep)) => terms_of(limit.duration(), keep))
+  var changed = copy terms, limits = Map<Name, DelayLimit>()
+  for topic in Topic.all.reversed() {
+    limit = changes[Int(topic)] else continue
+    changed[Int(topic)] = terms_of(limit.duration(), terms[Int(topic)].keep)
+    limits[name_of(topic.name)] = changed[Int(topic)].limit
+  }
+
+  (snapshot, wakeups, _) = run_flurries(terms, flurries, :trial(limits))
+  expect_real_outcome("tried", answer_lines(snapshot), wakeups, changed, flurries)
+}
+
+test "a ring that sends a plan's lines really has the wakeups and the warning that it gives" (
+  choices: [(Limit, Keep); 3],
+  caps: [Limit?; 3],
+  flurries: Flurries,
+) {
+  terms = choices.map(((limit, keep)) => terms_of(limit.duration(), keep))
+  limits = Map.of_pairs(Topic.all.filter_map(topic => {
+    (name_of(topic.name), terms_of((try caps[Int(topic)]).duration(), :all).limit)
+  }))
+
+  rates: List<Rate> = [0, 1800]
+  for rate in rates {
+    (snapshot, wakeups, _) = run_flurries(terms, flurries, :plan(rate, limits))
+    lines = answer_lines(snapshot)
+    var changed = copy terms
+    for line in lines {
+      if protocol.parse(line) is some(:subscribe(topic, planned)) {
+        at = Int(Topic.from_name(topic) else panic("not a topic"))
+        expect terms[at].limit < planned.limit <= (limits.get(topic) else 24h)
+        expect planned.keep == terms[at].keep
+        changed[at] = planned
+      }
+    }
+
+    expect_real_outcome("planned", lines, wakeups, changed, flurries)
   }
 }

@@ -691,3 +691,110 @@ test "a report that's written during a burst arrives whole, and once" with Wire 
     expect hear("developer", 1m) == ""
   })
 }
+
+test "a ring that follows a plan is woken as often as it says" {
+  with_broker(() => {
+    add_ring("ann", 64, ["spo2 250 latest", "hr 200 latest"])
+    for _ in 0..6 {
+      for message in ["hr 60", "spo2 98"] { _ = publish(message) }
+
+      expect hear("ann", 1s) == "hr 60\nspo2 98\n"
+      wait(810ms)
+    }
+
+    expect ask("developer", "try ann hr 1100 spo2 1100").ends_with("\ntried: 3 wakeups, saves 3\n")
+    plan = ask("developer", "plan ann 1800")
+    expect plan == """
+      +plan ann 5
+      replayed: 12 messages over 5s, 6 wakeups
+      budget: 3 wakeups
+      planned: 3 wakeups, saves 3
+      sub hr 1100 latest
+      sub spo2 1100 latest
+
+      """
+    for line in plan.lines()[4..] { expect ask("ann", line) == "+sub\n" }
+
+    for _ in 0..6 {
+      for message in ["hr 60", "spo2 98"] { _ = publish(message) }
+
+      wait(1s)
+    }
+
+    for _ in 0..3 { expect hear("ann", 1s) == "hr 60\nspo2 98\n" }
+
+    expect hear("ann", 1m) == ""
+  })
+}
+
+test "a long plan takes two datagrams, and says how many lines it has" {
+  topics = List.filled_by(32, n => n.zero_pad(32))
+  with_broker(() => {
+    add_ring("ann", 64, topics.reversed().map(topic => "{topic} 0 latest").map(each => each[..]))
+    for topic in topics { _ = publish(topic) }
+
+    wait(10s)
+    _ = publish(topics[0])
+    lines = (ask("developer", "plan ann 0") + hear("developer", 1s)).lines().map(line => Text(line))
+    expect lines[0] == "+plan ann 35" and lines[3] == "planned: 1 wakeup, saves 32"
+    expect lines[4..].map(line => Text(line[4..36])) == topics
+    expect hear("developer", 1m) == ""
+  })
+}
+
+const questions: List<Text> = ["plan ann 0", "try ann call 5", "report ann"]
+
+test "a slow try or plan holds up no burst, and describes the time it was asked for" {
+  question = each("try ann call 5", "plan ann 0 call 5")
+  scenarios.run(slow_main, () => {
+    add_ring("ann", 20, ["call 30 all"])
+    expect ask("developer", question) == ""
+    expect publish("call mum") == "+pub 1 0\n"
+    published_at = scenarios.now()
+    expect hear("ann", 1s) == "call mum\n" and scenarios.now() - published_at == 20
+    expect ask("ann", "unsub call") == "+unsub\n"
+    expect hear("developer", 1m).contains("\nreplayed: 0 messages over 0s, 0 wakeups\n")
+  })
+}
+
+test "a try or a plan isn't sent to an address that is a ring's, or has become one" {
+  question = each("try ann call 5", "plan ann 0")
+  scenarios.run(slow_main, () => {
+    add_ring("ann", 20, ["call 30 all"])
+    expect ask("ann", question) == "-not for rings\n"
+    expect ask("bo", question) == ""
+    add_ring("bo", 20, [])
+    expect hear("bo", 2m) == ""
+  })
+}
+
+test "reports, tries and plans share the limit of 256, and are answered in order" {
+  scenarios.run(slow_main, () => {
+    add_ring("ann", 20, ["call 30 all"])
+    for n in 0..256 { expect ask("developer", questions[n % 3]) == "" }
+
+    for question in questions { expect ask("developer", question) == "-busy\n" }
+
+    for n in 0..256 {
+      expect hear("developer", 1m).starts_with("+{questions[n % 3].cut(' ').0} ann ")
+    }
+
+    expect hear("developer", 1m) == ""
+  })
+}
+
+test "developers who ask different questions at once each get their own answer" {
+  requests = questions + ["pub call 1"]
+  with_broker(() => {
+    add_ring("ann", 20, ["call 60000 all"])
+    for n in 0..4 { udp_connect_to("client{n}", 8090) }
+
+    replies = simulate(only: [], () => {
+      tasks.map_index(4, n => write_bytes("client{n}", requests[n], 10s).bytes().utf8_lossy())
+    })
+
+    for n, request in requests { expect replies[n].starts_with("+{request.cut(' ').0} ") }
+
+    expect hear("ann", 1m) == "call 1\n" and hear("ann", 1m) == ""
+  })
+}
