@@ -37,11 +37,15 @@ def read_lines(ring, size_limit, count):
     return lines
 
 
-def report(name):
+def ask(question):
     with connect() as developer:
-        developer.send(f"report {name}".encode())
+        developer.send(question.encode())
         lines = read_lines(developer, 1472, 1)
         return lines + read_lines(developer, 1472, int(lines[0].split()[2]) + 1 - len(lines))
+
+
+def report(name):
+    return ask(f"report {name}")
 
 
 def every_ring_gets_one_burst_on_time(publisher):
@@ -144,7 +148,7 @@ def the_largest_replay_agrees_with_the_bursts(publisher, ring):
     assert len(lines) == 6 + len(TOPICS), lines
 
 
-def a_request_overtakes_the_largest_reports(broker):
+def a_request_overtakes_the_largest_reports(broker, ring):
     """Relies on the history that ring `busy` was left with."""
     count = 24
     with connect() as developer:
@@ -157,6 +161,27 @@ def a_request_overtakes_the_largest_reports(broker):
     replies = [line for line in lines if line.startswith("+")]
     assert sorted(replies) == ["+pub 1 0"] + ["+report busy 37"] * count, replies
     assert replies[-1] != "+pub 1 0", "the publication waited for every report"
+    assert read_lines(ring, 20, 1) == ["t0"]
+
+
+def the_largest_plan_agrees_with_a_try_and_a_report(ring):
+    """Relies on the history that ring `busy` was left with, and relaxes its subscriptions."""
+    caps = " ".join(f"{topic} {DAY_MS}" for topic in TOPICS)
+    plan = ask(f"plan busy 0 {caps}")
+    assert plan[0] == "+plan busy 36" and plan[2].startswith("cut short: "), plan
+    assert plan[3:5] == ["budget: 1 wakeup", "planned: 1 wakeup, saves 4,999"], plan
+    pairs = [line.split()[1:3] for line in plan[5:]]
+    assert [topic for topic, _ in pairs] == sorted(TOPICS), plan
+    tried = ask("try busy " + " ".join(f"{topic} {ms}" for topic, ms in pairs))
+    assert tried == ["+try busy 3"] + plan[1:3] + ["tried: 1 wakeup, saves 4,999"], tried
+    for line in plan[5:]:
+        expect(ring, line, "+sub")
+    assert report("busy")[2].endswith(" 1 wakeup")
+
+
+def the_longest_questions_are_refused(developer):
+    for start in ["try busy", "plan busy 0"]:
+        expect(developer, (start + " t0 0" * 13_100)[:65507], "-bad request")
 
 
 def cpu_ticks(broker):
@@ -169,11 +194,11 @@ def cpu_ticks(broker):
     return ticks
 
 
-def replays_leave_the_main_thread_free(broker):
+def replays_leave_the_main_thread_free(broker, question, count):
     """Compares CPU times, since a busy machine makes any measure of delay unreliable."""
     main_before, all_before = cpu_ticks(broker)
-    for _ in range(500):
-        report("busy")
+    for _ in range(count):
+        ask(question)
     main_after, all_after = cpu_ticks(broker)
     on_main, in_all = main_after - main_before, all_after - all_before
     assert on_main < in_all * 2 / 3, (on_main, in_all)
@@ -190,10 +215,13 @@ with subprocess.Popen(command, stdout=subprocess.PIPE) as broker, connect() as p
         a_report_arrives_once_during_a_burst(publisher, broker)
         with connect() as ring:  # stays open, so that no developer is given the ring's port
             the_largest_replay_agrees_with_the_bursts(publisher, ring)
-            a_request_overtakes_the_largest_reports(broker)
+            a_request_overtakes_the_largest_reports(broker, ring)
             # With one CPU, a replay takes turns on the main thread.
             if sys.platform == "linux" and len(os.sched_getaffinity(0)) > 1:
-                replays_leave_the_main_thread_free(broker)
+                replays_leave_the_main_thread_free(broker, "report busy", 500)
+                replays_leave_the_main_thread_free(broker, "plan busy 0", 50)
+            the_largest_plan_agrees_with_a_try_and_a_report(ring)
+        the_longest_questions_are_refused(publisher)
         broker.terminate()
         assert broker.wait(20) == 0
     finally:
