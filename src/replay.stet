@@ -1,7 +1,12 @@
 // Works out when the broker would wake a ring, from the times that its messages arrive and are due.
 
+// Several things can happen without the clock moving, and `turn` puts those in order.
+pub data Instant { time: MonotonicTime, turn: Size }
+
+Instant is Ordered
+
 // A message can be sent at any time from `arrived` to `due`.
-pub data Window { subscription: Size, arrived: MonotonicTime, due: MonotonicTime }
+pub data Window { subscription: Size, arrived: Instant, due: Instant }
 
 pub spec fn is_traffic(windows: [Window]) -> Bool {
   (every window in windows { window.arrived <= window.due }) and every i in 0..windows.size {
@@ -10,7 +15,7 @@ pub spec fn is_traffic(windows: [Window]) -> Bool {
 }
 
 // Says that waking at these times lets every message be sent in its window.
-pub spec fn is_schedule(times: [MonotonicTime], windows: [Window]) -> Bool {
+pub spec fn is_schedule(times: [Instant], windows: [Window]) -> Bool {
   every window in windows {
     any time in times { window.arrived <= time <= window.due }
   }
@@ -47,7 +52,7 @@ pub fn wakeups(windows: [Window]) -> List<Window> {
 
 // No schedule has fewer wakeups, even one that was made with knowledge of the future. The windows
 // that force the wakeups don't overlap, so each needs a time of its own.
-pub proof fn no_schedule_has_fewer(windows: [Window], times: [MonotonicTime]) {
+pub proof fn no_schedule_has_fewer(windows: [Window], times: [Instant]) {
   require is_traffic(windows), is_schedule(times, windows)
   claim wakeups(windows).size <= times.size
 
@@ -55,6 +60,6 @@ pub proof fn no_schedule_has_fewer(windows: [Window], times: [MonotonicTime]) {
   pigeonhole(forcing, window => time_in(window, times), times)
 }
 
-spec fn time_in(window: Window, times: [MonotonicTime]) -> MonotonicTime {
+spec fn time_in(window: Window, times: [Instant]) -> Instant {
   times.first_where(time => window.arrived <= time <= window.due) else window.due
 }

@@ -1,7 +1,7 @@
 // A ring's recent messages, to be replayed under any limits.
 import ./backlog
 import ./history { Arrival }
-import ./replay { Window }
+import ./replay { Instant, Window }
 import ./terms { DelayLimit, Margin, Name, Terms }
 
 // An arrival, with its subscription's position in place of the topic.
@@ -49,23 +49,29 @@ pub fn Traffic.limits_with(self, changes: Map<Name, DelayLimit>) -> List<DelayLi
 
 // A replaced value needs no special case. It hands its deadline on to the newer one, so a burst
 // comes at the same time as if both had been kept.
+fn Traffic.window(self, at: Size, limits: [DelayLimit]) -> Window {
+  proved require at < @messages.size and limits.size == @subscriptions.size
+
+  message = @messages[at]
+  arrived = Instant { time: message.time, turn: at }
+  wait = limits[message.subscription] - @margin
+
+  // A message that can't wait is sent before the next is read, even if the clock hasn't moved. Any
+  // other is joined by those that come just as it's due.
+  due = if wait <= 0s {
+    arrived
+  } else {
+    Instant { time: message.time + wait, turn: @messages.size }
+  }
+
+  Window { subscription: message.subscription, arrived, due }
+}
+
 fn Traffic.windows(self, limits: [DelayLimit]) -> List<Window> {
   proved require limits.size == @subscriptions.size
   claim result.size == @messages.size and replay.is_traffic(result)
 
-  var windows = List<Window>(), shift = 0s
-  windows.reserve(@messages.size)
-  for message in @messages {
-    arrived = message.time + shift
-    wait = max(limits[message.subscription] - @margin, 0s)
-    windows.push(Window { subscription: message.subscription, arrived, due: arrived + wait })
-
-    // A message that can't wait is sent before the next is read, even if the clock hasn't moved.
-    // That leaves nothing waiting, so moving all the later ones by a tick changes nothing else.
-    if wait == 0s { shift += 1us }
-  }
-
-  windows
+  List.filled_by(@messages.size, at => @window(at, limits))
 }
 
 // Returns the message that forces each wakeup, starting with nothing waiting.
@@ -78,12 +84,11 @@ pub fn Traffic.wakeups(self, limits: [DelayLimit]) -> List<Window> {
 // What one subscription has waiting for the wakeup at that position.
 data Load { wakeup: Int = 0, messages: Int = 0, bytes: Int = 0 }
 
-fn Traffic.overflows(self, windows: [Window], wakeups: [Window]) -> Bool {
-  proved require windows.size == @messages.size
-
+fn Traffic.overflows(self, wakeups: [Window]) -> Bool {
   var loads = List.filled(@subscriptions.size, Load {}), next = 0
   for at, message in @messages {
-    while next < wakeups.size and wakeups[next].due < windows[at].arrived { next += 1 }
+    arrived = Instant { time: message.time, turn: at }
+    while next < wakeups.size and wakeups[next].due < arrived { next += 1 }
 
     if @subscriptions.value_at(message.subscription).keep == :latest { continue }
     edit load = loads[message.subscription]
@@ -107,7 +112,6 @@ pub data Outcome {
 pub fn Traffic.outcome(self, limits: [DelayLimit]) -> Outcome {
   proved require limits.size == @subscriptions.size
 
-  windows = @windows(limits)
-  wakeups = replay.wakeups(windows)
-  Outcome { wakeups: wakeups.size, overflows: @overflows(windows, wakeups) }
+  wakeups = @wakeups(limits)
+  Outcome { wakeups: wakeups.size, overflows: @overflows(wakeups) }
 }
