@@ -70,6 +70,7 @@ fn Traffic.window(self, at: Size, limits: [DelayLimit]) -> Window {
 fn Traffic.windows(self, limits: [DelayLimit]) -> List<Window> {
   proved require limits.size == @subscriptions.size
   claim result.size == @messages.size and replay.is_traffic(result)
+  claim every at in 0..result.size { result[at] == @window(at, limits) }
 
   List.filled_by(@messages.size, at => @window(at, limits))
 }
@@ -79,6 +80,28 @@ pub fn Traffic.wakeups(self, limits: [DelayLimit]) -> List<Window> {
   proved require limits.size == @subscriptions.size
 
   replay.wakeups(@windows(limits))
+}
+
+// The wakeups under the shorter limits would serve for the longer ones too.
+pub proof fn longer_limits_cost_no_more(
+  traffic: Traffic,
+  shorter: [DelayLimit],
+  longer: [DelayLimit],
+) {
+  require shorter.size == traffic.subscriptions.size, longer.size == shorter.size
+  require every at in 0..shorter.size { shorter[at] <= longer[at] }
+  claim traffic.wakeups(longer).size <= traffic.wakeups(shorter).size
+
+  narrow = traffic.windows(shorter)
+  wide = traffic.windows(longer)
+  times = replay.wakeups(narrow).map(wakeup => wakeup.due)
+  prove every at in 0..wide.size {
+    wide[at].arrived == narrow[at].arrived and narrow[at].due <= wide[at].due
+  }
+
+  prove replay.is_schedule(times, narrow)
+  prove replay.is_schedule(times, wide)
+  replay.no_schedule_has_fewer(wide, times)
 }
 
 // What one subscription has waiting for the wakeup at that position.
