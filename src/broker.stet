@@ -390,6 +390,7 @@ pub fn Broker.snapshot(self, name: Name, question: Question, now: MonotonicTime)
   claim if succeeds {
     @clients.get(name) is some(client)
       and report.is_true_to(result.coverage, client.history, client.causes, now)
+      and result.holds(question, client.ring.subscriptions, client.history, now, @margin)
   }
 
   client = @clients.get(name) else fail :no_such_ring

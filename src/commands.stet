@@ -145,7 +145,7 @@ spec fn keeps_counts<Address: Key + Plain>(was: Broker<Address>, broker: Broker<
   }
 }
 
-// Says that a report goes by what the ring that was asked about has lost by now, and by its bursts.
+// Says that an answer goes by the question that was asked, and by that ring as it is now.
 spec fn reports_truly<Address: Key + Plain>(
   request: Request,
   now: MonotonicTime,
@@ -153,9 +153,10 @@ spec fn reports_truly<Address: Key + Plain>(
   answer: Answer,
 ) -> Bool {
   :report(snapshot) = answer else return true
-  request is :ask(name, _)
+  request is :ask(name, question)
     and broker.clients.get(name) is some(client)
     and report.is_true_to(snapshot.coverage, client.history, client.causes, now)
+    and snapshot.holds(question, client.ring.subscriptions, client.history, now, broker.margin)
 }
 
 spec fn is_refusal(answer: Answer) -> Bool { answer is :reply(text) and text.first() == '-' }
@@ -176,6 +177,7 @@ pub fn answer<Address: Key + Plain>(
       and changes_no_other_terms(request, sender, old broker, broker)
       and keeps_counts(old broker, broker)
       and reports_truly(request, now, broker, result)
+      and (request is not :ask(_, _) or identical(broker, old broker))
       and if is_refusal(result) {
         identical(broker, old broker)
       } else {

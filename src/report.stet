@@ -40,6 +40,21 @@ pub type Snapshot {
 }
   claim history.are_in_order(@arrivals)
 
+// Says that the snapshot has that question, with those subscriptions and their last hour's traffic.
+pub spec fn Snapshot.holds(
+  self,
+  question: Question,
+  subscriptions: Map<Name, Terms>,
+  history: History,
+  now: MonotonicTime,
+  margin: Margin,
+) -> Bool {
+  identical(@question, question)
+    and identical(@subscriptions, subscriptions)
+    and @arrivals == history.arrivals.items().filter(arrival => now - arrival.time <= 1h)
+    and @margin == margin
+}
+
 pub fn Snapshot.new(
   ring: Name,
   question: Question,
@@ -51,6 +66,7 @@ pub fn Snapshot.new(
   causes: Causes,
 ) -> Snapshot {
   claim is_true_to(result.coverage, history, causes, now)
+  claim result.holds(question, subscriptions, history, now, margin)
 
   coverage: Coverage = if history.is_cut_short(now) {
     :cut_short(causes.costliest())
