@@ -110,13 +110,11 @@ fn shorten(
   })
 
   shortened = with_limit(limits, at, choice(traffic, caps, at, level))
-  prove choice(traffic, caps, at, limits[at] / step) == limits[at]
   prove every shorter: DelayLimit {
     if shorter < shortened[at] and is_choice(traffic, caps, at, shorter) {
       traffic.wakeups(shortened.with_item_at(at, shorter)).size > goal
     }
   } by {
-    prove level > 0
     longer_limits_cost_no_more(
       traffic,
       shortened.with_item_at(at, shorter),

@@ -92,16 +92,8 @@ pub proof fn longer_limits_cost_no_more(
   require every at in 0..shorter.size { shorter[at] <= longer[at] }
   claim traffic.wakeups(longer).size <= traffic.wakeups(shorter).size
 
-  narrow = traffic.windows(shorter)
-  wide = traffic.windows(longer)
-  times = replay.wakeups(narrow).map(wakeup => wakeup.due)
-  prove every at in 0..wide.size {
-    wide[at].arrived == narrow[at].arrived and narrow[at].due <= wide[at].due
-  }
-
-  prove replay.is_schedule(times, narrow)
-  prove replay.is_schedule(times, wide)
-  replay.no_schedule_has_fewer(wide, times)
+  times = traffic.wakeups(shorter).map(wakeup => wakeup.due)
+  replay.no_schedule_has_fewer(traffic.windows(longer), times)
 }
 
 // What one subscription has waiting for the wakeup at that position.
