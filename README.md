@@ -1,6 +1,6 @@
 # Fewest Radio Wakeups
 
-A UDP broker that gathers a wearable's subscriptions into as few transmissions as their delay limits allow. It holds a ring's messages until one of them is due, and then sends them all in one burst. It also replays recent traffic, to show which subscription costs the most wakeups and how many a longer limit would save.
+A UDP broker that gathers a wearable's subscriptions into as few transmissions as their delay limits allow. It holds a ring's messages until one of them is due, and then sends them all in one burst. It also replays recent traffic, to show which subscription costs the most wakeups and how many a longer limit would save, and to plan a ring's limits for a budget of wakeups.
 
 ## Run it
 
@@ -55,6 +55,8 @@ Each request is one datagram with one line, whose newline is optional.
 | `unsub TOPIC` | Ends a subscription, and drops what's waiting on it | `+unsub` |
 | `pub TOPIC VALUE` | Publishes a value, which is any bytes but a newline, and may be left out | `+pub ACCEPTED SKIPPED` |
 | `report NAME` | Reports on a ring, to any address that isn't a ring's | `+report NAME N`, and N more lines |
+| `try NAME TOPIC MS [TOPIC MS ...]` | Replays the ring's traffic with all those limits together | `+try NAME N`, and N more lines |
+| `plan NAME RATE [TOPIC MS ...]` | Plans its limits for RATE wakeups an hour, from 0 to 3600000. Each pair is a cap | `+plan NAME N`, and N more lines |
 | `forget NAME` | Removes a ring | `+forget` |
 
 A name or topic has 1 to 32 letters, digits and `_ . / -`, and doesn't begin with `-`. A refusal begins with `-`, as in `-not a ring`. A burst's datagrams hold whole `TOPIC VALUE` lines, with the most urgent message first. Nothing is acknowledged or sent again, since that would cost wakeups.
@@ -88,6 +90,52 @@ A burst counts once, for the topic of its first message, and a tie goes to the f
 
 The table and its order still describe only what was replayed.
 
+## Trying and planning limits
+
+A report relaxes one subscription at a time, which saves nothing if another comes on the same tick. `try` replays the same traffic with up to 32 limits changed together, longer or shorter. `plan` finds the limits for you. With a fresh broker and the two sockets above:
+
+```bash
+echo 'ring bo 64' >&3
+echo 'sub hr 200 latest' >&3
+echo 'sub spo2 250 latest' >&3
+echo 'sub call 0 all' >&3
+for n in 1 2 3 4 5 6; do echo "pub hr 6$n" >&4; echo "pub spo2 9$n" >&4; sleep 1; done
+echo 'try bo hr 2500' >&4
+echo 'plan bo 1800 call 0' >&4  # 1,800 wakeups an hour, and leave calls alone
+timeout 0.5 cat <&4 | grep -v '^+pub' | tee plan.txt
+```
+
+```
++try bo 2
+replayed: 12 messages over 5s, 6 wakeups
+tried: 6 wakeups, saves 0
++plan bo 5
+replayed: 12 messages over 5s, 6 wakeups
+budget: 3 wakeups
+planned: 3 wakeups, saves 3
+sub hr 1100 latest
+sub spo2 1100 latest
+```
+
+Asking changes nothing. To use the plan, have the ring send each `sub` line, in a datagram of its own:
+
+```bash
+grep '^sub ' plan.txt | while read -r line; do echo "$line" >&3; done
+echo 'report bo' >&4
+timeout 0.5 cat <&4 | grep '^replayed'  # replayed: 12 messages over 5s, 3 wakeups
+```
+
+**A plan only fits the traffic that was replayed, and other traffic may exceed its budget.** Its limits have nothing to spare, so plan on typical traffic, and check a report afterward.
+
+The budget is 1 + RATE × S / 3600, rounded down, where S is the seconds in `replayed:`. A subscription's choices are its present limit, and each longer multiple of 100 ms within its cap. That's a day unless you give one, and a cap of 0 leaves it as it is. The goal is the budget. If even the longest choices miss that, the `budget:` line ends with `out of reach`, and the goal is the wakeups that they give.
+
+1. The plan takes the lowest level, a multiple of 100 ms, that meets the goal when each subscription has its longest choice within that level, or else its present limit.
+2. It then gives each subscription its shortest choice that still meets the goal, taking the shortest present limit first, and ties by name.
+
+Either answer has a report's `cut short:` line if that applies. It ends with `* a backlog would fill up, and the ring would miss messages` if that would happen under its limits, which doesn't alter a plan.
+
+Tries and plans wait in line with reports, and count toward the 256. The largest plan takes about 11 ms on our test machine. A refusal is the first that applies of `-bad request` (also for a topic that's given twice), `-not for rings`, `-busy`, `-no such ring` and `-no such topic`.
+
 ## Being on time
 
 A burst begins one margin before its deadline, which is 10 ms unless you pass another, as in `--margin 50ms`. It's sent a datagram at a time. Whatever is due goes first, in order of deadline across all the rings. The messages that ride along follow, with the rings taking turns, and requests are read in between. So a long burst doesn't hold up an urgent message, even with every backlog full.
@@ -103,10 +151,12 @@ The numbers are those of the rules in NOTES.md.
 - **Limits.** Every read, even during a burst, has room for the largest datagram. A request that's refused changes nothing. Otherwise a `ring`, `sub`, `unsub` or `forget` is carried out as it was asked, and no request changes any other address, size limit or subscription.
 - **Deadlines (1, 2).** Each message's deadline is within its subscription's limit, counted from the clock's time when it was read. No request puts it back, and a new value takes over that of the oldest one it replaces. While anything is due, the next datagram begins with the most urgent message of any ring. The loop sends what's due before it reads each request, and then one more datagram at most. It doesn't ask to sleep during a burst or for longer than the scheduler allows, and never stops to replay a history.
 - **Bursts (3).** A burst begins only when its ring has something due by the clock. It takes in all of that ring's waiting messages, and takes in later ones only when something is due or they replace a value. Within a datagram and from one to the next, no message goes ahead of a more urgent one that's the oldest of its topic and is part of the burst. There's a datagram to send exactly when something is due or a burst is under way, and taking it touches no other ring.
-- **Datagrams (4).** Every datagram of a burst fits the ring's size limit and holds only whole messages, and the burst's next message wouldn't have fitted in it. Every reply but a report fits the smallest size limit, and a report is never sent to a ring.
-- **Delivery (5).** Every subscribed ring that has room for a message accepts it. No request removes a waiting message, but for `forget` of its ring, its ring's `unsub` of its topic, or a newer value under `latest`. Only a publication adds one, once and at the end of its topic. A report or a request that can't be parsed changes nothing, and a ring that moves keeps everything. A datagram holds exactly the messages that were taken for it, which are the oldest of their topics, and it's handed to the system once, for that ring's address.
-- **Sending a report.** Each written report that the loop collects is handed to the system whole and once, even during a burst, unless its address has become a ring's.
-- **The replay (part of 6).** It's always given messages in order of arrival. Its wakeups serve each of them by the time that it's due, and no schedule does that with fewer.
+- **Datagrams (4).** Every datagram of a burst fits the ring's size limit and holds only whole messages, and the burst's next message wouldn't have fitted in it. Every reply but a report, a try or a plan fits the smallest size limit, and those are never sent to a ring.
+- **Delivery (5).** Every subscribed ring that has room for a message accepts it. No request removes a waiting message, but for `forget` of its ring, its ring's `unsub` of its topic, or a newer value under `latest`. Only a publication adds one, once and at the end of its topic. A request that can't be parsed changes nothing, and a ring that moves keeps everything. A datagram holds exactly the messages that were taken for it, which are the oldest of their topics, and it's handed to the system once, for that ring's address.
+- **Asking (part of 11).** A report, a try or a plan changes nothing in the broker. What's set aside to answer it is the question as it was asked, with the margin and that ring's subscriptions and last hour of history as they were then.
+- **Sending a report.** Each written report, try or plan that the loop collects is handed to the system whole and once, even during a burst, unless its address has become a ring's.
+- **The replay (part of 6 and 10).** It's always given messages in order of arrival. Its wakeups serve each of them by the time that it's due, and no schedule does that with fewer. Longer limits never give it more wakeups.
+- **A plan (9).** Each planned limit is the present one, or a longer multiple of 100 ms within its cap. The plan meets its budget if any such limits do, and otherwise none have fewer wakeups. It would miss its goal if any one subscription had a shorter choice. All of that goes by the replay's count of wakeups and of seconds.
 - **A replay that's cut short (7, 8).** A history keeps track of the messages that it pushes out, and a replay is taken to be cut short exactly when one of those is from the last hour. The costliest then has begun a burst, no other subscription has begun more, and it's the first by name in a tie. Each burst is counted once, for the topic of its first message. A request clears a ring's counts if it changes that ring's subscriptions, and otherwise leaves them alone.
 - The broker's own code can't overflow a number or index out of range, apart from counters of 128 bits.
 
@@ -116,12 +166,14 @@ The proofs about requests begin once a request has been parsed, and those about 
 
 - **Being on time.** No proof says how long a sleep, a request or a send takes, and that depends on the machine. The loop is tested on a simulated network, with stalls, sleeps that overrun, slow reports and a slow link, and on real sockets with 256 rings. That no publication takes much memory at once is tested too.
 - **Rule 6 itself.** A report's counts, savings and `*` are compared with real runs of the broker under those limits, including limits within the margin. So are the savings of a replay that's cut short.
+- **Rule 10 itself.** The wakeups and `*` of a try, and of a plan's `sub` lines, are compared with real runs in the same way.
+- That a plan is the very one that its two steps define, which is compared with a plain model that tries every choice. The wording of a try or a plan, including its `sub` lines and `out of reach`, and the order of refusals.
 - Which messages a history is given and told to forget, the `bursts` line, and a report's wording, including its `cut short:` and `costliest:` lines.
-- That a replay runs on another thread, and that each report comes back from there to the loop, with the address that asked.
+- That a replay runs on another thread, and that each report, try or plan comes back from there to the loop, in order and with the address that asked.
 - That a request is parsed whole and correctly, that a good one isn't refused, and the counts in `+pub`.
 - That rings take turns.
 - That the broker sends what a plain model does, at the same times.
 
 ## What's checked at run time
 
-Two assumptions would stop the broker if they were false: that a report's rows are single lines, and that they fit a datagram.
+Two assumptions would stop the broker if they were false: that the rows of a report, a try or a plan are single lines, and that they fit a datagram.
