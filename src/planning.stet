@@ -156,6 +156,7 @@ pub fn plan(traffic: Traffic, rate: Rate, caps: Map<Name, DelayLimit>) -> Plan {
   claim result.budget == 1 + rate * traffic.span().seconds() / 3600
   claim are_choices(traffic, caps, result.limits)
   claim result.outcome == traffic.outcome(result.limits)
+  claim result.outcome.wakeups == traffic.wakeups(result.limits).size
 
   // It meets the budget if any choices do, and otherwise no choices come closer.
   claim every other: List<DelayLimit> {
