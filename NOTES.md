@@ -1,7 +1,8 @@
 # Notes
 
 ## Open questions about the spec
-- **Is the number after `saves` a count, and so written with commas?** It's taken to be one, as in `tried: 1 wakeup, saves 1,199` and `saves -1,199`. The ticket shows no saving over 999, and a report's table writes its savings without commas.
+- **What happens to a message that fits a ring's size limit, but not beside a number?** A number takes 5 bytes, and rules 4, 5 and 12 leave no way to send such a message. So a ring skips it while numbering is on, and the publisher is told. If one is already waiting, `number on` gets `-message too large` and changes nothing, since sending it early would break rules 3 and 13.
+- **Should a replay leave out earlier messages that wouldn't fit now that numbering is on?** It's taken that it shouldn't. A replay goes by whether each message fitted when it came, so `number` changes no report, try or plan.
 
 ## Rules that must always hold
 1. No message is held past its subscription's limit.
@@ -15,11 +16,13 @@
 9. A plan meets my budget whenever my caps allow, never relaxes a subscription beyond its cap, and would miss its goal if any one subscription had a shorter choice.
 10. The wakeups that a try or a plan gives are the ones that the broker would really have made under those limits, on the replayed traffic.
 11. Asking for a report, a try or a plan changes nothing, and makes no ring's message late.
+12. While numbering stays on, each datagram of my ring's bursts has the next number, so a gap means that one was lost.
+13. Numbering never costs my ring a wakeup.
 
 ## Other rules
 - A message is due one margin before its deadline, since a timer never fires early and sending takes time. That's 10 ms, unless `--margin` says otherwise.
 - A burst doesn't begin earlier under load. So if more is due than can be sent in one margin, about 2,500 datagrams at the default, messages are late in spite of rule 1, and the report counts it.
-- Datagrams aren't paced, so a ring that reads slowly may lose some of a burst, and the broker can't tell.
+- Datagrams aren't paced, so a ring that reads slowly may lose some of a burst, and the broker can't tell. The ring can, if it has asked for numbers.
 - A replay has an hour or 5,000 messages at most, for all of a ring's topics together.
 - A whole replay's costliest is the subscription that forced the most wakeups, even if relaxing it saves nothing because another is due just after it.
 - The answer to a ring's own request isn't a burst. It goes out at once, fits the ring's size limit and carries no waiting messages.
@@ -32,7 +35,7 @@
 - After a change from `all` to `latest`, the next value replaces everything that's waiting on the topic.
 - A skipped message replaces nothing, so a `latest` subscriber still gets the last value that fit.
 - A new subscriber gets only what's published afterward.
-- `ring` with a known name moves that ring to the sender's address, with its subscriptions and waiting messages. Its size limit can't change until it's forgotten, and an address holds one ring.
+- `ring` with a known name moves that ring to the sender's address, with its subscriptions, waiting messages and numbering. Its size limit can't change until it's forgotten, and an address holds one ring.
 - A ring never expires, since a keepalive would cost battery.
 - Every request but `pub` is safe to repeat. A repeated `pub` is a second message.
 - A request may end with CR LF, but a CR at the end of a value is part of the value.
@@ -41,10 +44,11 @@
 - A message that comes during a burst waits for the next one, unless it replaces a value that's still to go, or something is due for that ring before the burst ends. Then it's part of the same burst.
 - A message takes up room in its backlog until it's sent, even once its burst has begun.
 - A report, a try or a plan describes the moment when its request was read. It's dropped if the address that asked has become a ring's by the time it's written.
-- A replay includes messages that were skipped for lack of room, but not those that were too large, or those of a subscription that has ended.
+- A replay includes messages that were skipped for lack of room, but not those that were too large when they came, or those of a subscription that has ended.
 - A replay takes timers to be exact and sending to take no time, and lets a message that comes just as a burst is due join it. So a report, a try or a plan can be off by a wakeup, or miss a `*`, for each message that comes as a real burst begins or while it's being sent.
 - A burst that the system refused to send still counts as a real burst.
 - A burst that's under way when the ring's subscriptions change isn't among the real bursts that are counted from then on.
 - If two messages are due at the same moment, a replay charges the wakeup to the one that came first. Subscriptions that cost the same are listed by name.
 - A plan never shortens a limit, even if its cap is shorter.
 - A plan's budget goes by the time from the replay's first message to its last, so quiet time before or after those earns no wakeups.
+- The number after `saves` has commas, and the savings in a report's table don't.
