@@ -37,6 +37,7 @@ pub table Refusal | reply: Str {
   size_differs    | "-size differs\n"
   too_many_rings  | "-too many rings\n"
   too_many_topics | "-too many topics\n"
+  too_large       | "-message too large\n"
   busy            | "-busy\n"
 }
 

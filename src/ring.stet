@@ -1,5 +1,6 @@
 // One ring's subscriptions and waiting messages, and the rule for when to wake it.
 import ./backlog { Backlog, Message }
+import ./numbering { Number }
 import ./packing { Line }
 import ./protocol { Refusal }
 import ./terms { Name, SizeLimit, Terms }
@@ -11,19 +12,26 @@ pub type Ring {
   pub readonly subscriptions: Map<Name, Terms>,
   pub readonly backlogs: Map<Name, Backlog>,
   pub readonly deadline: MonotonicTime?,
-  pub readonly is_awake: Bool,  // whether a burst is under way
+  pub readonly is_awake: Bool,               // whether a burst is under way
+  pub readonly next_number: Number? = none,  // its next datagram's, if numbering is on
 }
   claim @subscriptions.size <= max_subscriptions
 
-  // Whatever is waiting has a subscription, and a deadline within that subscription's limit.
+  // Whatever is waiting has a subscription, and a deadline within that subscription's limit. It
+  // fits a datagram, beside any number.
   claim every topic, backlog in @backlogs {
     @subscriptions.get(topic) is some(terms) and every message in backlog.messages.items() {
-      message.deadline <= message.since + terms.limit and message.line.size <= @size_limit
+      message.deadline <= message.since + terms.limit
+        and message.line.size <= room_for_messages(@size_limit, @next_number)
     }
   }
 
   claim is_earliest(@deadline, @backlogs)
   claim @is_awake == any _, backlog in @backlogs { backlog.leaving > 0 }
+
+fn room_for_messages(size_limit: SizeLimit, number: Number?) -> Int {
+  if number is none { size_limit } else { size_limit - numbering.line_size }
+}
 
 spec fn is_earliest(deadline: MonotonicTime?, backlogs: Map<Name, Backlog>) -> Bool {
   earliest = deadline else return backlogs.is_empty()
@@ -90,10 +98,25 @@ pub fn Ring.unsubscribe(edit self, topic: Name) {
   @is_awake = are_any_leaving(@backlogs)
 }
 
+// Fails if a waiting message leaves no room for a number, since it could then never be sent.
+pub fn Ring.set_numbering(edit self, is_on: Bool) fails Refusal {
+  if not is_on {
+    @next_number = none
+  } else if @next_number is none {
+    room = room_for_messages(@size_limit, numbering.first)
+    if @backlogs.any((_, backlog) => backlog.messages.any(message => message.line.size > room)) {
+      fail :too_large
+    }
+
+    @next_number = numbering.first
+  }
+}
+
 pub spec fn Ring.can_hold(self, topic: Name, line: Line) -> Bool {
   terms = @subscriptions.get(topic) else return false
-  backlog = @backlogs.get(topic) else return line.size <= @size_limit
-  line.size <= @size_limit and backlog.has_room(line, terms.keep)
+  fits = numbering.heading(@next_number).size + line.size <= @size_limit
+  backlog = @backlogs.get(topic) else return fits
+  fits and backlog.has_room(line, terms.keep)
 }
 
 // Says that the line is the topic's newest, and that its wait began now unless it replaced another.
@@ -134,7 +157,7 @@ pub fn Ring.offer(edit self, topic: Name, line: Line, now: MonotonicTime) -> Out
   }
 
   terms = @subscriptions.get(topic) else return :not_subscribed
-  if line.size > @size_limit { return :too_large }
+  if line.size > room_for_messages(@size_limit, @next_number) { return :too_large }
   if edit @backlogs.get(topic) is some(backlog) {
     if not backlog.has_room(line, terms.keep) { return :no_room }
     backlog.add(Message(line, now, terms.limit), terms.keep)
@@ -211,10 +234,12 @@ spec fn is_most_urgent_first(entries: [Entry], ring: Ring) -> Bool {
   }
 }
 
-// Says that the datagram is made of whole messages that were waiting, and no longer are.
+// Says that the datagram is made of any number that the ring was owed, and then whole messages that
+// were waiting, and no longer are.
 spec fn is_packed(datagram: Datagram, was: Ring, ring: Ring) -> Bool {
   has_given(datagram.entries, was, ring)
-    and datagram.bytes == datagram.entries.flat_map(entry => entry.message.line)
+    and datagram.bytes
+      == numbering.heading(was.next_number) + datagram.entries.flat_map(entry => entry.message.line)
     and 0 < datagram.bytes.size <= was.size_limit
     and datagram.entries.first()?.topic == datagram.topic
     and datagram.entries.first()?.message.deadline == datagram.deadline
@@ -324,7 +349,9 @@ pub fn Ring.take_datagram(edit self, horizon: MonotonicTime) -> Datagram? {
 
   begins_burst = not @is_awake
   if (try @deadline) <= horizon { @wake() }
-  @fill_datagram(begins_burst)
+  datagram = try @fill_datagram(begins_burst)
+  @next_number = @next_number.map(numbering.after)
+  datagram
 }
 
 // Takes the burst's most urgent messages, until the next doesn't fit.
@@ -342,7 +369,7 @@ fn Ring.fill_datagram(edit self, begins_burst: Bool) -> Datagram? {
 
   first = try @next_to_leave()
   var datagram = Datagram {
-    bytes: [],
+    bytes: numbering.heading(@next_number),
     topic: @backlogs.key_at(first),
     deadline: @backlogs.value_at(first).deadline,
     begins_burst,
@@ -352,7 +379,8 @@ fn Ring.fill_datagram(edit self, begins_burst: Bool) -> Datagram? {
   while @next_to_leave() is some(at) {
     decreases @size_limit - datagram.bytes.size  // A loop that never ended would stop every burst.
     invariant has_given(datagram.entries, old self, self)
-    invariant datagram.bytes == datagram.entries.flat_map(entry => entry.message.line)
+    invariant datagram.bytes
+      == numbering.heading(@next_number) + datagram.entries.flat_map(entry => entry.message.line)
     invariant datagram.bytes.size <= @size_limit
     invariant is_most_urgent_first(datagram.entries, self)
     invariant every topic: Name { @staying_on(topic) == (old self).staying_on(topic) }

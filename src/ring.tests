@@ -133,3 +133,62 @@ test "a ring with 32 subscriptions can change them, but can't add one" {
   expect ring.subscribe("extra", terms) fails :too_many_topics
   expect ring.subscribe("topic0", terms) succeeds
 }
+
+test "a number takes 5 bytes of each datagram, and the rest is filled to the last byte" {
+  var ring = ring_with([("a", 1s, :all)])
+  ring.set_numbering(true)
+  for value in ["1234", "12345", "12345", "12345"] { _ = ring.put("a", value, 0s) }
+
+  expect ring.burst_at(1s) == ["#001\na 1234\na 12345\n", "#002\na 12345\n", "#003\na 12345\n"]
+}
+
+test "a message that leaves no room for a number is too large while numbering is on" {
+  var ring = ring_with([("a", 1s, :latest)])
+  ring.set_numbering(true)
+  expect ring.put("a", "x".repeat(12), 0s) == :accepted
+  expect ring.put("a", "y".repeat(13), 0s) == :too_large
+  expect ring.burst_at(1s) == ["#001\na {"x".repeat(12)}\n"]
+
+  ring.set_numbering(false)
+  expect ring.put("a", "y".repeat(17), 1s) == :accepted
+}
+
+test "numbering can't begin while any waiting message leaves no room for a number" {
+  large = each(0..3)
+  var ring = ring_with([("call", 1s, :all), ("log", 1h, :all)])
+  _ = ring.put("call", "mum", 0s)
+  values = List.filled_by(3, n => "x".repeat(if n == large { 11 } else { 10 }))
+  for value in values { _ = ring.put("log", value, 0s) }
+
+  expect ring.set_numbering(true) fails :too_large
+  expect ring.set_numbering(false) succeeds
+  expect ring.burst_at(1s) == ["call mum\n"] + values.map(value => "log {value}\n")
+
+  _ = ring.put("log", "x".repeat(10), 1s)
+  ring.set_numbering(true)
+  expect ring.burst_at(2h) == ["#001\nlog {"x".repeat(10)}\n"]
+}
+
+test "a change of numbering applies from the next datagram, even within a burst" {
+  var ring = ring_with([("a", 1s, :all)])
+  for n in 0..5 { _ = ring.put("a", "datagram {n}", 0s) }
+
+  expect ring.datagram_at(1s) == "a datagram 0\n"
+  for (is_on, datagram) in [
+    (true, "#001\na datagram 1\n"),
+    (true, "#002\na datagram 2\n"),
+    (false, "a datagram 3\n"),
+    (true, "#001\na datagram 4\n"),
+  ] {
+    ring.set_numbering(is_on)
+    expect ring.is_awake and ring.datagram_at(1s) == datagram
+  }
+}
+
+test "looking for a datagram when nothing is due uses no number" {
+  var ring = ring_with([("a", 1s, :all)])
+  ring.set_numbering(true)
+  expect ring.datagram_at(0s) is none
+  _ = ring.put("a", "1", 0s)
+  expect ring.datagram_at(0s) is none and ring.datagram_at(1s) == "#001\na 1\n"
+}
