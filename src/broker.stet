@@ -200,6 +200,11 @@ pub fn Broker.unsubscribe(edit self, address: Address, topic: Name) fails Refusa
   client.history.forget(topic)
 }
 
+pub fn Broker.set_numbering(edit self, address: Address, is_on: Bool) fails Refusal {
+  name = @name_at(address) else fail :not_a_ring
+  @clients[name].ring.set_numbering(is_on)
+}
+
 // How many of the rings that subscribe to a topic will get a message, and how many won't.
 pub data Receipt { accepted: Size = 0, skipped: Size = 0 }
 

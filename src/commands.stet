@@ -107,6 +107,9 @@ spec fn is_carried_out<Address: Key + Plain>(
     :unsubscribe(topic) => every _, client in broker.clients {
       client.address != sender or not client.ring.subscriptions.has(topic)
     }
+    :number(is_on) => every _, client in broker.clients {
+      client.address != sender or (client.ring.next_number is not none) == is_on
+    }
     :publish(_, _) | :ask(_, _) => true
   }
 }
@@ -234,6 +237,10 @@ fn run<Address: Key + Plain>(
     :unsubscribe(topic) => {
       broker.unsubscribe(sender, topic)
       reply("+unsub\n")
+    }
+    :number(is_on) => {
+      broker.set_numbering(sender, is_on)
+      reply("+number\n")
     }
     :publish(topic, line) => {
       receipt = broker.publish(topic, line, now)

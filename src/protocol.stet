@@ -23,6 +23,7 @@ pub type Request =
   | forget(ring: Name)
   | subscribe(topic: Name, terms: Terms)
   | unsubscribe(topic: Name)
+  | number(is_on: Bool)
   | publish(topic: Name, line: Line)
   | ask(ring: Name, question: Question)
 
@@ -51,6 +52,7 @@ pub fn parse(datagram: [u8]) -> Request? fails Refusal {
     "forget" => parse_name(operands).map(ring => Request.forget(ring))
     "sub" => parse_subscribe(operands)
     "unsub" => parse_name(operands).map(topic => Request.unsubscribe(topic))
+    "number" => parse_number(operands)
     "pub" => parse_publish(operands)
     "report" => parse_name(operands).map(ring => Request.ask(ring, :report))
     "try" => parse_try(operands)
@@ -81,6 +83,14 @@ fn parse_subscribe(operands: [u8]) -> Request? {
   [topic, ms, keep] = operands.split(' ').list()[..] else return none
   limit = try parse_limit(ms)
   :subscribe(try parse_name(topic), Terms { limit, keep: try Keep.from_name(try keep.utf8()) })
+}
+
+fn parse_number(operands: [u8]) -> Request? {
+  match try operands.utf8() {
+    "on" => :number(true)
+    "off" => :number(false)
+    else => none
+  }
 }
 
 // A ring gets the topic and the value just as they were published.

@@ -3,6 +3,12 @@ test "a request may end with a newline" {
   expect parse("sub a 0 all\r\n") == :subscribe("a", Terms { limit: 0s, keep: :all })
 }
 
+test "numbering is on or off" {
+  ending = each("", "\n", "\r\n")
+  expect parse("number on{ending}") == :number(true)
+  expect parse("number off{ending}") == :number(false)
+}
+
 test "a name and a size may be as large as their limits" {
   name = "a".repeat(32)
   expect parse("ring {name} 1472") == :register(name, 1472)
@@ -80,6 +86,9 @@ test "a command with bad operands is refused" {
     "sub a 9223372036854775807 all",
     "sub a 5 newest",
     "unsub",
+    "number on ",
+    "number ON",
+    "number on off",
     "pub",
     "pub +a 1",
     "pub a 1\nb 2",
