@@ -90,6 +90,7 @@ type Padding = Int where 0 <= it <= 20
 type Step =
   | subscribe(Wearer, Topic, Ms, Keep)
   | unsubscribe(Wearer, Topic)
+  | number(Wearer, is_on: Bool)
   | publish(Topic, Padding)
   | wait(Ms)
   | register_again(Wearer)
@@ -110,7 +111,13 @@ fn terms_of(limit: Duration, keep: Keep) -> Terms {
 }
 
 // Drives a broker as the server does, by sleeping for as long as it says.
-type Rig { broker: Broker<Wearer>, start: MonotonicTime, ms: Int = 0, wakeups: List<Wakeup> = [] }
+type Rig {
+  broker: Broker<Wearer>,
+  start: MonotonicTime,
+  ms: Int = 0,
+  wakeups: List<Wakeup> = [],
+  headings: List<(Wearer, Text)> = [],  // what came before each datagram's messages
+}
 
 fn Rig.new() -> Rig {
   var rig = Rig { broker: Broker.new<Wearer>(2ms), start: Clock.monotonic() }
@@ -136,7 +143,15 @@ fn Rig.send_bursts(edit self) {
   for wearer, burst in datagrams.group_by(each => each.address) {
     expect burst.all(each => each.datagram.bytes.size <= size_limits[Int(wearer)])
     expect burst[0].datagram.begins_burst and not burst[1..].any(each => each.datagram.begins_burst)
-    text = burst.flat_map(each => each.datagram.bytes).utf8_lossy()
+    var text = ""
+    for each in burst {
+      bytes = each.datagram.bytes
+      start = if bytes.starts_with("#") { bytes.find_or_end('\n') + 1 } else { 0 }
+      expect start < bytes.size
+      @headings.push((wearer, bytes[..start].utf8_lossy()))
+      text += bytes[start..].utf8_lossy()
+    }
+
     @wakeups.push(Wakeup { ms: @ms, wearer, lines: by_topic(text.lines().map(line => Text(line))) })
   }
 }
@@ -157,6 +172,7 @@ data Held { wearer: Wearer, topic: Topic, text: Text, arrived: Int, deadline: In
 
 type Model {
   subscriptions: Map<(Wearer, Topic), (Int, Keep)> = Map(),
+  numbered: Map<Wearer, Int> = Map(),  // the datagrams that each has had since numbering began
   held: List<Held> = [],
   ms: Int = 0,
   wakeups: List<Wakeup> = [],
@@ -175,10 +191,32 @@ fn Model.drop(edit self, wearer: Wearer, topic: Topic) {
   @held.retain(each => each.wearer != wearer or each.topic != topic)
 }
 
+// Returns false if it's refused.
+fn Model.number(edit self, wearer: Wearer, is_on: Bool) -> Bool {
+  if not is_on {
+    @numbered.swap_remove(wearer)
+    return true
+  }
+
+  for each in @held.filter(each => each.wearer == wearer) {
+    if "#001\n{each.text}\n".size > size_limits[Int(wearer)] { return false }
+  }
+
+  if not @numbered.has(wearer) { @numbered[wearer] = 0 }
+  true
+}
+
+fn Model.take_heading(edit self, wearer: Wearer) -> Text {
+  edit count = @numbered.get(wearer) else return ""
+  count += 1
+  "#{count / 100 % 10}{count / 10 % 10}{count % 10}\n"
+}
+
 fn Model.publish(edit self, topic: Topic, text: Str) {
   for wearer in Wearer.all {
     (limit, keep) = @subscriptions.get((wearer, topic)) else continue
-    if text.size + 1 > size_limits[Int(wearer)] { continue }
+    alone = if @numbered.has(wearer) { "#001\n{text}\n" } else { "{text}\n" }
+    if alone.size > size_limits[Int(wearer)] { continue }
 
     var message = Held { wearer, topic, text, arrived: @ms, deadline: @ms + limit }
     if keep == :latest {
@@ -208,7 +246,8 @@ fn Model.wait(edit self, ms: Int) {
   }
 }
 
-test "the broker sends what a plain model does, at the same times" (steps: List<Step>) {
+// Returns the broker's wakeups.
+fn run_beside_model(steps: [Step]) -> List<Wakeup> {
   // Ann begins with every topic, so that few runs are silent.
   opening = Topic.all.map(topic => Step.subscribe(:ann, topic, 9, :latest))
   var rig = Rig(), model = Model {}
@@ -223,6 +262,11 @@ test "the broker sends what a plain model does, at the same times" (steps: List<
         model.subscriptions.swap_remove((wearer, topic))
         model.drop(wearer, topic)
       }
+      :number(wearer, is_on) => if model.number(wearer, is_on) {
+        rig.broker.set_numbering(wearer, is_on)
+      } else {
+        expect rig.broker.set_numbering(wearer, is_on) fails :too_large
+      }
       :publish(topic, padding) => {
         text = "{topic.name} {n}{".".repeat(padding)}"
         rig.publish(topic, text)
@@ -234,16 +278,44 @@ test "the broker sends what a plain model does, at the same times" (steps: List<
         rig.register(wearer)
         model.subscriptions.retain((key, _) => key.0 != wearer)
         model.held.retain(each => each.wearer != wearer)
+        model.numbered.swap_remove(wearer)
       }
       :wait(ms) => {
         rig.wait(ms)
         model.wait(ms)
+        for (wearer, heading) in replace(edit rig.headings, []) {
+          expect heading == model.take_heading(wearer)
+        }
       }
     }
   }
 
   expect rig.wakeups.sorted_by(wakeup => (wakeup.ms, Int(wakeup.wearer))) == model.wakeups
   expect rig.broker.waiting_count() == 0
+  rig.wakeups
+}
+
+test "the broker sends what a plain model does, at the same times" (steps: List<Step>) {
+  _ = run_beside_model(steps)
+}
+
+test "numbering never costs a wakeup, and changes no burst unless a message is too large for it" (
+  steps: List<Step>,
+) {
+  numbered = run_beside_model([Step.number(:ann, true)] + steps)
+
+  // A message's text has its step's position, so a step that does nothing stands in for each.
+  plain = run_beside_model(
+    [Step.wait(0)] + steps.map(step => if step is :number(_, _) { Step.wait(0) } else { step })
+  )
+
+  for wearer in Wearer.all {
+    expect numbered.count(each => each.wearer == wearer)
+      <= plain.count(each => each.wearer == wearer)
+  }
+
+  // Each of Bo's messages leaves room for a number.
+  expect numbered.filter(each => each.wearer == :bo) == plain.filter(each => each.wearer == :bo)
 }
 
 // These are in quarters of a second, so that the limits which a report tries make a difference.
