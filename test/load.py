@@ -89,6 +89,37 @@ def a_full_backlog_arrives_whole(publisher):
         expect(publisher, "forget full", "+forget")
 
 
+def numbers_show_what_a_slow_ring_lost_of_the_longest_burst(publisher):
+    with connect() as ring:
+        ring.setsockopt(socket.SOL_SOCKET, socket.SO_RCVBUF, 65536)
+        expect(ring, "ring slow 20", "+ring")
+        for topic in TOPICS[1:]:
+            expect(ring, f"sub {topic} {DAY_MS} all", "+sub")
+        messages = [f"{topic} {n}".ljust(14, ".") for topic in TOPICS[1:] for n in range(1000)]
+        for message in messages:
+            expect(publisher, f"pub {message}", "+pub 1 0")
+
+        expect(ring, f"sub call {DAY_MS} latest", "+sub")
+        expect(publisher, "pub call 0123456789", "+pub 1 0")
+        expect(ring, "number on", "-message too large")
+        expect(publisher, "pub call 1", "+pub 1 0")
+        expect(ring, "number on", "+number")
+        expect(ring, "sub call 0 latest", "+sub")
+
+        # A datagram is sent before each request is read, so the burst is over after these.
+        for _ in messages:
+            expect(publisher, "pub other", "+pub 0 0")
+        sent = [f"#{n % 1000:03}\n{line}\n" for n, line in enumerate(["call 1"] + messages, 1)]
+        received = []
+        while select.select([ring], [], [], 0)[0]:
+            received.append(ring.recv(65536).decode())
+        assert 0 < len(received) < len(sent) and received == sent[: len(received)], received
+
+        expect(publisher, "pub call 2", "+pub 1 0")
+        assert ring.recv(65536) == b"#002\ncall 2\n"  # the 31,002nd
+        expect(publisher, "forget slow", "+forget")
+
+
 def send_during_the_longest_burst(publisher, broker, ring, request):
     expect(ring, "ring long 20", "+ring")
     expect(ring, "sub call 0 all", "+sub")
@@ -210,6 +241,7 @@ with subprocess.Popen(command, stdout=subprocess.PIPE) as broker, connect() as p
         assert broker.stdout.readline().startswith(b"listening on ")
         every_ring_gets_one_burst_on_time(publisher)
         a_full_backlog_arrives_whole(publisher)
+        numbers_show_what_a_slow_ring_lost_of_the_longest_burst(publisher)
         a_call_overtakes_the_longest_burst(publisher, broker)
         a_request_is_read_whole_during_a_burst(publisher, broker)
         a_report_arrives_once_during_a_burst(publisher, broker)
