@@ -118,7 +118,8 @@ pub fn Broker.register(edit self, address: Address, name: Name, size_limit: Size
 
   claim if fails { identical(self, old self) } else { differ_only_in(name, self, old self) }
 
-  // A known ring keeps everything but its address, and a new one has nothing waiting.
+  // A known ring keeps everything but its address, and a new one has nothing waiting and no
+  // numbers.
   claim if succeeds {
     @clients.get(name) is some(after)
       and after.address == address
@@ -128,6 +129,7 @@ pub fn Broker.register(edit self, address: Address, name: Name, size_limit: Size
       } else {
         after.ring.subscriptions.is_empty()
           and after.ring.backlogs.is_empty()
+          and after.ring.next_number is none
           and after.causes.bursts.is_empty()
       }
   }
@@ -201,6 +203,20 @@ pub fn Broker.unsubscribe(edit self, address: Address, topic: Name) fails Refusa
 }
 
 pub fn Broker.set_numbering(edit self, address: Address, is_on: Bool) fails Refusal {
+  claim succeeds == any _, client in old @clients {
+    client.address == address and (not is_on or client.ring.has_room_for_numbers())
+  }
+
+  claim if fails { identical(self, old self) }
+  claim every name, before in old @clients {
+    if succeeds and before.address == address {
+      differ_only_in(name, self, old self)
+        and @clients.get(name) is some(after)
+        and identical(after, Client { ..before, ring: after.ring })
+        and ring.has_set_numbering(is_on, before.ring, after.ring)
+    }
+  }
+
   name = @name_at(address) else fail :not_a_ring
   @clients[name].ring.set_numbering(is_on)
 }

@@ -148,6 +148,26 @@ spec fn keeps_counts<Address: Key + Plain>(was: Broker<Address>, broker: Broker<
   }
 }
 
+// Says that a ring begins without numbers, and that no request but its own `number` touches its
+// count. That one leaves the same messages due at the same times.
+spec fn keeps_numbers<Address: Key + Plain>(
+  request: Request,
+  sender: Address,
+  was: Broker<Address>,
+  broker: Broker<Address>,
+) -> Bool {
+  every name, after in broker.clients {
+    if was.clients.get(name) is some(before) {
+      after.ring.next_number == before.ring.next_number
+        or (request is :number(is_on)
+          and before.address == sender
+          and ring.has_set_numbering(is_on, before.ring, after.ring))
+    } else {
+      after.ring.next_number is none
+    }
+  }
+}
+
 // Says that an answer goes by the question that was asked, and by that ring as it is now.
 spec fn reports_truly<Address: Key + Plain>(
   request: Request,
@@ -179,6 +199,7 @@ pub fn answer<Address: Key + Plain>(
       and offers_to_all(request, now, old broker, broker)
       and changes_no_other_terms(request, sender, old broker, broker)
       and keeps_counts(old broker, broker)
+      and keeps_numbers(request, sender, old broker, broker)
       and reports_truly(request, now, broker, result)
       and (request is not :ask(_, _) or identical(broker, old broker))
       and if is_refusal(result) {
@@ -214,6 +235,7 @@ fn run<Address: Key + Plain>(
   claim offers_to_all(request, now, old broker, broker)
   claim changes_no_other_terms(request, sender, old broker, broker)
   claim keeps_counts(old broker, broker)
+  claim keeps_numbers(request, sender, old broker, broker)
   claim if succeeds { reports_truly(request, now, broker, result) }
   claim if succeeds {
     is_carried_out(request, sender, broker) and not is_refusal(result)

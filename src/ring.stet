@@ -51,7 +51,7 @@ fn are_any_leaving(backlogs: Map<Name, Backlog>) -> Bool {
 
 // Says that the two rings have the same messages waiting, and deadlines, on every other topic.
 pub spec fn differ_only_on(topic: Name, a: Ring, b: Ring) -> Bool {
-  a.size_limit == b.size_limit and every other: Name {
+  a.size_limit == b.size_limit and a.next_number == b.next_number and every other: Name {
     other == topic
       or (identical(a.backlogs.get(other), b.backlogs.get(other))
         and a.subscriptions.get(other) == b.subscriptions.get(other))
@@ -98,8 +98,27 @@ pub fn Ring.unsubscribe(edit self, topic: Name) {
   @is_awake = are_any_leaving(@backlogs)
 }
 
+pub spec fn Ring.has_room_for_numbers(self) -> Bool {
+  every _, backlog in @backlogs {
+    every message in backlog.messages.items() { "#001\n".size + message.line.size <= @size_limit }
+  }
+}
+
+// Says that only the numbering has changed, so the same messages are due at the same times.
+pub spec fn has_set_numbering(is_on: Bool, was: Ring, ring: Ring) -> Bool {
+  numbering.is_set(is_on, was.next_number, ring.next_number)
+    and ring.size_limit == was.size_limit
+    and identical(ring.subscriptions, was.subscriptions)
+    and identical(ring.backlogs, was.backlogs)
+    and ring.deadline == was.deadline
+    and ring.is_awake == was.is_awake
+}
+
 // Fails if a waiting message leaves no room for a number, since it could then never be sent.
 pub fn Ring.set_numbering(edit self, is_on: Bool) fails Refusal {
+  claim succeeds == (not is_on or (old self).has_room_for_numbers())
+  claim if fails { identical(self, old self) } else { has_set_numbering(is_on, old self, self) }
+
   if not is_on {
     @next_number = none
   } else if @next_number is none {
@@ -251,6 +270,7 @@ spec fn is_packed(datagram: Datagram, was: Ring, ring: Ring) -> Bool {
 // fewer are staying behind.
 pub spec fn has_sent(datagram: Datagram, horizon: MonotonicTime, was: Ring, ring: Ring) -> Bool {
   is_packed(datagram, was, ring)
+    and numbering.has_advanced(was.next_number, ring.next_number)
     and datagram.begins_burst == not was.is_awake
     and every topic: Name {
       ring.staying_on(topic) == if was.is_due_by(horizon) { 0 } else { was.staying_on(topic) }
@@ -260,7 +280,7 @@ pub spec fn has_sent(datagram: Datagram, horizon: MonotonicTime, was: Ring, ring
 // Has everything that's waiting join the burst.
 fn Ring.wake(edit self) {
   claim @size_limit == old @size_limit and identical(@subscriptions, old @subscriptions)
-  claim @deadline == old @deadline
+  claim @deadline == old @deadline and @next_number == old @next_number
   claim every topic: Name {
     @waiting_on(topic) == (old self).waiting_on(topic) and @staying_on(topic) == 0
   }
@@ -310,6 +330,7 @@ fn Ring.next_to_leave(self) -> Size? {
 fn Ring.drop_first(edit self, position: Size) {
   proved require position < @backlogs.size and @backlogs.value_at(position).leaving > 0
   claim @size_limit == old @size_limit and identical(@subscriptions, old @subscriptions)
+  claim @next_number == old @next_number
   claim every topic: Name {
     before = (old self).waiting_on(topic)
     @staying_on(topic) == (old self).staying_on(topic)
@@ -357,6 +378,7 @@ pub fn Ring.take_datagram(edit self, horizon: MonotonicTime) -> Datagram? {
 // Takes the burst's most urgent messages, until the next doesn't fit.
 fn Ring.fill_datagram(edit self, begins_burst: Bool) -> Datagram? {
   claim if result is none { not @is_awake and identical(self, old self) } else { old @is_awake }
+  claim @next_number == old @next_number
   claim every topic: Name { @staying_on(topic) == (old self).staying_on(topic) }
   claim if result is some(datagram) {
     is_packed(datagram, old self, self)
