@@ -53,15 +53,47 @@ Each request is one datagram with one line, whose newline is optional.
 | `sub TOPIC MS all` | Subscribes the sender's ring, or changes its terms. A message may wait MS milliseconds, from 0 to a day | `+sub` |
 | `sub TOPIC MS latest` | The same, but a new value replaces what's waiting | `+sub` |
 | `unsub TOPIC` | Ends a subscription, and drops what's waiting on it | `+unsub` |
+| `number on`, `number off` | Says whether the datagrams of the sender's bursts begin with a number | `+number` |
 | `pub TOPIC VALUE` | Publishes a value, which is any bytes but a newline, and may be left out | `+pub ACCEPTED SKIPPED` |
 | `report NAME` | Reports on a ring, to any address that isn't a ring's | `+report NAME N`, and N more lines |
 | `try NAME TOPIC MS [TOPIC MS ...]` | Replays the ring's traffic with all those limits together | `+try NAME N`, and N more lines |
 | `plan NAME RATE [TOPIC MS ...]` | Plans its limits for RATE wakeups an hour, from 0 to 3600000. Each pair is a cap | `+plan NAME N`, and N more lines |
 | `forget NAME` | Removes a ring | `+forget` |
 
-A name or topic has 1 to 32 letters, digits and `_ . / -`, and doesn't begin with `-`. A refusal begins with `-`, as in `-not a ring`. A burst's datagrams hold whole `TOPIC VALUE` lines, with the most urgent message first. Nothing is acknowledged or sent again, since that would cost wakeups.
+A name or topic has 1 to 32 letters, digits and `_ . / -`, and doesn't begin with `-`. A refusal begins with `-`, as in `-not a ring`. A burst's datagrams hold whole `TOPIC VALUE` lines, with the most urgent message first. Nothing is acknowledged or sent again, since that would cost wakeups, but a ring can ask for numbers that show a loss.
 
-`+pub` counts the subscribed rings that accepted the message and those that skipped it. A ring skips a line that's longer than its size limit, or one that would take a subscription's backlog past 1,000 messages or 64 KiB. The broker takes 256 rings, with 32 subscriptions each, and uses about 1.1 GB if all their backlogs are full.
+`+pub` counts the subscribed rings that accepted the message and those that skipped it. A ring skips a line that's longer than its size limit (less 5 bytes while numbering is on), or one that would take a subscription's backlog past 1,000 messages or 64 KiB. The broker takes 256 rings, with 32 subscriptions each, and uses about 1.1 GB if all their backlogs are full.
+
+## Numbered datagrams
+
+After `number on`, each datagram of a ring's bursts begins with a line of `#` and three digits. With a fresh broker and the two sockets above:
+
+```bash
+echo 'ring cy 20' >&3
+echo 'sub log 100 all' >&3
+echo 'number on' >&3
+for n in 1 2 3; do echo "pub log $n" >&4; done
+timeout 0.5 cat <&3
+```
+
+The ring is woken once, and its burst takes two datagrams:
+
+```
++ring
++sub
++number
+#001
+log 1
+log 2
+#002
+log 3
+```
+
+Each ring has its own count, which begins at `#001`, goes on from one burst to the next, and follows `#999` with `#000`. So a gap means that a datagram was lost, whether on the way or because the system refused to send it. **A loss shows only when a later datagram arrives, and 1,000 lost in a row don't show.**
+
+Numbering is off for a new ring, and a change applies from its next datagram. Repeating `number on` changes nothing, but turning it off and on begins again at `#001`. A ring that moves keeps its setting and its count, and one that's forgotten loses both. Replies have no number, and a report's counts go on.
+
+A number takes 5 bytes of the size limit, so a burst may need more datagrams. A message that leaves no room for a number is skipped while numbering is on. If one is already waiting, `number on` gets `-message too large`, and the ring can ask again after its next burst. Before that come `-bad request` and `-not a ring`.
 
 ## The report
 
@@ -148,11 +180,12 @@ A full send buffer can hold up every ring. They all share one socket, and a send
 
 The numbers are those of the rules in NOTES.md.
 
-- **Limits.** Every read, even during a burst, has room for the largest datagram. A request that's refused changes nothing. Otherwise a `ring`, `sub`, `unsub` or `forget` is carried out as it was asked, and no request changes any other address, size limit or subscription.
+- **Limits.** Every read, even during a burst, has room for the largest datagram. A request that's refused changes nothing. Otherwise a `ring`, `sub`, `unsub`, `number` or `forget` is carried out as it was asked, and no request changes any other address, size limit or subscription.
 - **Deadlines (1, 2).** Each message's deadline is within its subscription's limit, counted from the clock's time when it was read. No request puts it back, and a new value takes over that of the oldest one it replaces. While anything is due, the next datagram begins with the most urgent message of any ring. The loop sends what's due before it reads each request, and then one more datagram at most. It doesn't ask to sleep during a burst or for longer than the scheduler allows, and never stops to replay a history.
 - **Bursts (3).** A burst begins only when its ring has something due by the clock. It takes in all of that ring's waiting messages, and takes in later ones only when something is due or they replace a value. Within a datagram and from one to the next, no message goes ahead of a more urgent one that's the oldest of its topic and is part of the burst. There's a datagram to send exactly when something is due or a burst is under way, and taking it touches no other ring.
-- **Datagrams (4).** Every datagram of a burst fits the ring's size limit and holds only whole messages, and the burst's next message wouldn't have fitted in it. Every reply but a report, a try or a plan fits the smallest size limit, and those are never sent to a ring.
+- **Datagrams (4).** Every datagram of a burst fits the ring's size limit and holds only whole messages, after any number, and the burst's next message wouldn't have fitted in it. Every reply but a report, a try or a plan fits the smallest size limit, and those are never sent to a ring.
 - **Delivery (5).** Every subscribed ring that has room for a message accepts it. No request removes a waiting message, but for `forget` of its ring, its ring's `unsub` of its topic, or a newer value under `latest`. Only a publication adds one, once and at the end of its topic. A request that can't be parsed changes nothing, and a ring that moves keeps everything. A datagram holds exactly the messages that were taken for it, which are the oldest of their topics, and it's handed to the system once, for that ring's address.
+- **Numbers (12, part of 13).** While numbering is on, each datagram of a burst begins with its ring's next number, as `#` and three digits, and uses up just that one. While it's off, there's no such line. A new ring has it off, and no request but that ring's own `number` changes its setting or its count. `number on` begins at 1 unless it's on already, and every waiting message then fits beside a number. The request leaves the same messages due at the same times, and a numbered burst begins by the same rule as any other.
 - **Asking (part of 11).** A report, a try or a plan changes nothing in the broker. What's set aside to answer it is the question as it was asked, with the margin and that ring's subscriptions and last hour of history as they were then.
 - **Sending a report.** Each written report, try or plan that the loop collects is handed to the system whole and once, even during a burst, unless its address has become a ring's.
 - **The replay (part of 6 and 10).** It's always given messages in order of arrival. Its wakeups serve each of them by the time that it's due, and no schedule does that with fewer. Longer limits never give it more wakeups.
@@ -167,6 +200,7 @@ The proofs about requests begin once a request has been parsed, and those about 
 - **Being on time.** No proof says how long a sleep, a request or a send takes, and that depends on the machine. The loop is tested on a simulated network, with stalls, sleeps that overrun, slow reports and a slow link, and on real sockets with 256 rings. That no publication takes much memory at once is tested too.
 - **Rule 6 itself.** A report's counts, savings and `*` are compared with real runs of the broker under those limits, including limits within the margin. So are the savings of a replay that's cut short.
 - **Rule 10 itself.** The wakeups and `*` of a try, and of a plan's `sub` lines, are compared with real runs in the same way.
+- **Rule 13 itself.** Runs with and without numbering are compared, with sending taken to be instant. Numbering gives no more wakeups, and the very same bursts if no message is too large for it. That a reply has no number is tested too.
 - That a plan is the very one that its two steps define, which is compared with a plain model that tries every choice. The wording of a try or a plan, including its `sub` lines and `out of reach`, and the order of refusals.
 - Which messages a history is given and told to forget, the `bursts` line, and a report's wording, including its `cut short:` and `costliest:` lines.
 - That a replay runs on another thread, and that each report, try or plan comes back from there to the loop, in order and with the address that asked.
