@@ -180,24 +180,27 @@ A full send buffer can hold up every ring. They all share one socket, and a send
 
 The numbers are those of the rules in NOTES.md.
 
-- **Limits.** Every read, even during a burst, has room for the largest datagram. A request that's refused changes nothing. Otherwise a `ring`, `sub`, `unsub`, `number` or `forget` is carried out as it was asked, and no request changes any other address, size limit or subscription.
-- **Deadlines (1, 2).** Each message's deadline is within its subscription's limit, counted from the clock's time when it was read. No request puts it back, and a new value takes over that of the oldest one it replaces. While anything is due, the next datagram begins with the most urgent message of any ring. The loop sends what's due before it reads each request, and then one more datagram at most. It doesn't ask to sleep during a burst or for longer than the scheduler allows, and never stops to replay a history.
-- **Bursts (3).** A burst begins only when its ring has something due by the clock. It takes in all of that ring's waiting messages, and takes in later ones only when something is due or they replace a value. Within a datagram and from one to the next, no message goes ahead of a more urgent one that's the oldest of its topic and is part of the burst. There's a datagram to send exactly when something is due or a burst is under way, and taking it touches no other ring.
-- **Datagrams (4).** Every datagram of a burst fits the ring's size limit and holds only whole messages, after any number, and the burst's next message wouldn't have fitted in it. Every reply but a report, a try or a plan fits the smallest size limit, and those are never sent to a ring.
-- **Delivery (5).** Every subscribed ring that has room for a message accepts it. No request removes a waiting message, but for `forget` of its ring, its ring's `unsub` of its topic, or a newer value under `latest`. Only a publication adds one, once and at the end of its topic. A request that can't be parsed changes nothing, and a ring that moves keeps everything. A datagram holds exactly the messages that were taken for it, which are the oldest of their topics, and it's handed to the system once, for that ring's address.
-- **Numbers (12, part of 13).** While numbering is on, each datagram of a burst begins with its ring's next number, as `#` and three digits, and uses up just that one. While it's off, there's no such line. A new ring has it off, and no request but that ring's own `number` changes its setting or its count. `number on` begins at 1 unless it's on already, and every waiting message then fits beside a number. The request leaves the same messages due at the same times, and a numbered burst begins by the same rule as any other.
-- **Asking (part of 11).** A report, a try or a plan changes nothing in the broker. What's set aside to answer it is the question as it was asked, with the margin and that ring's subscriptions and last hour of history as they were then.
-- **Sending a report.** Each written report, try or plan that the loop collects is handed to the system whole and once, even during a burst, unless its address has become a ring's.
-- **The replay (part of 6 and 10).** It's always given messages in order of arrival. Its wakeups serve each of them by the time that it's due, and no schedule does that with fewer. Longer limits never give it more wakeups.
+- **Requests.** Every read, even during a burst, has room for the largest datagram. A request that's refused or can't be parsed changes nothing. Otherwise a `ring`, `sub`, `unsub`, `number` or `forget` is carried out as it was asked, and no request changes any other address, size limit or subscription.
+- **Deadlines (part of 1, and 2).** Each message's deadline is within its subscription's limit, counted from when the broker read it. No request makes a deadline later, and a new value takes over that of the oldest one it replaces.
+- **What's due goes first (part of 1).** While anything is due, the next datagram begins with the most urgent message of any ring. Before it reads each request, the broker sends all that's due, and one more datagram at most. It doesn't ask to sleep during a burst, or past the time when a message is due.
+- **Bursts (3).** A burst begins only when its ring has something due, and takes in all of that ring's waiting messages. Later ones join it only when something is due or they replace a value. Its messages go most urgent first. There's a datagram to send exactly when something is due or a burst is under way, and sending it changes no other ring.
+- **Datagrams (4).** Every datagram of a burst fits the ring's size limit, and holds only whole messages after any number. The burst's next message wouldn't have fitted in it. A report, a try or a plan is never sent to a ring, and every other reply fits the smallest size limit.
+- **Delivery (5).** Every subscribed ring accepts a message that fits its datagrams and its backlog. No request removes a waiting message, but for `forget` of its ring, its ring's `unsub` of its topic, or a newer value under `latest`. Only a publication adds one, once and at the end of its topic. A ring that moves keeps everything. A message stops waiting when it's put in a datagram, oldest of its topic first, and each datagram is handed to the system once, for that ring's address.
+- **Numbers (12, part of 13).** While numbering is on, each datagram of a burst begins with its ring's next number, as `#` and three digits, and uses up just that one. While it's off, as it is for a new ring, there's no such line. Only a ring's own `number` request changes its setting or restarts its count. `number on` begins at 1 unless it's on already, and is carried out only if every waiting message fits beside a number. The request leaves the same messages due at the same times, and a numbered burst begins by the same rule as any other. A message that's skipped never gets a number, so it leaves no gap.
+- **Asking (part of 11).** A report, a try or a plan changes nothing in the broker. The broker sets aside a true copy of the question, and of that ring's subscriptions and last hour of history, and leaves the replay to another task. Making the copy does take time from sending and reading.
+- **Sending a report.** Each written report, try or plan that comes back from that task is handed to the system whole and once, even during a burst, unless its address has become a ring's.
+- **The replay (part of 6 and 10).** Given when each message came and when it's due, the replay's wakeups serve every message in time, and no schedule does that with fewer. Longer limits never give it more wakeups. That it's given the right messages and times is only tested.
 - **A plan (9).** Each planned limit is the present one, or a longer multiple of 100 ms within its cap. The plan meets its budget if any such limits do, and otherwise none have fewer wakeups. It would miss its goal if any one subscription had a shorter choice. All of that goes by the replay's count of wakeups and of seconds.
-- **A replay that's cut short (7, 8).** A history keeps track of the messages that it pushes out, and a replay is taken to be cut short exactly when one of those is from the last hour. The costliest then has begun a burst, no other subscription has begun more, and it's the first by name in a tie. Each burst is counted once, for the topic of its first message. A request clears a ring's counts if it changes that ring's subscriptions, and otherwise leaves them alone.
+- **A replay that's cut short (7, 8).** A replay is taken to be cut short exactly when a message of the last hour was pushed out for lack of room, and its subscription hasn't ended since. The costliest then has begun a burst, no other subscription has begun more, and it's the first by name in a tie. Each burst is counted once, for the topic of its first message. A request clears a ring's counts if it changes that ring's subscriptions, and otherwise leaves them alone.
 - The broker's own code can't overflow a number or index out of range, apart from counters of 128 bits.
 
-The proofs about requests begin once a request has been parsed, and those about sending end where a datagram is handed to the system, which may refuse or lose it. They assume that Stet's library does what it says. They judge what's due, and the order of topics, by each topic's oldest message, which is its most urgent as long as the clock doesn't go backward.
+**None of this proves that a message leaves on time.** The proofs are about deadlines and order, and not about how long anything takes. Nor does a deadline allow for the time that a message spends behind other requests before it's read. REVIEWS.md has a case of each.
+
+The proofs about requests begin once a request has been parsed, and those about sending end where a datagram is handed to the system, which may refuse or lose it. They assume that Stet's library does what it says. They judge a topic's urgency by its oldest message, which is right as long as the clock doesn't go backward.
 
 ## What's only tested
 
-- **Being on time.** No proof says how long a sleep, a request or a send takes, and that depends on the machine. The loop is tested on a simulated network, with stalls, sleeps that overrun, slow reports and a slow link, and on real sockets with 256 rings. That no publication takes much memory at once is tested too.
+- **Being on time (the rest of 1 and 11).** That depends on the machine and the load. The broker is tested on a simulated network, with stalls, sleeps that overrun, slow reports and a slow link, and on real sockets with 256 rings. It's also tested that `--margin` is the margin used, and that no publication takes much memory at once.
 - **Rule 6 itself.** A report's counts, savings and `*` are compared with real runs of the broker under those limits, including limits within the margin. So are the savings of a replay that's cut short.
 - **Rule 10 itself.** The wakeups and `*` of a try, and of a plan's `sub` lines, are compared with real runs in the same way.
 - **Rule 13 itself.** Runs with and without numbering are compared, with sending taken to be instant. Numbering gives no more wakeups, and the very same bursts if no message is too large for it. That a reply has no number is tested too.
