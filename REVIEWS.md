@@ -37,3 +37,68 @@ These follow from what README.md or NOTES.md says, so they aren't counted as bug
 - A ring whose socket has closed beside a live one, a second broker on the same port, and IPv6.
 
 A full send buffer wasn't tried, since loopback doesn't fill one.
+
+## 2027-01-09, a second review, of 58612ff
+
+Two more bugs were found. The code is the same as in the review above, whose bug still stands. Except where it says otherwise, everything below was seen in the built broker, on loopback with 4 CPUs.
+
+Both bugs begin with **this flurry**:
+1. Start the broker with `--margin 500ms`, since README.md advises a wider margin for flurries.
+2. Each of 255 rings sends `ring rN 20` and `sub log 2000 all`.
+3. A publisher sends `pub log 0000000000` to `pub log 0000000299`, waiting for each reply, which is `+pub 255 0`. That takes about 50 ms.
+
+The bursts begin 1.5 s after the first publication, and take about 300 ms. That's within the margin: left alone, all 76,500 messages arrive, and none of those rings is late.
+
+### Bug 1: a long burst holds up an urgent message, and the report says it was on time
+
+**Input.** Before step 3, one more ring sends `ring u 20` and `sub call 100 all`. At 1.51 s after the first publication, the publisher sends `pub call 1`.
+
+**Right answer.** `u` gets the call within 100 ms. README.md says that "a long burst doesn't hold up an urgent message", and its exceptions don't apply: the machine didn't stall, and what was due could be sent in one margin. The logs had 490 ms left, and so had time to spare. NOTES.md counts a wait from when the broker reads the message, but here the broker read nothing while it sent messages with later deadlines. No owner would call that on time.
+
+**What it did.** On five fresh brokers, the call arrived after 265, 251, 348, 269 and 273 ms, by the kernel's timestamp. Each time, `report u` said `bursts: 1 in all, 0 late, 0 failed`.
+
+It took under 1 ms with no logs, and also when the same 76,500 messages were being sent as riders (a limit of 60000, and a burst begun by another topic). With other settings, `u`'s report still said `0 late`:
+
+| Margin | Logs | The call's limit | It arrived after | Log rings that were late |
+|-|-|-|-|-|
+| 50 ms | 30 | 20 ms | 30 to 37 ms | none |
+| 100 ms | 60 | 20 ms | 59 to 72 ms | none |
+| 500 ms | 1,000, 0.7 ms apart | 1,000 ms | 1,298 to 1,547 ms | none |
+| 10 ms, the default | 1,000 | 20 ms | 801 to 1,105 ms | all |
+
+The last row is an overload, but NOTES.md says that the report then counts what's late, and `u`'s didn't.
+
+### Bug 2: a shutdown drops accepted messages, and logs that it dropped none
+
+**Input.** The flurry, and then SIGTERM at 1.55 s after the first publication. Each ring's socket has a receive buffer of 4 MiB, so that it loses nothing.
+
+**Right answer.** The log gives the number of messages that never left. NOTES.md says: "A shutdown sends neither waiting messages nor the rest of a burst that's under way. The log says how many were dropped."
+
+**What it did.** On five fresh brokers, 66,217, 64,841, 65,021, 65,802 and 64,803 of the 76,500 messages never arrived. Each time, the broker logged `stopping with 0 unsent messages` and exited with 0. The default margin gave the same in five runs of five, with the signal 50 ms after the bursts began.
+
+- With SIGTERM before the bursts, the count was right: 76,500. During a burst of riders, it was one too low in four runs of five.
+- With 32 rings and 1,000 logs, it was wrong but plausible, such as 3,039 when 17,347 were missing.
+- With 256 rings that had 31 full backlogs falling due, nearly 8 million messages were dropped and it logged 0. That shutdown took 10 s, and printed two warnings from the runtime, beginning with `A task keeps trying to wait, long after it was canceled`.
+
+### For the owner to decide
+
+These follow from what README.md or NOTES.md says, or depend on the machine, so they aren't counted as bugs.
+
+1. **A report can advise a limit that will lose messages, with no `*`.** A topic had a message every 3.8 s for 65 minutes. For a ring with `sub log 60000 all`, the report said `59 at 24h`, and neither it nor `try` warned. A second ring that really had that limit skipped every message after the 1,000th, and would go on doing so until its burst a day later. A replay has one hour, so a `*` can't show a backlog that takes longer to fill.
+2. **A burst can pause for long enough to wake a ring twice.** A ring's burst of 3,001 datagrams began 5 ms before those of the flurry. It stopped partway for 252 to 290 ms, and went on though nothing was due for that ring. Its report counted one burst. How long a pause makes a second wakeup under rule 3?
+3. **A device that inherits a dead ring's address becomes that ring.** A new socket on the same address and port got `-address in use` for `ring new 20`. It then got the old ring's message of 33 bytes, and its `unsub` ended the old ring's subscription. Rings never expire, and no request tells it which name to `forget`.
+4. **A plan from a short replay can miss its rate on the very same traffic.** After 22 messages at 10 a second on `sub hr 200 latest`, `plan a 1800` gave `sub hr 1100 latest`. The traffic went on unchanged, and woke the ring 36 times in 40 s, or about 3,200 times an hour. The budget's "1 +" counts for much when S is small.
+5. **One publication can take longer than the default margin.** With 255 rings and at least 27 full backlogs each, a topic's 513th waiting message was published 2 ms before another ring's 200 ms call was due. The call arrived after 199 to 205 ms, and 14 of 20 were counted late. With the 501st message, or with few backlogs, it arrived by 195 ms. On this machine, any program's new memory is four times slower past about 1 GB, so it may not happen elsewhere.
+6. **A limit of 0 can't be kept for many rings.** One `pub call 1` to 256 rings with `sub call 0 all` was late for 92 of them, by 1 ms. That's far below the 2,500 datagrams that NOTES.md allows, but a limit within the margin doesn't get the whole margin.
+7. **A full send buffer costs up to 10 s for each datagram that's due, and not just once.** This was in a simulation, with a socket that held each of one ring's six datagrams for 10 s and then refused it. Another ring's 20 ms call arrived after 60 s, and its report said `0 late`.
+
+### What else was tried, and was right
+
+- Limits from 1 s to an hour on a real clock, at a lowered priority. Each message came 5 to 10 ms before its deadline. After 65 minutes, the replay had just the last hour.
+- Real bursts against the replay, for steady traffic of 50 to 1,000 messages a second. They were within two wakeups for limits of 50 ms or more. At 1,000 a second, the replay was 7% high for 20 ms and 35% high for 11 ms, which NOTES.md's rule about exact timers allows.
+- Every backlog filled and emptied five times, with messages of 20 to 1,472 bytes. Memory never passed 1.1 GB.
+- Margins of 0, 1 µs and 24 h, and ones that are refused. Odd limits in a report's table, negative savings, and requests of 65,000 spaces or digits.
+- SIGINT, and SIGTERM with 256 plans asked for. Both stopped the broker promptly.
+- 2,000 publications a second during the flurry, all of which arrived. Under a flood from two processes, some publications were lost and the broker stayed up.
+
+Listening on every interface wasn't tried, since this review kept to loopback.
