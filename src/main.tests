@@ -1,8 +1,10 @@
 // These tests run the real main on a simulated network and clock.
+import sim
 import tasks
 import server/scenarios { checkpoint, send_sigterm, udp_connect_to, wait, write_bytes }
+import ./machine { Machine, MachineClock, MachineUdp, Packet, Speed }
 
-with scenarios
+with scenarios, Machine = machine.State()
 
 fn with_broker(scenario: fn()) {
   scenarios.run(main, settings: ["--listen", "127.0.0.1:8090"], scenario)
@@ -964,4 +966,119 @@ test "calls that are published at once get numbers in the order that they're sen
 
     for number in ["#001", "#002", "#003"] { expect hear("ann", 1s) == "{number}\ncall 1\n" }
   })
+}
+
+// The tests below run on a machine whose work takes time. Rings are clients 1 to 256.
+const publisher = 1000
+const developer = 1001
+const flooder = 1002
+
+// A script's times count from the end of this, which is for the rings to subscribe.
+const setup_time = 1s
+
+type Script { packets: List<Packet> = [], rings: Int = 0 }
+
+fn Script.send(edit self, time: Duration, client: Int, request: Str) {
+  @packets.push(Packet { time: setup_time + time, client, text: request })
+}
+
+fn Script.add_rings(edit self, count: Int, size_limit: Int, subscriptions: [Str]) {
+  for _ in 0..count {
+    @rings += 1
+    time = 2ms * @rings - setup_time
+    @send(time, @rings, "ring r{@rings} {size_limit}")
+    for subscription in subscriptions { @send(time, @rings, "sub {subscription}") }
+  }
+}
+
+fn Script.flood(edit self, from: Duration, to: Duration, pause: Duration) {
+  for n in 0..(to - from) / pause { @send(from + pause * n, flooder, "pub nobody 1") }
+}
+
+fn log_line(number: Int) -> Text { "log {number.zero_pad(10)}" }
+
+// Each of the first rings gets those logs, a datagram for each, with a limit of 2 s.
+fn flurry(logs: Int, rings: Int = 255) -> Script {
+  var script = Script {}
+  script.add_rings(rings, 20, ["log 2000 all"])
+  for n in 0..logs { script.send(170us * n, publisher, "pub {log_line(n)}") }
+
+  script
+}
+
+fn main_on_machine() -> u8 {
+  with Clock = MachineClock {}, Udp = MachineUdp {} { main() }
+}
+
+fn Script.run(self, margin: Duration, speed: Speed, scenario: fn()) {
+  settings = ["--listen", "127.0.0.1:8090", "--margin", "{margin.ms()}ms"]
+  sim.set_max_delay(0ms)
+  Machine.load(@packets, speed, Clock.monotonic())
+  scenarios.run(main_on_machine, settings: settings, () => {
+    wait(setup_time)
+    scenario()
+  })
+}
+
+// What the broker has sent to each client, apart from short replies.
+type Traffic { packets: Map<Int, List<Packet>> }
+
+fn Traffic.new() -> Traffic {
+  sent = Machine.sent().filter(packet => packet.text[0] != '+' or packet.text.lines().size > 1)
+  Traffic { packets: sent.group_by(packet => packet.client) }
+}
+
+// Plays the script, and then asks for each ring's report.
+fn Script.play(take self, margin: Duration, speed: Speed = Speed {}) -> Traffic {
+  for ring in 1..=@rings { @send(1m + 1ms * ring, developer, "report r{ring}") }
+
+  @run(margin, speed, () => wait(2m))
+  Traffic()
+}
+
+fn Traffic.lines(self, ring: Int) -> List<Text> {
+  packets = @packets.get(ring) else return []
+  packets.flat_map(packet => packet.text.lines().map(line => Text(line)))
+}
+
+fn Traffic.arrival(self, ring: Int, line: Str) -> Duration {
+  packet = @packets[ring].first_where(each => each.text.lines().has(line)) else panic("it's lost")
+  packet.time - setup_time
+}
+
+fn Traffic.bursts(self, ring: Int) -> Text {
+  report = @packets[developer].last_where(each => each.text.starts_with("+report r{ring} "))
+  (report else panic("it has no report")).text.lines()[1]
+}
+
+const on_time = "bursts: 1 in all, 0 late, 0 failed"
+
+fn Traffic.expect_logs_on_time(self, logs: Int, rings: Int = 255) {
+  lines = List.filled_by(logs, log_line)
+  for ring in 1..=rings { expect @lines(ring) == lines and @bursts(ring) == on_time }
+}
+
+test "other rings' bursts don't hold up a call, when they have time to spare" {
+  var script = flurry(300)
+  script.add_rings(1, 20, ["call 100 all"])
+  script.send(1510ms, publisher, "pub call 1")
+  traffic = script.play(500ms)
+  expect traffic.arrival(256, "call 1") - 1510ms <= 100ms and traffic.bursts(256) == on_time
+  traffic.expect_logs_on_time(300)
+}
+
+test "in an overload, a call is on time or its report says that it was late" {
+  var script = flurry(1000)
+  script.add_rings(1, 20, ["call 20 all"])
+  script.send(2010ms, publisher, "pub call 1")
+  traffic = script.play(10ms)
+  expect traffic.arrival(256, "call 1") - 2010ms <= 20ms or traffic.bursts(256).contains(" 1 late")
+  lines = List.filled_by(1000, log_line)
+  for ring in 1..=255 { expect traffic.lines(ring) == lines }
+}
+
+test "a flood of requests doesn't make a flurry late" {
+  var script = flurry(300)
+  script.flood(1400ms, 2200ms, 5us)
+  script.play(500ms).expect_logs_on_time(300)
 }

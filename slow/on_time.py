@@ -1,0 +1,153 @@
+#!/usr/bin/env python3
+"""Times urgent messages in the built broker while it's busy: slow/on_time.py tmp/main [WORD]
+
+It needs a quiet Linux machine whose net.core.rmem_max is 4 MiB, so the gate doesn't run it.
+"""
+import contextlib
+import multiprocessing
+import socket
+import struct
+import subprocess
+import sys
+import time
+
+RUNS = 5
+SO_TIMESTAMPNS = 35
+ON_TIME = "bursts: 1 in all, 0 late, 0 failed"
+
+
+class Broker(contextlib.ExitStack):
+    def __init__(self, margin_ms):
+        super().__init__()
+        with socket.socket(socket.AF_INET, socket.SOCK_DGRAM) as probe:
+            probe.bind(("127.0.0.1", 0))
+            self.address = probe.getsockname()
+        command = [sys.argv[1], "--listen", "%s:%d" % self.address, "--margin", f"{margin_ms}ms"]
+        process = self.enter_context(subprocess.Popen(command, stdout=subprocess.PIPE))
+        self.callback(process.kill)
+        process.stdout.readline()
+        self.publisher = self.connect()
+
+    def connect(self):
+        client = self.enter_context(socket.socket(socket.AF_INET, socket.SOCK_DGRAM))
+        client.setsockopt(socket.SOL_SOCKET, socket.SO_RCVBUF, 4 << 20)
+        client.setsockopt(socket.SOL_SOCKET, SO_TIMESTAMPNS, 1)
+        client.connect(self.address)
+        client.settimeout(20)
+        return client
+
+    def add_ring(self, name, size_limit, subscriptions):
+        ring = self.connect()
+        assert ask(ring, f"ring {name} {size_limit}") == "+ring\n"
+        for subscription in subscriptions:
+            assert ask(ring, f"sub {subscription}") == "+sub\n"
+        return ring
+
+    def publish(self, message):
+        """Returns when it was sent."""
+        sent = time.time()
+        assert ask(self.publisher, f"pub {message}").endswith(" 0\n")
+        return sent
+
+    def bursts(self, name):
+        with self.connect() as developer:
+            return ask(developer, f"report {name}").splitlines()[1]
+
+
+def ask(client, request):
+    client.send(request.encode())
+    return client.recv(65536).decode()
+
+
+def hear(client):
+    """Returns the next datagram's lines, and when the kernel got it."""
+    datagram, [(_, _, stamp)], _, _ = client.recvmsg(65536, 64)
+    seconds, nanoseconds = struct.unpack("ll", stamp)
+    return datagram.decode().splitlines(), seconds + nanoseconds / 1e9
+
+
+def read_lines(client, count):
+    lines = []
+    while len(lines) < count:
+        lines += hear(client)[0]
+    return lines
+
+
+def sleep_until(moment):
+    time.sleep(max(moment - time.time(), 0))
+
+
+class Flurry:
+    def __init__(self, broker, count=300):
+        self.broker = broker
+        self.rings = [broker.add_ring(f"r{n}", 20, ["log 2000 all"]) for n in range(255)]
+        self.logs = [f"log {n:010}" for n in range(count)]
+        self.start = min(broker.publish(log) for log in self.logs)
+
+    def expect_every_log(self):
+        for ring in self.rings:
+            assert read_lines(ring, len(self.logs)) == self.logs
+
+    def expect_none_late(self):
+        for n in range(len(self.rings)):
+            assert (bursts := self.broker.bursts(f"r{n}")) == ON_TIME, bursts
+
+
+def time_a_call(broker, ring):
+    """Returns how many milliseconds it took."""
+    sent = broker.publish("call 1")
+    lines, arrived = hear(ring)
+    assert lines == ["call 1"], lines
+    return (arrived - sent) * 1000
+
+
+def a_call_during_the_flurry():
+    with Broker(500) as broker:
+        ring = broker.add_ring("u", 20, ["call 100 all"])
+        flurry = Flurry(broker)
+        sleep_until(flurry.start + 1.51)
+        assert (took := time_a_call(broker, ring)) <= 100, took
+        flurry.expect_every_log()
+        flurry.expect_none_late()
+        assert broker.bursts("u") == ON_TIME
+        return took
+
+
+def a_call_during_an_overload():
+    with Broker(10) as broker:
+        ring = broker.add_ring("u", 20, ["call 20 all"])
+        flurry = Flurry(broker, 1000)
+        sleep_until(flurry.start + 2.01)
+        took = time_a_call(broker, ring)
+        flurry.expect_every_log()
+        assert took <= 20 or ", 1 late " in broker.bursts("u"), took
+        return took
+
+
+def flood(client, start, end):
+    sleep_until(start)
+    while time.time() < end:
+        client.send(b"pub nobody 1")
+
+
+def a_flood_during_the_flurry():
+    with Broker(500) as broker:
+        flurry = Flurry(broker)
+        times = (flurry.start + 1.4, flurry.start + 2.2)
+        flooder = multiprocessing.get_context("fork").Process(
+            target=flood, args=(broker.connect(), *times)
+        )
+        flooder.start()
+        flooder.join()
+        last_arrivals = [hear(flurry.rings[-1])[1] for _ in flurry.logs]
+        flurry.expect_none_late()
+        flurry.rings.pop()
+        flurry.expect_every_log()
+        return (last_arrivals[-1] - flurry.start - 1.5) * 1000
+
+
+CASES = [a_call_during_the_flurry, a_call_during_an_overload, a_flood_during_the_flurry]
+
+for case in CASES:
+    if all(word in case.__name__ for word in sys.argv[2:]):
+        print(case.__name__, *(f"{case():.1f}ms" for _ in range(RUNS)), flush=True)
