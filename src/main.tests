@@ -1082,3 +1082,57 @@ test "a flood of requests doesn't make a flurry late" {
   script.flood(1400ms, 2200ms, 5us)
   script.play(500ms).expect_logs_on_time(300)
 }
+
+type Percent = Int where 0 <= it <= 100
+type Calls = List<Percent> where 1 <= it.size <= 3
+
+table Link | datagram: Duration {
+  fast     | 20us
+  slow     | 100us
+}
+
+// How many logs for each of 40 rings would take that share of a 500 ms margin to send.
+fn Link.logs_in(self, percent: Int) -> Int { 500ms * percent / 100 / (@datagram * 40) }
+
+test "a call is on time whenever it comes, and behind however many requests, if there's time" (
+  load: Percent,
+  link: Link,
+  calls: Calls,
+  requests_ahead: Percent,
+  has_one_ring: Bool,
+) {
+  logs = link.logs_in(1 + load * 6 / 10)
+  callees = if has_one_ring { 1 } else { 10 }
+  var script = flurry(logs, rings: 40)
+  script.add_rings(callees, 20, ["call 20 all"])
+  times = calls.map(percent => 1490ms + 3ms * percent)
+  for n, time in times {
+    for _ in 0..requests_ahead * 2 { script.send(time, flooder, "pub nobody 1") }
+
+    script.send(time, publisher, "pub call {n}")
+  }
+
+  traffic = script.play(500ms, Speed { datagram: link.datagram })
+  traffic.expect_logs_on_time(logs, rings: 40)
+  for ring in 41..41 + callees {
+    for n, time in times { expect traffic.arrival(ring, "call {n}") - time <= 20ms }
+  }
+}
+
+table Flood | request: Duration {
+  cheap     | 8us
+  costly    | 200us
+}
+
+test "no flood makes a flurry late that takes up to 90% of the margin" (
+  spare: Percent,
+  link: Link,
+  flood: Flood,
+  start: Percent,
+) {
+  logs = link.logs_in(90 - spare * 89 / 100)
+  var script = flurry(logs, rings: 40)
+  script.flood(1490ms + 4ms * start, 2100ms, flood.request * 3 / 4)
+  traffic = script.play(500ms, Speed { datagram: link.datagram, request: flood.request })
+  traffic.expect_logs_on_time(logs, rings: 40)
+}
