@@ -29,8 +29,8 @@
 - A ring skips a message that's too large for its datagrams or finds its backlog full, and the publisher is told.
 - A shutdown sends neither waiting messages nor the rest of a burst that's under way. The log says how many were dropped.
 - Anyone who can reach the port may do anything, and a sender's address is believed, so the broker belongs on a trusted network.
-- A message's wait is counted from when the broker reads it.
-- A limit that's no longer than the margin sends each message at once.
+- A message's wait is counted from when the broker reads it. The broker goes on reading while it sends, even in an overload, but a flood can still keep a request waiting or lose it.
+- A limit that's no longer than the margin makes each message due at once. It has a burst of its own, unless the next one is read while the broker is still sending what's due.
 - A shorter limit applies to messages that are already waiting, and a longer one doesn't. If that puts a deadline in the past, the burst goes at once and counts as late.
 - After a change from `all` to `latest`, the next value replaces everything that's waiting on the topic.
 - A skipped message replaces nothing, so a `latest` subscriber still gets the last value that fit.
@@ -45,7 +45,7 @@
 - A message takes up room in its backlog until it's sent, even once its burst has begun.
 - A report, a try or a plan describes the moment when its request was read. It's dropped if the address that asked has become a ring's by the time it's written.
 - A replay includes messages that were skipped for lack of room, but not those that were too large when they came, or those of a subscription that has ended.
-- A replay takes timers to be exact and sending to take no time, and lets a message that comes just as a burst is due join it. So a report, a try or a plan can be off by a wakeup, or miss a `*`, for each message that comes as a real burst begins or while it's being sent.
+- A replay takes timers to be exact and sending to take no time, and lets a message that comes just as a burst is due join it. So a report, a try or a plan can be off by a wakeup, or miss a `*`, for each message that comes while a real burst is due or being sent.
 - A burst that the system refused to send still counts as a real burst.
 - A burst that's under way when the ring's subscriptions change isn't among the real bursts that are counted from then on.
 - If two messages are due at the same moment, a replay charges the wakeup to the one that came first. Subscriptions that cost the same are listed by name.

@@ -7,6 +7,7 @@ import ./report { Snapshot }
 import ./ring { Datagram, Outcome, Ring }
 import ./tally { Tally }
 import ./terms { Margin, Name, SizeLimit, Terms }
+import ./turns { Load }
 
 pub const max_rings = 256
 
@@ -300,6 +301,24 @@ pub fn Broker.time_until_due(self, now: MonotonicTime) -> Duration? {
   }
 
   max((try @next_deadline()).time - now - @margin, 0s)
+}
+
+// Returns none if nothing is due. Otherwise it counts each backlog that falls due by the earliest
+// deadline, and keeps back a third of the margin in case the machine slows down.
+pub fn Broker.load(self, now: MonotonicTime) -> Load? {
+  claim (result is not none) == any _, client in @clients { client.ring.is_due_by(now + @margin) }
+
+  deadline = (try @next_deadline()).time
+  if deadline > now + @margin { return none }
+
+  var messages = i128(0)
+  for _, client in @clients {
+    for _, backlog in client.ring.backlogs {
+      if backlog.deadline <= deadline + @margin { messages += backlog.messages.size }
+    }
+  }
+
+  Load { time_left: deadline - now - @margin / 3, messages }
 }
 
 fn Broker.first_awake(self, from: Size) -> Size? {

@@ -15,6 +15,7 @@ import ./costs
 import ./replay
 import ./reporter { Finished, Job, Reports }
 import ./terms { Margin, min_datagram_size }
+import ./turns { Turns }
 
 // The task that sends the bursts never stops to replay a history.
 claim never uses costs.analyze except [reporter.write_on_helper_thread]
@@ -33,9 +34,10 @@ data Options is cli.Cli {
   margin: Margin = 10ms,  // how long before a deadline its burst begins
 }
 
-// Sends all that's due, and then one more datagram of a burst that's under way. Returns false if
-// there was none. A datagram that the system refuses doesn't stop the others from being tried.
-fn send_bursts(socket: net.Socket, edit broker: Broker<net.Peer>) -> Bool {
+// Sends what's due, and then one more datagram of a burst that's under way, for as long as the
+// bursts' turn lasts. Returns false if it ran out of datagrams. One that the system refuses doesn't
+// stop the others from being tried.
+fn send_bursts(socket: net.Socket, edit broker: Broker<net.Peer>, edit turns: Turns) -> Bool {
   // Each datagram that's taken is sent once, and only counts as sent if it was.
   claim before Udp.reply(_, address, bytes) {
     last Broker<net.Peer>.take_datagram returned some(outgoing)
@@ -57,23 +59,36 @@ fn send_bursts(socket: net.Socket, edit broker: Broker<net.Peer>) -> Bool {
       and time == ended
   }
 
-  claim last Broker<net.Peer>.take_datagram returned taken
-    and if taken is some(outgoing) { result and not outgoing.is_due } else { not result }
+  claim result or last Broker<net.Peer>.take_datagram returned none
 
-  // It goes by the clock, and only carries on for as long as what it takes is due.
+  // It only leaves something that's due when its turn is over.
+  claim turns.left < 0s
+    or (last Broker<net.Peer>.take_datagram returned taken and taken?.is_due != true)
+
+  // It goes by the clock, and only carries on for as long as what it takes is due, and for 2 ms.
   claim before Broker<net.Peer>.take_datagram(_, now) {
     last Clock.monotonic returned time
       and time == now
+      and Clock.monotonic.calls[0].result is some(began)
+      and now - began <= 2ms
       and every Broker<net.Peer>.take_datagram returned taken { taken?.is_due == true }
   }
 
-  while broker.take_datagram(Clock.monotonic()) is some(outgoing) {
+  var now = Clock.monotonic()
+  while turns.left >= 0s {
+    invariant Clock.monotonic.calls[0].result is some(began)
+      and (turns.left < 0s or now - began + turns.left <= 2ms)
+
+    outgoing = broker.take_datagram(now) else return false
     was_sent = Udp.reply(socket, outgoing.address, outgoing.datagram.bytes) is :sent
-    broker.count(outgoing, Clock.monotonic(), was_sent)
-    if not outgoing.is_due { return true }
+    ended = Clock.monotonic()
+    broker.count(outgoing, ended, was_sent)
+    turns.count_datagram(ended - now, outgoing.is_due)
+    if not outgoing.is_due { break }
+    now = ended
   }
 
-  false
+  true
 }
 
 // Linux lets a sleep overrun by up to 0.5% of its length, which soon exceeds the margin. So a long
@@ -138,9 +153,8 @@ fn receive(socket: net.Socket, edit request: List<u8>, wait: Duration) -> Udp.re
   })
 }
 
-// Returns when it's canceled, or if the socket fails. What's due is sent before each request is
-// read and each report is sent, so a flood of those can't hold it up. The rest of a burst takes
-// turns with requests, since a message's wait only begins when it's read.
+// Returns when it's canceled, or if the socket fails. Bursts take turns with requests, since a
+// message's wait only begins when it's read. Sending a report counts as a request.
 fn serve(socket: net.Socket, edit broker: Broker<net.Peer>) {
   claim before receive(_, _, wait) {
     send_bursts.calls.size > receive.calls.size + send_report.calls.size
@@ -166,24 +180,34 @@ fn serve(socket: net.Socket, edit broker: Broker<net.Peer>) {
     Reports.take_finished.calls.size == send_report.calls.size + receive.calls.size
   }
 
-  var request = List<u8>()
+  var request = List<u8>(), turns = Turns()
   while tasks.yield_now() {
-    is_sending = send_bursts(socket, edit broker)
+    is_sending = send_bursts(socket, edit broker, edit turns)
+    started = Clock.monotonic()
+    if not is_sending { turns = Turns() }
+
     if Reports.take_finished() is some(report) {
       send_report(socket, broker, report)
-      continue
-    }
-
-    wait = if is_sending {
-      0s
     } else {
-      broker.time_until_due(Clock.monotonic()).map(sleep_for) else forever
+      wait = if is_sending {
+        0s
+      } else {
+        broker.time_until_due(started).map(sleep_for) else forever
+      }
+
+      match receive(socket, edit request, wait) {
+        :ok(_, sender) => answer(socket, edit broker, sender, request)
+        :refused | :timed_out | :canceled => {
+          turns.pass()
+          continue
+        }
+        :closed | :malformed => return
+      }
     }
 
-    match receive(socket, edit request, wait) {
-      :ok(_, sender) => answer(socket, edit broker, sender, request)
-      :refused | :timed_out | :canceled => {}
-      :closed | :malformed => return
+    if is_sending {
+      load = broker.load(Clock.monotonic())
+      turns.count_request(Clock.monotonic() - started, load)
     }
   }
 }

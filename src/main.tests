@@ -1136,3 +1136,12 @@ test "no flood makes a flurry late that takes up to 90% of the margin" (
   traffic = script.play(500ms, Speed { datagram: link.datagram, request: flood.request })
   traffic.expect_logs_on_time(logs, rings: 40)
 }
+
+test "messages that can't wait still have a burst each, when they come together for every ring" {
+  var script = Script {}
+  script.add_rings(256, 20, ["call {each(0, 10)} latest"])
+  for n in 0..3 { script.send(0s, publisher, "pub call {n}") }
+
+  traffic = script.play(10ms)
+  for ring in 1..=256 { expect traffic.lines(ring) == ["call 0", "call 1", "call 2"] }
+}

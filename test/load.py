@@ -106,7 +106,7 @@ def numbers_show_what_a_slow_ring_lost_of_the_longest_burst(publisher):
         expect(ring, "number on", "+number")
         expect(ring, "sub call 0 latest", "+sub")
 
-        # A datagram is sent before each request is read, so the burst is over after these.
+        # A datagram is sent whenever no request is waiting, so the burst is over after these.
         for _ in messages:
             expect(publisher, "pub other", "+pub 0 0")
         sent = [f"#{n % 1000:03}\n{line}\n" for n, line in enumerate(["call 1"] + messages, 1)]

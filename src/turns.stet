@@ -1,0 +1,57 @@
+// Shares the broker's time between bursts and requests. Neither can simply go first: a request
+// that's unread may be the most urgent message of all, and a flood of them never ends.
+
+// This is about twice what it takes to send one datagram to every ring.
+pub const longest_turn = 2ms
+
+// With no time to spare, bursts get this many times as long as requests.
+const haste = 20
+
+// What the broker has to send soon, once something is due.
+pub data Load {
+  time_left: Duration,  // until it should all have gone
+  messages: i128,       // no fewer than it needs datagrams
+}
+
+pub type Turns {
+  // How much longer the bursts' turn lasts. If it's negative, requests are owed that much.
+  pub readonly left: Duration = longest_turn,
+
+  // The due datagrams that have been sent in a row, and how long they took.
+  datagrams: Int = 0,
+  busy: Duration = 0s,
+}
+  claim -2ms <= @left <= 2ms
+
+pub fn Turns.new() -> Turns { Turns {} }
+
+pub fn Turns.count_datagram(edit self, took: Duration, was_due: Bool) {
+  if was_due {
+    @datagrams += 1
+    @busy += took
+    @set_left(@left - took)
+  } else {
+    self = Turns {}
+    @set_left(-took)
+  }
+}
+
+fn Turns.has_time_for(self, load: Load) -> Bool {
+  @busy <= 0s or load.messages <= load.time_left * @datagrams / @busy
+}
+
+// `load` is what's due after the request. What has just fallen due gets a whole turn, so that a
+// message that can't wait goes to all its rings before the next one is read.
+pub fn Turns.count_request(edit self, took: Duration, load: Load?) {
+  @set_left(match load {
+    none => @left + took
+    some(_) if @datagrams == 0 => longest_turn
+    some(due) if @has_time_for(due) => @left + took
+    some(_) => took * haste
+  })
+}
+
+// No request was waiting.
+pub fn Turns.pass(edit self) { @left = longest_turn }
+
+fn Turns.set_left(edit self, time: Duration) { @left = max(min(time, longest_turn), -longest_turn) }
