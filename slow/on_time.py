@@ -146,7 +146,37 @@ def a_flood_during_the_flurry():
         return (last_arrivals[-1] - flurry.start - 1.5) * 1000
 
 
-CASES = [a_call_during_the_flurry, a_call_during_an_overload, a_flood_during_the_flurry]
+def a_call_ahead_of_short_messages(rounds=10):
+    topics = [f"t{n}" for n in range(31)]
+    with Broker(10) as broker:
+        subscriptions = ["call 200 all"] + [f"{topic} 600000 all" for topic in topics]
+        rings = [broker.add_ring(f"r{n}", 1472, subscriptions) for n in range(256)]
+        others = [f"{topic} 1" for topic in topics] * rounds
+        for message in others:
+            broker.publish(message)
+        sent = broker.publish("call 1")
+        time.sleep(0.3)
+        took = 0
+        for ring in rings:
+            lines, arrived = hear(ring)
+            took = max(took, (arrived - sent) * 1000)
+            assert lines + read_lines(ring, 1 + len(others) - len(lines)) == ["call 1"] + others
+        assert took <= 200, took
+        assert all(broker.bursts(f"r{n}") == ON_TIME for n in range(256))
+        return took
+
+
+def a_call_ahead_of_full_backlogs():
+    return a_call_ahead_of_short_messages(1000)
+
+
+CASES = [
+    a_call_during_the_flurry,
+    a_call_during_an_overload,
+    a_flood_during_the_flurry,
+    a_call_ahead_of_short_messages,
+    a_call_ahead_of_full_backlogs,
+]
 
 for case in CASES:
     if all(word in case.__name__ for word in sys.argv[2:]):

@@ -10,6 +10,7 @@ pub data Packet { time: Duration, client: Int, text: Text }
 pub data Speed {
   datagram: Duration = 4us,  // to send one datagram of a burst
   request: Duration = 8us,   // to carry out a request and reply to it
+  packing: Duration = 200us,  // to put 1,000 messages into datagrams
 }
 
 // The requests that fit in the socket's buffer. Any more are lost.
@@ -36,7 +37,12 @@ pub fn State.now(self, scene: MonotonicTime) -> MonotonicTime { scene + @ahead }
 
 // Spends the time that it takes to send this, and returns how far ahead of the scene it now is.
 pub fn State.work(edit self, bytes: [u8]) -> Duration {
-  @ahead += if bytes.starts_with("+") { @speed.request } else { @speed.datagram }
+  @ahead += if bytes.starts_with("+") {
+    @speed.request
+  } else {
+    @speed.datagram + @speed.packing * bytes.count(byte => byte == '\n') / 1000
+  }
+
   @ahead
 }
 

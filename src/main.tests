@@ -1145,3 +1145,19 @@ test "messages that can't wait still have a burst each, when they come together 
   traffic = script.play(10ms)
   for ring in 1..=256 { expect traffic.lines(ring) == ["call 0", "call 1", "call 2"] }
 }
+
+test "short messages that can wait don't make a call late" {
+  topics = List.filled_by(31, n => "t{n}")
+  subscriptions = topics.map(topic => "{topic} 600000 all") + ["call 200 all"]
+  others = List.filled_by(310, n => "{topics[n % 31]} 1")
+  var script = Script {}
+  script.add_rings(256, 1472, subscriptions.map(each => each[..]))
+  for n, message in others { script.send(170us * n, publisher, "pub {message}") }
+
+  script.send(1s, publisher, "pub call 1")
+  traffic = script.play(10ms)
+  for ring in 1..=256 {
+    expect traffic.arrival(ring, "call 1") - 1s <= 200ms and traffic.bursts(ring) == on_time
+    expect traffic.lines(ring) == ["call 1"] + others
+  }
+}
