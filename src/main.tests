@@ -1161,3 +1161,39 @@ test "short messages that can wait don't make a call late" {
     expect traffic.lines(ring) == ["call 1"] + others
   }
 }
+
+// When the call comes, the other messages are far from due, nearly due, or due with time to spare.
+table Timing | margin: Duration | call_time: Duration | call_limit: Duration | limit: Duration {
+  far        | 10ms             | 1s                  | 200ms                | 10m
+  at_once    | 10ms             | 1s                  | 8ms                  | 10m
+  near       | 10ms             | 1740ms              | 200ms                | 2s
+  due        | 500ms            | 1500ms              | 10ms                 | 2s
+}
+
+test "a call is on time for any number of rings, whatever else they have waiting" (
+  rings_left_out: Percent,
+  messages_left_out: Percent,
+  size_left_out: Percent,
+  timing: Timing,
+  is_numbered: Bool,
+) {
+  rings = 256 - rings_left_out * 255 / 100
+  size_limit = 1472 - size_left_out * 14
+  others = List.filled_by(400 - messages_left_out * 4, n => if n % 7 == 0 { "a {n}" } else { "a" })
+  var script = Script {}
+  subscriptions = ["a {timing.limit.ms()} all", "call {timing.call_limit.ms()} all"]
+  script.add_rings(rings, size_limit, subscriptions.map(each => each[..]))
+  for ring in 1..=rings {
+    script.send(0s, ring, if is_numbered { "number on" } else { "number off" })
+  }
+
+  for n, message in others { script.send(170us * n, publisher, "pub {message}") }
+
+  script.send(timing.call_time, publisher, "pub call")
+  traffic = script.play(timing.margin)
+  for ring in 1..=rings {
+    expect traffic.arrival(ring, "call") - timing.call_time <= timing.call_limit
+    expect traffic.bursts(ring).contains(" 0 late")
+    expect traffic.lines(ring).filter(line => line.starts_with("a")) == others
+  }
+}
