@@ -172,6 +172,8 @@ Tries and plans wait in line with reports, and count toward the 256. The largest
 
 A burst begins one margin before its deadline, which is 10 ms unless you pass another, as in `--margin 50ms`. It's sent a datagram at a time. Whatever is due goes first, in order of deadline across all the rings. The messages that ride along follow, with the rings taking turns.
 
+A datagram is normally filled, but that takes time. So if another ring's deadline leaves less than half a millisecond for each ring that's due, a datagram stops after 8 messages, or at the first after those that can wait 3 ms longer than the one it began with. The rest follow in the same burst.
+
 Bursts take turns with requests too, so the broker never sends for more than 2 ms and one datagram without reading. Requests get up to half the time if, at the pace so far, what's due would still go with a third of the margin to spare. Otherwise they get about a twentieth. So a long burst doesn't hold up an urgent message, and a flood of requests costs what's due very little.
 
 A message can still be late if the machine stalls, or if more falls due within one margin than can be sent in it. Our test machine sends about 250 datagrams in a millisecond. With 256 rings of 20 bytes, 8 messages that were published together were on time, and 30 were up to 22 ms late. For such flurries, use a wider margin.
@@ -186,7 +188,7 @@ The numbers are those of the rules in NOTES.md.
 - **Deadlines (part of 1, and 2).** Each message's deadline is within its subscription's limit, counted from when the broker read it. No request makes a deadline later, and a new value takes over that of the oldest one it replaces.
 - **What's due goes first (part of 1).** While anything is due, the next datagram begins with the most urgent message of any ring. The broker only leaves something that's due to read a request once the bursts' turn is over, and begins no datagram more than 2 ms into a turn. It doesn't ask to sleep during a burst, or past the time when a message is due.
 - **Bursts (3).** A burst begins only when its ring has something due, and takes in all of that ring's waiting messages. Later ones join it only when something is due or they replace a value. Its messages go most urgent first. There's a datagram to send exactly when something is due or a burst is under way, and sending it changes no other ring.
-- **Datagrams (4).** Every datagram of a burst fits the ring's size limit, and holds only whole messages after any number. The burst's next message wouldn't have fitted in it. A report, a try or a plan is never sent to a ring, and every other reply fits the smallest size limit.
+- **Datagrams (4).** Every datagram of a burst fits the ring's size limit, and holds only whole messages after any number. The burst's next message wouldn't have fitted in it, unless another ring has something due, the datagram has at least 8 messages, and the rest can wait 3 ms longer than its first. If another ring is already late, it takes no such message after the eighth. A report, a try or a plan is never sent to a ring, and every other reply fits the smallest size limit.
 - **Delivery (5).** Every subscribed ring accepts a message that fits its datagrams and its backlog. No request removes a waiting message, but for `forget` of its ring, its ring's `unsub` of its topic, or a newer value under `latest`. Only a publication adds one, once and at the end of its topic. A ring that moves keeps everything. A message stops waiting when it's put in a datagram, oldest of its topic first, and each datagram is handed to the system once, for that ring's address.
 - **Numbers (12, part of 13).** While numbering is on, each datagram of a burst begins with its ring's next number, as `#` and three digits, and uses up just that one. While it's off, as it is for a new ring, there's no such line. Only a ring's own `number` request changes its setting or restarts its count. `number on` begins at 1 unless it's on already, and is carried out only if every waiting message fits beside a number. The request leaves the same messages due at the same times, and a numbered burst begins by the same rule as any other. A message that's skipped never gets a number, so it leaves no gap.
 - **Asking (part of 11).** A report, a try or a plan changes nothing in the broker. The broker sets aside a true copy of the question, and of that ring's subscriptions and last hour of history, and leaves the replay to another task. Making the copy does take time from sending and reading.
@@ -210,6 +212,7 @@ The proofs about requests begin once a request has been parsed, and those about 
 - Which messages a history is given and told to forget, the `bursts` line, and a report's wording, including its `cut short:` and `costliest:` lines.
 - That a replay runs on another thread, and that each report, try or plan comes back from there to the loop, in order and with the address that asked.
 - That a request is parsed whole and correctly, that a good one isn't refused, and the counts in `+pub`.
+- Just when time counts as short for filling a datagram.
 - That rings take turns, and how the time is shared between bursts and requests.
 - That the broker sends what a plain model does, at the same times.
 

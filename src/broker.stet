@@ -11,6 +11,9 @@ import ./turns { Load }
 
 pub const max_rings = 256
 
+// Filling a datagram with the shortest messages takes up to a third of this.
+const time_to_fill = 500us
+
 pub data Client<Address> {
   address: Address,
   ring: Ring,
@@ -269,10 +272,26 @@ pub fn Broker.publish(edit self, topic: Name, line: Line, now: MonotonicTime) ->
   receipt
 }
 
-data Deadline { position: Size, time: MonotonicTime }
+data Deadline { position: Size, time: MonotonicTime, rings_due: Size = 0 }
 
-// The earliest deadline of any ring.
-fn Broker.next_deadline(self) -> Deadline? {
+spec fn Broker.is_due_at(self, position: Int, now: MonotonicTime) -> Bool {
+  0 <= position < @clients.size
+    and @clients.value_at(position).ring.deadline is some(time)
+    and time <= now + @margin
+}
+
+// Says that the count tells whether one ring before `end` is due, and whether two are.
+spec fn Broker.has_counted_due(self, count: Int, end: Int, now: MonotonicTime) -> Bool {
+  every a in 0..end {
+    if @is_due_at(a, now) {
+      count >= 1 and every b in 0..a { count >= 2 or not @is_due_at(b, now) }
+    }
+  }
+}
+
+// The earliest deadline of any ring. This runs for each datagram, so it counts the rings that are
+// due in the same pass.
+fn Broker.next_deadline(self, now: MonotonicTime) -> Deadline? {
   claim if result is some(first) {
     first.position < @clients.size and @clients.value_at(first.position).ring.deadline == first.time
   }
@@ -281,14 +300,20 @@ fn Broker.next_deadline(self) -> Deadline? {
     if client.ring.deadline is some(time) { result is some(first) and first.time <= time }
   }
 
-  var next: Deadline? = none
+  claim if result is some(first) { @has_counted_due(first.rings_due, @clients.size, now) }
+
+  horizon = now + @margin
+  var next: Deadline? = none, rings_due: Size = 0
   for position in 0..@clients.size {
+    invariant @has_counted_due(rings_due, position, now)
+
     time = @clients.value_at(position).ring.deadline else continue
+    if time <= horizon { rings_due += 1 }
     if next is some(earlier) and earlier.time <= time { continue }
     next = Deadline { position, time }
   }
 
-  next
+  Deadline { ..try next, rings_due }
 }
 
 // Returns none if nothing is waiting.
@@ -300,7 +325,7 @@ pub fn Broker.time_until_due(self, now: MonotonicTime) -> Duration? {
     }
   }
 
-  max((try @next_deadline()).time - now - @margin, 0s)
+  max((try @next_deadline(now)).time - now - @margin, 0s)
 }
 
 // Returns none if nothing is due. Otherwise it counts each backlog that falls due by the earliest
@@ -308,7 +333,7 @@ pub fn Broker.time_until_due(self, now: MonotonicTime) -> Duration? {
 pub fn Broker.load(self, now: MonotonicTime) -> Load? {
   claim (result is not none) == any _, client in @clients { client.ring.is_due_by(now + @margin) }
 
-  deadline = (try @next_deadline()).time
+  deadline = (try @next_deadline(now)).time
   if deadline > now + @margin { return none }
 
   var messages = i128(0)
@@ -349,6 +374,29 @@ fn Broker.take_turn(edit self) -> Size? {
   position
 }
 
+// Whether filling a datagram for each ring that's due might make one of them late, other than the
+// first.
+fn Broker.is_short_of_time(self, first: Deadline, now: MonotonicTime) -> Bool {
+  claim if result {
+    any at in 0..@clients.size { at != first.position and @is_due_at(at, now) }
+  }
+
+  claim every at in 0..@clients.size {
+    if at != first.position and @clients.value_at(at).ring.deadline is some(time) {
+      result or first.rings_due <= 1 or time < first.time or time > now - 1ms
+    }
+  }
+
+  end = now + min(time_to_fill * (first.rings_due - 1) - tally.resolution, @margin)
+  if first.rings_due <= 1 or first.time > end { return false }
+  for at in 0..@clients.size {
+    deadline = @clients.value_at(at).ring.deadline else continue
+    if at != first.position and deadline <= end { return true }
+  }
+
+  false
+}
+
 pub data Outgoing<Address> { ring: Name, address: Address, datagram: Datagram, is_due: Bool }
 
 // Returns the most urgent datagram that's due, or else one from a burst that's under way. So a
@@ -384,15 +432,32 @@ pub fn Broker.take_datagram(edit self, now: MonotonicTime) -> Outgoing<Address>?
       }
   }
 
+  // A datagram is full, unless another ring has something due.
+  claim if result is some(outgoing) and @clients.get(outgoing.ring) is some(after) {
+    ring.is_full(outgoing.datagram, after.ring)
+      or (ring.leaves_what_can_wait(outgoing.datagram, after.ring)
+        and any name, other in old @clients {
+          name != outgoing.ring and other.ring.is_due_by(now + @margin)
+        })
+  }
+
+  // It's brief if another ring is already late.
+  claim every name, other in old @clients {
+    if result is some(outgoing) and name != outgoing.ring and other.ring.is_due_by(now - 1ms) {
+      ring.is_brief(outgoing.datagram)
+    }
+  }
+
   claim @clients.size == old @clients.size and @margin == old @margin
   claim if result is some(outgoing) { @clients.get(outgoing.ring)?.address == outgoing.address }
 
-  next = try @next_deadline()
+  next = try @next_deadline(now)
   is_due = next.time <= now + @margin
   position = if is_due { next.position } else { try @take_turn() }
+  is_hurried = @is_short_of_time(next, now)
   name = copy @clients.key_at(position)
   edit client = @clients.value_at(position)
-  datagram = try client.ring.take_datagram(now + @margin)
+  datagram = try client.ring.take_datagram(now + @margin, is_hurried)
   Outgoing { ring: name, address: client.address, datagram, is_due }
 }
 

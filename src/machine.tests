@@ -8,8 +8,8 @@ pub data Packet { time: Duration, client: Int, text: Text }
 
 // The defaults are about those of our test machine.
 pub data Speed {
-  datagram: Duration = 4us,  // to send one datagram of a burst
-  request: Duration = 8us,   // to carry out a request and reply to it
+  datagram: Duration = 4us,   // to send one datagram of a burst
+  request: Duration = 8us,    // to carry out a request and reply to it
   packing: Duration = 200us,  // to put 1,000 messages into datagrams
 }
 

@@ -1197,3 +1197,24 @@ test "a call is on time for any number of rings, whatever else they have waiting
     expect traffic.lines(ring).filter(line => line.starts_with("a")) == others
   }
 }
+
+test "datagrams are full unless time is short, and the rest then follows in the same burst" {
+  (rings, margin, limit, first_lines) = each(
+    (1, 10ms, 0, 101),
+    (2, 10ms, 0, 101),
+    (20, 10ms, 200, 101),
+    (256, 500ms, 1000, 101),
+    (256, 10ms, 200, 8),
+    (256, 500ms, 20, 8),
+  )
+  var script = Script {}
+  script.add_rings(rings, 1472, ["log 600000 all", "call {limit} all"])
+  for n in 0..100 { script.send(170us * n, publisher, "pub log {n}") }
+
+  script.send(1s, publisher, "pub call 1")
+  traffic = script.play(margin)
+  expect traffic.packets[1][0].text.lines().size == first_lines
+  for ring in 1..=rings {
+    expect traffic.lines(ring).size == 101 and traffic.bursts(ring) == on_time
+  }
+}

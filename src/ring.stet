@@ -7,6 +7,13 @@ import ./terms { Name, SizeLimit, Terms }
 
 pub const max_subscriptions = 32
 
+// When time is short, a datagram stops at a message that can wait this much longer than its first,
+// which is enough for every other ring to be sent one.
+const time_for_a_round = 3ms
+
+// But it takes this many anyway, which costs about as much as sending another datagram would.
+const min_hurried_messages = 8
+
 pub type Ring {
   pub readonly size_limit: SizeLimit,
   pub readonly subscriptions: Map<Name, Terms>,
@@ -195,6 +202,7 @@ pub data Datagram {
   topic: Name,              // that of its first message, which is the most urgent
   deadline: MonotonicTime,  // that message's too
   begins_burst: Bool,
+  message_count: Size,
   entries: ProofOnly<List<Entry>>,
 }
 
@@ -225,7 +233,7 @@ spec fn has_given(entries: [Entry], was: Ring, ring: Ring) -> Bool {
 }
 
 // Says that the burst is over, or that its most urgent message wouldn't have fitted.
-spec fn is_full(datagram: Datagram, ring: Ring) -> Bool {
+pub spec fn is_full(datagram: Datagram, ring: Ring) -> Bool {
   not ring.is_awake or any _, next in ring.backlogs {
     next.leaving > 0
       and datagram.bytes.size + next.messages.items()[0].line.size > ring.size_limit
@@ -262,8 +270,30 @@ spec fn is_packed(datagram: Datagram, was: Ring, ring: Ring) -> Bool {
     and 0 < datagram.bytes.size <= was.size_limit
     and datagram.entries.first()?.topic == datagram.topic
     and datagram.entries.first()?.message.deadline == datagram.deadline
+    and datagram.message_count == datagram.entries.size
     and is_most_urgent_first(datagram.entries, ring)
-    and is_full(datagram, ring)
+}
+
+// Says that no message after the eighth could have waited much longer than the first.
+pub spec fn is_brief(datagram: Datagram) -> Bool {
+  every at, entry in datagram.entries {
+    at < 8 or entry.message.deadline <= datagram.deadline + 3ms
+  }
+}
+
+// Says that the datagram has eight messages or more, and that the rest of its burst can wait.
+pub spec fn leaves_what_can_wait(datagram: Datagram, ring: Ring) -> Bool {
+  datagram.entries.size >= 8 and every _, backlog in ring.backlogs {
+    backlog.leaving == 0 or backlog.deadline > datagram.deadline + 3ms
+  }
+}
+
+spec fn is_filled(datagram: Datagram, is_hurried: Bool, ring: Ring) -> Bool {
+  if is_hurried {
+    is_brief(datagram) and (is_full(datagram, ring) or leaves_what_can_wait(datagram, ring))
+  } else {
+    is_full(datagram, ring)
+  }
 }
 
 // Also says that if any message was due, all the rest are now leaving. Otherwise no more and no
@@ -351,10 +381,14 @@ fn Ring.drop_first(edit self, position: Size) {
 // Returns the next datagram of a burst. One begins if any deadline comes by `horizon`, and is over
 // when all that was waiting then has gone. What comes meanwhile stays unless something is due, or
 // a steady stream could keep the ring awake.
-pub fn Ring.take_datagram(edit self, horizon: MonotonicTime) -> Datagram? {
+pub fn Ring.take_datagram(
+  edit self,
+  horizon: MonotonicTime,
+  is_hurried: Bool = false,
+) -> Datagram? {
   claim (result is not none) == (old @is_awake or (old self).is_due_by(horizon))
   claim if result is some(datagram) {
-    has_sent(datagram, horizon, old self, self)
+    has_sent(datagram, horizon, old self, self) and is_filled(datagram, is_hurried, self)
   } else {
     identical(self, old self)
   }
@@ -370,18 +404,19 @@ pub fn Ring.take_datagram(edit self, horizon: MonotonicTime) -> Datagram? {
 
   begins_burst = not @is_awake
   if (try @deadline) <= horizon { @wake() }
-  datagram = try @fill_datagram(begins_burst)
+  datagram = try @fill_datagram(begins_burst, is_hurried)
   @next_number = @next_number.map(numbering.after)
   datagram
 }
 
-// Takes the burst's most urgent messages, until the next doesn't fit.
-fn Ring.fill_datagram(edit self, begins_burst: Bool) -> Datagram? {
+// Takes the burst's most urgent messages, until the next doesn't fit or there's no time for it.
+fn Ring.fill_datagram(edit self, begins_burst: Bool, is_hurried: Bool) -> Datagram? {
   claim if result is none { not @is_awake and identical(self, old self) } else { old @is_awake }
   claim @next_number == old @next_number
   claim every topic: Name { @staying_on(topic) == (old self).staying_on(topic) }
   claim if result is some(datagram) {
     is_packed(datagram, old self, self)
+      and is_filled(datagram, is_hurried, self)
       and datagram.begins_burst == begins_burst
       and (any _, first in old @backlogs { first.deadline == datagram.deadline })
       and every _, other in old @backlogs {
@@ -395,6 +430,7 @@ fn Ring.fill_datagram(edit self, begins_burst: Bool) -> Datagram? {
     topic: @backlogs.key_at(first),
     deadline: @backlogs.value_at(first).deadline,
     begins_burst,
+    message_count: 0,
     entries: proof_only([]),
   }
 
@@ -403,7 +439,9 @@ fn Ring.fill_datagram(edit self, begins_burst: Bool) -> Datagram? {
     invariant has_given(datagram.entries, old self, self)
     invariant datagram.bytes
       == numbering.heading(@next_number) + datagram.entries.flat_map(entry => entry.message.line)
-    invariant datagram.bytes.size <= @size_limit
+    invariant datagram.message_count <= datagram.bytes.size <= @size_limit
+    invariant datagram.message_count == datagram.entries.size
+    invariant not is_hurried or is_brief(datagram)
     invariant is_most_urgent_first(datagram.entries, self)
     invariant every topic: Name { @staying_on(topic) == (old self).staying_on(topic) }
     invariant if datagram.entries.is_empty() {
@@ -416,7 +454,10 @@ fn Ring.fill_datagram(edit self, begins_burst: Bool) -> Datagram? {
 
     message = @backlogs.value_at(at).messages[0]
     if datagram.bytes.size + message.line.size > @size_limit { break }
+    can_wait = message.deadline > datagram.deadline + time_for_a_round
+    if is_hurried and can_wait and datagram.message_count >= min_hurried_messages { break }
     datagram.bytes.extend(message.line)
+    datagram.message_count += 1
     datagram.entries =
       proof_only(datagram.entries + [Entry { topic: @backlogs.key_at(at), message }])
     @drop_first(at)

@@ -1,7 +1,7 @@
 // Counts what really happened to a ring's bursts, since a busy machine can miss any deadline.
 
 // Limits are in whole milliseconds, so less than this isn't late. Otherwise a limit of 0 always is.
-const resolution = 1ms
+pub const resolution = 1ms
 
 pub data Tally {
   bursts: i128 = 0,
