@@ -170,12 +170,34 @@ def a_call_ahead_of_full_backlogs():
     return a_call_ahead_of_short_messages(1000)
 
 
+def a_call_behind_questions():
+    took = 0
+    with Broker(10) as broker:
+        for n in range(255):
+            broker.add_ring(f"r{n}", 20, ["motion 3600000 latest"])
+        ring = broker.add_ring("u", 20, ["call 20 all"])
+        for _ in range(5000):
+            broker.publish("motion 1")
+        developer = broker.connect()
+        for command, operands in [("report", ""), ("plan", " 0"), ("try", " motion 0")]:
+            for n in range(200):
+                developer.send(f"{command} r{n}{operands}".encode())
+            took = max(took, time_a_call(broker, ring))
+            for n in range(200):
+                lines, _ = hear(developer)
+                assert lines[0].startswith(f"+{command} r{n} "), lines
+                assert any(line.startswith("replayed: 5,000 messages") for line in lines), lines
+    assert took <= 20, took
+    return took
+
+
 CASES = [
     a_call_during_the_flurry,
     a_call_during_an_overload,
     a_flood_during_the_flurry,
     a_call_ahead_of_short_messages,
     a_call_ahead_of_full_backlogs,
+    a_call_behind_questions,
 ]
 
 for case in CASES:

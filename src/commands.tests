@@ -1,5 +1,6 @@
 // These tests speak the protocol to a broker with one ring, and compare its reports with all that
 // was published and all that the ring was sent.
+import sim
 import ./terms { Keep }
 
 type Topic = a | b | c
@@ -446,4 +447,18 @@ test "a plan is refused as a try is, or if its rate is missing or too high" {
   expect bench.ask("plan bob 60 temp 0") == "-no such ring\n"
   expect bench.ask("plan ann 60 temp 0") == "-no such topic\n"
   expect bench.ask("plan ann 60", bench.address) == "-not for rings\n"
+}
+
+// 256 questions may be waiting ahead of a call. Filling 8 MB of new memory takes about half the
+// margin.
+const most_for_one_question = 32_000
+
+fn Bench.cost_of(edit self, request: Str) -> Int {
+  sim.bytes_allocated(() => { _ = answer(edit @broker, developer, request, @now, false) })
+}
+
+test "a question about a full replay doesn't copy it" {
+  var bench = calls_and_then_motion()
+  question = each("report ann", "plan ann 0", "try ann motion 0")
+  expect bench.cost_of(question) <= most_for_one_question
 }
