@@ -462,3 +462,34 @@ test "a question about a full replay doesn't copy it" {
   question = each("report ann", "plan ann 0", "try ann motion 0")
   expect bench.cost_of(question) <= most_for_one_question
 }
+
+table Opening | text: Str {
+  report      | "report ann"
+  plan        | "plan ann 0"
+  trial       | "try ann a 0"
+  publish     | "pub a"
+  subscribe   | "sub a 0 all"
+  register    | "ring bo 20"
+}
+
+table Filler | text: Str {
+  spaces     | " "
+  pairs      | " b 0"
+  digits     | "0"
+}
+
+test "no request takes much memory, whatever the ring's history and whatever questions are pending" (
+  steps: Steps,
+  requests: List<(Opening, Filler, u16?)>,
+) {
+  var bench = Bench(), pending = List<Answer>()
+  for topic in Topic.all { bench.run(:subscribe(topic, :hour, :latest)) }
+
+  for step in [Step.publish(:a, :all)] + steps { bench.run(step) }
+
+  for (opening, filler, size) in requests {
+    request = opening.text + filler.text.repeat(Int(size else 0) / filler.text.size)
+    expect bench.cost_of(request) <= most_for_one_question + 3 * request.size
+    pending.push(answer(edit bench.broker, developer, request, bench.now, false))
+  }
+}

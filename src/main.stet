@@ -12,12 +12,14 @@ import tasks
 import ./broker { Broker }
 import ./commands
 import ./costs
+import ./history { History }
 import ./replay
 import ./reporter { Finished, Job, Reports }
 import ./terms { Margin, min_datagram_size }
 import ./turns { Turns }
 
-// The task that sends the bursts never stops to replay a history.
+// The task that sends the bursts never stops to copy out a history, or to replay one.
+claim never uses History.recent except [reporter.write_on_helper_thread]
 claim never uses costs.analyze except [reporter.write_on_helper_thread]
 claim never uses replay.wakeups except [reporter.write_on_helper_thread]
 
