@@ -99,7 +99,7 @@ A number takes 5 bytes of the size limit, so a burst may need more datagrams. A 
 
 It replays the ring's last hour, or its last 5,000 messages, under its present subscriptions. `wakeups` counts those that a subscription's deadlines forced, and the costliest has the most. `would save` tries longer limits on that subscription alone: twice as long (at least 1 s), ten times (at least 10 s) and a day. A `*` marks a limit at which a backlog would fill up.
 
-Reports are written one at a time on another thread, or in short turns if there's only one CPU, so that a replay doesn't hold up a burst. The replies to later requests may therefore come first, and while 256 reports are pending another is refused with `-busy`.
+Reports are written one at a time on another thread, or in short turns if there's only one CPU, so that a replay doesn't hold up a burst. A question shares the ring's history and doesn't copy it, so reading one takes about 10 µs. The replies to later requests may therefore come first, and while 256 reports are pending another is refused with `-busy`.
 
 `bursts` is what really happened, and a burst is late if any of its messages was.
 
@@ -191,7 +191,7 @@ The numbers are those of the rules in NOTES.md.
 - **Datagrams (4).** Every datagram of a burst fits the ring's size limit, and holds only whole messages after any number. The burst's next message wouldn't have fitted in it, unless another ring has something due, the datagram has at least 8 messages, and the rest can wait 3 ms longer than its first. If another ring is already late, it takes no such message after the eighth. A report, a try or a plan is never sent to a ring, and every other reply fits the smallest size limit.
 - **Delivery (5).** Every subscribed ring accepts a message that fits its datagrams and its backlog. No request removes a waiting message, but for `forget` of its ring, its ring's `unsub` of its topic, or a newer value under `latest`. Only a publication adds one, once and at the end of its topic. A ring that moves keeps everything. A message stops waiting when it's put in a datagram, oldest of its topic first, and each datagram is handed to the system once, for that ring's address.
 - **Numbers (12, part of 13).** While numbering is on, each datagram of a burst begins with its ring's next number, as `#` and three digits, and uses up just that one. While it's off, as it is for a new ring, there's no such line. Only a ring's own `number` request changes its setting or restarts its count. `number on` begins at 1 unless it's on already, and is carried out only if every waiting message fits beside a number. The request leaves the same messages due at the same times, and a numbered burst begins by the same rule as any other. A message that's skipped never gets a number, so it leaves no gap.
-- **Asking (part of 11).** A report, a try or a plan changes nothing in the broker. The broker sets aside a true copy of the question, and of that ring's subscriptions and last hour of history, and leaves the replay to another task. Making the copy does take time from sending and reading.
+- **Asking (part of 11).** A report, a try or a plan changes nothing in the broker. The broker sets aside a true copy of the question, and of that ring's subscriptions and history. Picking out the last hour and replaying it are left to another task.
 - **Sending a report.** Each written report, try or plan that comes back from that task is handed to the system whole and once, even during a burst, unless its address has become a ring's.
 - **The replay (part of 6 and 10).** Given when each message came and when it's due, the replay's wakeups serve every message in time, and no schedule does that with fewer. Longer limits never give it more wakeups. That it's given the right messages and times is only tested.
 - **A plan (9).** Each planned limit is the present one, or a longer multiple of 100 ms within its cap. The plan meets its budget if any such limits do, and otherwise none have fewer wakeups. It would miss its goal if any one subscription had a shorter choice. All of that goes by the replay's count of wakeups and of seconds.
@@ -204,7 +204,7 @@ The proofs about requests begin once a request has been parsed, and those about 
 
 ## What's only tested
 
-- **Being on time (the rest of 1 and 11).** That depends on the machine and the load. The broker is tested on a simulated network, with stalls, sleeps that overrun, slow reports and a slow link, and on real sockets with 256 rings. It's also tested that `--margin` is the margin used, and that no publication takes much memory at once.
+- **Being on time (the rest of 1 and 11).** That depends on the machine and the load. The broker is tested on a simulated network, with stalls, sleeps that overrun, slow reports and a slow link, and on real sockets with 256 rings. It's also tested that `--margin` is the margin used, and that no publication or question takes much memory at once.
 - **Rule 6 itself.** A report's counts, savings and `*` are compared with real runs of the broker under those limits, including limits within the margin. So are the savings of a replay that's cut short.
 - **Rule 10 itself.** The wakeups and `*` of a try, and of a plan's `sub` lines, are compared with real runs in the same way.
 - **Rule 13 itself.** Runs with and without numbering are compared, with sending taken to be instant. Numbering gives no more wakeups, and the very same bursts if no message is too large for it. That a reply has no number is tested too.

@@ -201,9 +201,12 @@ pub fn Broker.unsubscribe(edit self, address: Address, topic: Name) fails Refusa
 
   name = @name_at(address) else fail :not_a_ring
   edit client = @clients[name]
-  if client.ring.subscriptions.has(topic) { client.causes = Causes() }
+  if client.ring.subscriptions.has(topic) {
+    client.causes = Causes()
+    client.history.forget(topic)
+  }
+
   client.ring.unsubscribe(topic)
-  client.history.forget(topic)
 }
 
 pub fn Broker.set_numbering(edit self, address: Address, is_on: Bool) fails Refusal {

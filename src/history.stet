@@ -1,4 +1,5 @@
 // The messages that were recently published for one ring, without their values.
+import ./chunked
 import ./terms { Name }
 
 pub const max_age = 1h
@@ -12,8 +13,9 @@ pub spec fn are_in_order(arrivals: [Arrival]) -> Bool {
   }
 }
 
+// It's cheap to copy, since each question takes a copy while other requests wait.
 pub type History {
-  pub readonly arrivals: Deque<Arrival>,
+  pub readonly arrivals: chunked.Queue<Arrival>,
   pub readonly lost: ProofOnly<List<Arrival>>,  // what else `arrivals` would have with more room
   pushed_out: Map<Name, MonotonicTime>,         // when each topic's newest lost message came
 }
@@ -26,20 +28,16 @@ pub type History {
     any arrival in @lost { arrival.topic == topic and arrival.time == time }
   }
 
-// All the rings on a topic would outgrow their room in the same request, which would take longer
-// than the margin. So a history begins with all the room that it will need.
 pub fn History.new() -> History {
-  claim result.arrivals.is_empty() and result.lost.is_empty()
+  claim result.arrivals.size == 0 and result.lost.is_empty()
 
-  var arrivals = Deque<Arrival>()
-  arrivals.reserve(max_arrivals)
-  History { arrivals, lost: proof_only([]), pushed_out: Map() }
+  History { arrivals: chunked.Queue.new<Arrival>(), lost: proof_only([]), pushed_out: Map() }
 }
 
 // The clock shouldn't go backward, but a proof can't know that, and it's no reason to stop the
 // broker. So an arrival is never given an earlier time than the one before it.
 pub fn History.record(edit self, take arrival: Arrival) {
-  claim if every earlier in old @arrivals { earlier.time <= (old arrival).time } {
+  claim if every earlier in (old @arrivals).items() { earlier.time <= (old arrival).time } {
     @arrivals.items() == (old @arrivals).items().last_items(max_arrivals - 1) + [old arrival]
   }
 
@@ -57,11 +55,25 @@ pub fn History.record(edit self, take arrival: Arrival) {
   @arrivals.push_back(arrival)
 }
 
+fn without_topic(take arrivals: chunked.Queue<Arrival>, topic: Name) -> chunked.Queue<Arrival> {
+  claim result.items() == (old arrivals).items().filter(arrival => arrival.topic != topic)
+
+  var kept = chunked.Queue.new<Arrival>()
+  for done in 0..arrivals.size {
+    invariant arrivals.items() == (old arrivals).items()[done..]
+    invariant kept.items() == (old arrivals).items()[..done].filter(each => each.topic != topic)
+
+    if arrivals.pop_front() is some(arrival) and arrival.topic != topic { kept.push_back(arrival) }
+  }
+
+  kept
+}
+
 pub fn History.forget(edit self, topic: Name) {
   claim @arrivals.items() == (old @arrivals).items().filter(arrival => arrival.topic != topic)
   claim @lost == (old @lost).filter(arrival => arrival.topic != topic)
 
-  @arrivals.retain(arrival => arrival.topic != topic)
+  @arrivals = without_topic(replace(edit @arrivals, chunked.Queue.new<Arrival>()), topic)
   @lost = proof_only(@lost.filter(arrival => arrival.topic != topic))
   @pushed_out.swap_remove(topic)
 }
@@ -71,7 +83,9 @@ pub fn History.recent(self, now: MonotonicTime) -> List<Arrival> {
   claim result.size <= max_arrivals and are_in_order(result)
   claim result == @arrivals.items().filter(arrival => now - arrival.time <= 1h)
 
-  @arrivals.filter(arrival => now - arrival.time <= max_age).into_list()
+  var arrivals = @arrivals.list()
+  arrivals.retain(arrival => now - arrival.time <= max_age)
+  arrivals
 }
 
 pub spec fn History.has_lost_recent(self, now: MonotonicTime) -> Bool {

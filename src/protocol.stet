@@ -70,17 +70,28 @@ fn without_line_ending(request: [u8]) -> [u8] {
   if has_value { line } else { line.strip_suffix("\r") else line }
 }
 
+// Stops at one word too many, since listing those of the longest request would hold up a burst.
+fn split_words(text: [u8], max_words: Int) -> List<[u8]>? {
+  var words = List<[u8]>()
+  for word in text.split(' ') {
+    if words.size >= max_words { return none }
+    words.push(word)
+  }
+
+  words
+}
+
 fn parse_name(word: [u8]) -> Name? { Name.of(try word.utf8()) }
 
 fn parse_limit(ms: [u8]) -> DelayLimit? { DelayLimit.of(Duration.from_ms(try ms.parse_digits(10))) }
 
 fn parse_register(operands: [u8]) -> Request? {
-  [ring, size] = operands.split(' ').list()[..] else return none
+  [ring, size] = (try split_words(operands, 2))[..] else return none
   :register(try parse_name(ring), try SizeLimit.of(try size.parse_digits(10)))
 }
 
 fn parse_subscribe(operands: [u8]) -> Request? {
-  [topic, ms, keep] = operands.split(' ').list()[..] else return none
+  [topic, ms, keep] = (try split_words(operands, 3))[..] else return none
   limit = try parse_limit(ms)
   :subscribe(try parse_name(topic), Terms { limit, keep: try Keep.from_name(try keep.utf8()) })
 }
@@ -113,9 +124,7 @@ fn parse_plan(operands: [u8]) -> Request? {
 
 // Reads at least one `TOPIC MS`, with no topic twice.
 fn parse_pairs(pairs: [u8]) -> Map<Name, DelayLimit>? {
-  words = pairs.split(' ').list()
-  if words.size > 2 * max_pairs { return none }
-
+  words = try split_words(pairs, 2 * max_pairs)
   var limits = Map<Name, DelayLimit>()
   for pair in words.chunks(2) {
     [topic, ms] = pair else return none

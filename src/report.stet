@@ -2,7 +2,7 @@
 import unicode
 import ./causes { Causes, Costliest }
 import ./costs { Analysis, Cost, Saving }
-import ./history { Arrival, History }
+import ./history { History }
 import ./packing { Line }
 import ./planning { Plan }
 import ./protocol { Question }
@@ -33,14 +33,15 @@ pub type Snapshot {
   ring: Name,
   question: Question,
   subscriptions: Map<Name, Terms>,
-  arrivals: List<Arrival>,
+  history: History,
+  time: MonotonicTime,
   pub readonly coverage: Coverage,
   margin: Margin,
   tally: Tally,
 }
-  claim history.are_in_order(@arrivals)
 
-// Says that the snapshot has that question, with those subscriptions and their last hour's traffic.
+// Says that the snapshot has that question, with those subscriptions and their history at that
+// time.
 pub spec fn Snapshot.holds(
   self,
   question: Question,
@@ -51,7 +52,8 @@ pub spec fn Snapshot.holds(
 ) -> Bool {
   identical(@question, question)
     and identical(@subscriptions, subscriptions)
-    and @arrivals == history.arrivals.items().filter(arrival => now - arrival.time <= 1h)
+    and identical(@history, history)
+    and @time == now
     and @margin == margin
 }
 
@@ -74,10 +76,16 @@ pub fn Snapshot.new(
     :whole
   }
 
-  Snapshot { ring, question, subscriptions, arrivals: history.recent(now), coverage, margin, tally }
+  Snapshot { ring, question, subscriptions, history, time: now, coverage, margin, tally }
 }
 
-pub fn Snapshot.traffic(self) -> Traffic { Traffic(@subscriptions, @arrivals, @margin) }
+pub fn Snapshot.traffic(self) -> Traffic {
+  claim before Traffic.new(_, arrivals, _) {
+    arrivals == @history.arrivals.items().filter(arrival => @time - arrival.time <= 1h)
+  }
+
+  Traffic(@subscriptions, @history.recent(@time), @margin)
+}
 
 pub fn Snapshot.analyze(self) -> Analysis { costs.analyze(@traffic()) }
 
