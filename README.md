@@ -99,7 +99,7 @@ A number takes 5 bytes of the size limit, so a burst may need more datagrams. A 
 
 It replays the ring's last hour, or its last 5,000 messages, under its present subscriptions. `wakeups` counts those that a subscription's deadlines forced, and the costliest has the most. `would save` tries longer limits on that subscription alone: twice as long (at least 1 s), ten times (at least 10 s) and a day. A `*` marks a limit at which a backlog would fill up.
 
-Reports are written one at a time on another thread, or in short turns if there's only one CPU, so that a replay doesn't hold up a burst. A question shares the ring's history and doesn't copy it, so reading one takes about 10 µs. The replies to later requests may therefore come first, and while 256 reports are pending another is refused with `-busy`.
+Reports are written one at a time on another thread, so that a replay doesn't hold up a burst. If there's only one CPU, they're written in short turns, with a rest after each that's four times as long as it took. A question shares the ring's history and doesn't copy it, so reading one takes about 10 µs. The replies to later requests may therefore come first, and while 256 reports are pending another is refused with `-busy`.
 
 `bursts` is what really happened, and a burst is late if any of its messages was.
 
@@ -174,7 +174,7 @@ A burst begins one margin before its deadline, which is 10 ms unless you pass an
 
 A datagram is normally filled, but that takes time. So if another ring's deadline leaves less than half a millisecond for each ring that's due, a datagram stops after 8 messages, or at the first after those that can wait 3 ms longer than the one it began with. The rest follow in the same burst.
 
-Bursts take turns with requests too, so the broker never sends for more than 2 ms and one datagram without reading. Requests get up to half the time if, at the pace so far, what's due would still go with a third of the margin to spare. Otherwise they get about a twentieth. So a long burst doesn't hold up an urgent message, and a flood of requests costs what's due very little.
+Bursts take turns with requests too, so the broker never sends for more than 2 ms and one datagram without reading. Requests get up to half the time if, at the pace so far, what's due would still go with a third of the margin to spare. Otherwise that lasts until they've taken a fiftieth of the time to the earliest deadline, and they then get about a twentieth of the time. So a long burst doesn't hold up an urgent message, and a flood of requests costs what's due very little.
 
 A message can still be late if the machine stalls, or if more falls due within one margin than can be sent in it. Our test machine sends about 250 datagrams in a millisecond. With 256 rings of 20 bytes, 8 messages that were published together were on time, and 30 were up to 22 ms late. For such flurries, use a wider margin.
 

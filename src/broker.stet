@@ -332,7 +332,7 @@ pub fn Broker.time_until_due(self, now: MonotonicTime) -> Duration? {
 }
 
 // Returns none if nothing is due. Otherwise it counts each backlog that falls due by the earliest
-// deadline, and keeps back a third of the margin in case the machine slows down.
+// deadline.
 pub fn Broker.load(self, now: MonotonicTime) -> Load? {
   claim (result is not none) == any _, client in @clients { client.ring.is_due_by(now + @margin) }
 
@@ -346,7 +346,7 @@ pub fn Broker.load(self, now: MonotonicTime) -> Load? {
     }
   }
 
-  Load { time_left: deadline - now - @margin / 3, messages }
+  Load { time_left: deadline - now, reserve: @margin / 3, messages }
 }
 
 fn Broker.first_awake(self, from: Size) -> Size? {

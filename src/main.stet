@@ -162,8 +162,8 @@ fn serve(socket: net.Socket, edit broker: Broker<net.Peer>) {
     send_bursts.calls.size > receive.calls.size + send_report.calls.size
       and (wait == 0s
         or (last send_bursts returned false
-          and last Broker<net.Peer>.time_until_due returned until_due
-          and if until_due is some(time) { wait <= sleep_for(time) }))
+          and last Broker<net.Peer>.time_until_due returned longest
+          and if longest is some(time) { wait <= sleep_for(time) }))
   }
 
   claim before Broker<net.Peer>.time_until_due(_, now) {
@@ -186,17 +186,13 @@ fn serve(socket: net.Socket, edit broker: Broker<net.Peer>) {
   while tasks.yield_now() {
     is_sending = send_bursts(socket, edit broker, edit turns)
     started = Clock.monotonic()
+    until_due = broker.time_until_due(started)
     if not is_sending { turns = Turns() }
 
     if Reports.take_finished() is some(report) {
       send_report(socket, broker, report)
     } else {
-      wait = if is_sending {
-        0s
-      } else {
-        broker.time_until_due(started).map(sleep_for) else forever
-      }
-
+      wait = if is_sending { 0s } else { until_due.map(sleep_for) else forever }
       match receive(socket, edit request, wait) {
         :ok(_, sender) => answer(socket, edit broker, sender, request)
         :refused | :timed_out | :canceled => {
@@ -209,7 +205,7 @@ fn serve(socket: net.Socket, edit broker: Broker<net.Peer>) {
 
     if is_sending {
       load = broker.load(Clock.monotonic())
-      turns.count_request(Clock.monotonic() - started, load)
+      turns.count_request(Clock.monotonic() - started, until_due == 0s, load)
     }
   }
 }

@@ -1218,3 +1218,15 @@ test "datagrams are full unless time is short, and the rest then follows in the 
     expect traffic.lines(ring).size == 101 and traffic.bursts(ring) == on_time
   }
 }
+
+test "questions don't hold up a call, even in a flurry that takes most of the margin" {
+  var script = flurry(420)
+  script.add_rings(1, 20, ["call 20 all"])
+  for ring in 1..=200 { script.send(1510ms, developer, "report r{ring}") }
+
+  script.send(1510ms, publisher, "pub call 1")
+  traffic = script.play(500ms)
+  expect traffic.arrival(256, "call 1") - 1510ms <= 20ms
+  expect traffic.packets[developer].size == 200 + 256
+  traffic.expect_logs_on_time(420)
+}

@@ -54,7 +54,11 @@ fn write_on_helper_thread(snapshot: Snapshot) -> List<List<u8>>? {
 // Writes one report at a time, in the order that they were asked for, until it's canceled.
 pub fn run() {
   while has_job.wait_for_item(() => Reports.take_job()) is :ok(job) {
+    started = Clock.monotonic()
     datagrams = write_on_helper_thread(job.snapshot) else return
     Reports.finish(Finished { address: job.address, datagrams })
+
+    // With only one CPU, a line of replays would take half the time from bursts and requests.
+    if cores.count() == 1 { _ = tasks.sleep((Clock.monotonic() - started) * 4) }
   }
 }

@@ -9,7 +9,8 @@ const haste = 20
 
 // What the broker has to send soon, once something is due.
 pub data Load {
-  time_left: Duration,  // until it should all have gone
+  time_left: Duration,  // until the earliest deadline
+  reserve: Duration,    // how much of that to keep back, in case the machine slows down
   messages: i128,       // no fewer than it needs datagrams
 }
 
@@ -20,6 +21,7 @@ pub type Turns {
   // The due datagrams that have been sent in a row, and how long they took.
   datagrams: Int = 0,
   busy: Duration = 0s,
+  borrowed: Duration = 0s,  // what requests have taken meanwhile, with no time to spare
 }
   claim -2ms <= @left <= 2ms
 
@@ -37,18 +39,22 @@ pub fn Turns.count_datagram(edit self, took: Duration, was_due: Bool) {
 }
 
 fn Turns.has_time_for(self, load: Load) -> Bool {
-  @busy <= 0s or load.messages <= load.time_left * @datagrams / @busy
+  @busy <= 0s or load.messages <= (load.time_left - load.reserve) * @datagrams / @busy
 }
 
-// `load` is what's due after the request. What has just fallen due gets a whole turn, so that a
-// message that can't wait goes to all its rings before the next one is read.
-pub fn Turns.count_request(edit self, took: Duration, load: Load?) {
-  @set_left(match load {
-    none => @left + took
-    some(_) if @datagrams == 0 => longest_turn
-    some(due) if @has_time_for(due) => @left + took
-    some(_) => took * haste
-  })
+// `was_due` says whether anything was due before the request, and `load` is what's due after it.
+pub fn Turns.count_request(edit self, took: Duration, was_due: Bool, load: Load?) {
+  due = load else return @set_left(@left + took)
+  if not was_due {
+    // A message that can't wait goes to all its rings before the next one is read.
+    self = Turns {}
+  } else if @has_time_for(due) {
+    @set_left(@left + took)
+  } else {
+    // A few hundred requests that come together cost little, so only a flood is slowed.
+    @borrowed += took
+    @set_left(if @borrowed <= due.time_left / 50 { @left + took } else { took * haste })
+  }
 }
 
 // No request was waiting.

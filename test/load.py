@@ -235,6 +235,23 @@ def replays_leave_the_main_thread_free(broker, question, count):
     assert on_main < in_all * 2 / 3, (on_main, in_all)
 
 
+def replays_leave_most_of_a_single_cpu_free(publisher):
+    cpu = min(os.sched_getaffinity(0))
+    with subprocess.Popen(
+        command, stdout=subprocess.PIPE, preexec_fn=lambda: os.sched_setaffinity(0, {cpu})
+    ) as broker, connect() as ring:
+        try:
+            broker.stdout.readline()
+            the_largest_replay_agrees_with_the_bursts(publisher, ring)
+            started, ticks_before = time.monotonic(), cpu_ticks(broker)[1]
+            for _ in range(30):
+                ask("plan busy 0")
+            busy = (cpu_ticks(broker)[1] - ticks_before) / os.sysconf("SC_CLK_TCK")
+            assert busy < (time.monotonic() - started) / 2, busy
+        finally:
+            broker.kill()
+
+
 command = [os.environ["PROGRAM"], "--listen", "%s:%d" % ADDRESS, "--margin", f"{MARGIN_MS}ms"]
 with subprocess.Popen(command, stdout=subprocess.PIPE) as broker, connect() as publisher:
     try:
@@ -258,3 +275,7 @@ with subprocess.Popen(command, stdout=subprocess.PIPE) as broker, connect() as p
         assert broker.wait(20) == 0
     finally:
         broker.kill()
+
+if sys.platform == "linux":
+    with connect() as publisher:
+        replays_leave_most_of_a_single_cpu_free(publisher)
