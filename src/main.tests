@@ -1013,9 +1013,10 @@ fn main_on_machine() -> u8 {
 fn Script.run(self, margin: Duration, speed: Speed, scenario: fn()) {
   settings = ["--listen", "127.0.0.1:8090", "--margin", "{margin.ms()}ms"]
   sim.set_max_delay(0ms)
-  Machine.load(@packets, speed, Clock.monotonic())
+  start = Clock.monotonic()
+  Machine.load(@packets, speed, start)
   scenarios.run(main_on_machine, settings: settings, () => {
-    wait(setup_time)
+    wait(start + setup_time - Clock.monotonic())
     scenario()
   })
 }
@@ -1229,4 +1230,42 @@ test "questions don't hold up a call, even in a flurry that takes most of the ma
   expect traffic.arrival(256, "call 1") - 1510ms <= 20ms
   expect traffic.packets[developer].size == 200 + 256
   traffic.expect_logs_on_time(420)
+}
+
+// Plays the script until that time, and then stops the broker. Returns how many messages had
+// arrived, and how many its log says are unsent.
+fn Script.stop_at(self, time: Duration, speed: Speed = Speed {}) -> (Int, Int) {
+  var unsent = 0
+  @run(500ms, speed, () => {
+    wait(time)
+    since = checkpoint()
+    send_sigterm()
+    expect since.exit_codes() == [0] and checkpoint().at - since.at < 1000
+    [line] = since.log_lines()[..] else panic("it should log just one line")
+    unsent = line.words().get(2)?.to_int() else panic("it has no count")
+    expect line == "stopping with {unsent} unsent messages"
+  })
+
+  traffic = Traffic()
+  arrived = traffic.packets.keys().flat_map(ring => traffic.lines(ring))
+  (arrived.count(line => not line.starts_with("#")), unsent)
+}
+
+test "a shutdown counts the messages that are due, and finishes no burst" {
+  (arrived, unsent) = flurry(300).stop_at(1550ms)
+  expect arrived + unsent == 76_500 and 0 < arrived < 15_000
+}
+
+test "a shutdown before the bursts counts every message, once for each ring" {
+  expect flurry(300).stop_at(1s) == (0, 76_500)
+}
+
+test "a shutdown counts the messages that were riding along" {
+  var script = Script {}
+  script.add_rings(255, 20, ["log 60000 all", "go 0 all"])
+  for n in 0..300 { script.send(170us * n, publisher, "pub {log_line(n)}") }
+
+  script.send(1s, publisher, "pub go 1")
+  (arrived, unsent) = script.stop_at(1050ms)
+  expect arrived + unsent == 76_755 and 0 < arrived < 15_000
 }
