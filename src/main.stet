@@ -63,6 +63,11 @@ fn send_bursts(socket: net.Socket, edit broker: Broker<net.Peer>, edit turns: Tu
 
   claim result or last Broker<net.Peer>.take_datagram returned none
 
+  // No message is taken from the broker once it can't be sent.
+  claim before Broker<net.Peer>.take_datagram {
+    every Udp.reply returned outcome { outcome is not :canceled | :closed }
+  }
+
   // It only leaves something that's due when its turn is over.
   claim turns.left < 0s
     or (last Broker<net.Peer>.take_datagram returned taken and taken?.is_due != true)

@@ -1269,3 +1269,25 @@ test "a shutdown counts the messages that were riding along" {
   (arrived, unsent) = script.stop_at(1050ms)
   expect arrived + unsent == 76_755 and 0 < arrived < 15_000
 }
+
+test "whenever the broker stops, what arrived and what it counts add up to what it accepted" (
+  time: Percent,
+  size_left_out: Percent,
+  is_numbered: Bool,
+  are_riders: Bool,
+) {
+  var script = Script {}
+  script.add_rings(20, 120 - size_left_out, [
+    "log {if are_riders { 60000 } else { 2000 }} all",
+    "go 0 all",
+  ])
+  for ring in 1..=20 {
+    script.send(0s, ring, if is_numbered { "number on" } else { "number off" })
+  }
+
+  for n in 0..50 { script.send(170us * n, publisher, "pub log {n}") }
+
+  script.send(1500ms, publisher, "pub go")
+  (arrived, unsent) = script.stop_at(1501ms + 1ms * time, Speed { datagram: 300us })
+  expect arrived + unsent == 20 * 51
+}
