@@ -18,6 +18,8 @@
 11. Asking for a report, a try or a plan changes nothing, and makes no ring's message late.
 12. While numbering stays on, each datagram of my ring's bursts has the next number, so a gap means that one was lost.
 13. Numbering never costs my ring a wakeup.
+14. My message isn't made late by messages that could wait, or by anyone's questions.
+15. When the broker stops, its log gives exactly how many messages it dropped.
 
 ## Other rules
 - A message is due one margin before its deadline, since a timer never fires early and sending takes time. That's 10 ms, unless `--margin` says otherwise.
@@ -27,7 +29,7 @@
 - A whole replay's costliest is the subscription that forced the most wakeups, even if relaxing it saves nothing because another is due just after it.
 - The answer to a ring's own request isn't a burst. It goes out at once, fits the ring's size limit and carries no waiting messages.
 - A ring skips a message that's too large for its datagrams or finds its backlog full, and the publisher is told.
-- A shutdown sends neither waiting messages nor the rest of a burst that's under way. The log says how many were dropped.
+- A shutdown sends neither waiting messages nor the rest of a burst that's under way. Its log counts each of those once for each ring, and leaves out any that the system had already refused to send.
 - Anyone who can reach the port may do anything, and a sender's address is believed, so the broker belongs on a trusted network.
 - A message's wait is counted from when the broker reads it. The broker goes on reading while it sends, even in an overload, but a flood can still keep a request waiting or lose it.
 - A limit that's no longer than the margin makes each message due at once. It has a burst of its own, unless the next one is read while the broker is still sending what's due.

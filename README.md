@@ -196,6 +196,7 @@ The numbers are those of the rules in NOTES.md.
 - **The replay (part of 6 and 10).** Given when each message came and when it's due, the replay's wakeups serve every message in time, and no schedule does that with fewer. Longer limits never give it more wakeups. That it's given the right messages and times is only tested.
 - **A plan (9).** Each planned limit is the present one, or a longer multiple of 100 ms within its cap. The plan meets its budget if any such limits do, and otherwise none have fewer wakeups. It would miss its goal if any one subscription had a shorter choice. All of that goes by the replay's count of wakeups and of seconds.
 - **A replay that's cut short (7, 8).** A replay is taken to be cut short exactly when a message of the last hour was pushed out for lack of room, and its subscription hasn't ended since. The costliest then has begun a burst, no other subscription has begun more, and it's the first by name in a tie. Each burst is counted once, for the topic of its first message. A request clears a ring's counts if it changes that ring's subscriptions, and otherwise leaves them alone.
+- **Stopping (part of 15).** The count that the loop ends with is that of every message that's waiting, once for each ring, and those of any datagram whose send was canceled or found the socket closed. No datagram is taken after that one.
 - The broker's own code can't overflow a number or index out of range, apart from counters of 128 bits.
 
 **None of this proves that a message leaves on time.** The proofs are about deadlines and order, and not about how long anything takes. Nor does a deadline allow for the time that a message spends behind other requests before it's read. REVIEWS.md has a case of each.
@@ -210,6 +211,7 @@ The proofs about requests begin once a request has been parsed, and those about 
 - **Rule 13 itself.** Runs with and without numbering are compared, with sending taken to be instant. Numbering gives no more wakeups, and the very same bursts if no message is too large for it. That a reply has no number is tested too.
 - That a plan is the very one that its two steps define, which is compared with a plain model that tries every choice. The wording of a try or a plan, including its `sub` lines and `out of reach`, and the order of refusals.
 - Which messages a history is given and told to forget, the `bursts` line, and a report's wording, including its `cut short:` and `costliest:` lines.
+- **The rest of 15.** That a canceled send sends nothing, that the log has the loop's count, and that a shutdown is prompt.
 - That a replay runs on another thread, and that each report, try or plan comes back from there to the loop, in order and with the address that asked.
 - That a request is parsed whole and correctly, that a good one isn't refused, and the counts in `+pub`.
 - Just when time counts as short for filling a datagram.

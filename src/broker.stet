@@ -508,6 +508,8 @@ pub fn Broker.snapshot(self, name: Name, question: Question, now: MonotonicTime)
 }
 
 pub fn Broker.waiting_count(self) -> i128 {
+  claim result == @clients.values().sum(client => client.ring.waiting_count())
+
   var count = i128(0)
   for _, client in @clients {
     for _, backlog in client.ring.backlogs { count += backlog.messages.size }

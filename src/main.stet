@@ -36,10 +36,14 @@ data Options is cli.Cli {
   margin: Margin = 10ms,  // how long before a deadline its burst begins
 }
 
+type Progress =
+  | paused                     // There may be more to send.
+  | finished                   // There's nothing to send for now.
+  | interrupted(unsent: Size)  // A send was canceled, or the socket is closed.
+
 // Sends what's due, and then one more datagram of a burst that's under way, for as long as the
-// bursts' turn lasts. Returns false if it ran out of datagrams. One that the system refuses doesn't
-// stop the others from being tried.
-fn send_bursts(socket: net.Socket, edit broker: Broker<net.Peer>, edit turns: Turns) -> Bool {
+// bursts' turn lasts. A datagram that the system refuses doesn't stop the others from being tried.
+fn send_bursts(socket: net.Socket, edit broker: Broker<net.Peer>, edit turns: Turns) -> Progress {
   // Each datagram that's taken is sent once, and only counts as sent if it was.
   claim before Udp.reply(_, address, bytes) {
     last Broker<net.Peer>.take_datagram returned some(outgoing)
@@ -49,9 +53,10 @@ fn send_bursts(socket: net.Socket, edit broker: Broker<net.Peer>, edit turns: Tu
   }
 
   claim Udp.reply.calls.size
-    == Broker<net.Peer>.take_datagram.calls.size - (if result { 0 } else { 1 })
+    == Broker<net.Peer>.take_datagram.calls.size - (if result is :finished { 1 } else { 0 })
 
-  claim Broker<net.Peer>.count.calls.size == Udp.reply.calls.size
+  claim Broker<net.Peer>.count.calls.size
+    == Udp.reply.calls.size - (if result is :interrupted(_) { 1 } else { 0 })
   claim before Broker<net.Peer>.count(_, counted, ended, was_sent) {
     last Broker<net.Peer>.take_datagram returned some(outgoing)
       and identical(counted, outgoing)
@@ -61,15 +66,24 @@ fn send_bursts(socket: net.Socket, edit broker: Broker<net.Peer>, edit turns: Tu
       and time == ended
   }
 
-  claim result or last Broker<net.Peer>.take_datagram returned none
+  claim if result is :finished { last Broker<net.Peer>.take_datagram returned none }
 
   // No message is taken from the broker once it can't be sent.
   claim before Broker<net.Peer>.take_datagram {
     every Udp.reply returned outcome { outcome is not :canceled | :closed }
   }
 
+  // The messages of a datagram that's interrupted are counted.
+  claim (result is :interrupted(_))
+    == any Udp.reply returned outcome { outcome is :canceled | :closed }
+  claim if result is :interrupted(unsent) {
+    last Broker<net.Peer>.take_datagram returned some(outgoing)
+      and unsent == outgoing.datagram.message_count
+  }
+
   // It only leaves something that's due when its turn is over.
-  claim turns.left < 0s
+  claim result is :interrupted(_)
+    or turns.left < 0s
     or (last Broker<net.Peer>.take_datagram returned taken and taken?.is_due != true)
 
   // It goes by the clock, and only carries on for as long as what it takes is due, and for 2 ms.
@@ -86,16 +100,17 @@ fn send_bursts(socket: net.Socket, edit broker: Broker<net.Peer>, edit turns: Tu
     invariant Clock.monotonic.calls[0].result is some(began)
       and (turns.left < 0s or now - began + turns.left <= 2ms)
 
-    outgoing = broker.take_datagram(now) else return false
-    was_sent = Udp.reply(socket, outgoing.address, outgoing.datagram.bytes) is :sent
+    outgoing = broker.take_datagram(now) else return :finished
+    outcome = Udp.reply(socket, outgoing.address, outgoing.datagram.bytes)
+    if outcome is :canceled | :closed { return :interrupted(outgoing.datagram.message_count) }
     ended = Clock.monotonic()
-    broker.count(outgoing, ended, was_sent)
+    broker.count(outgoing, ended, outcome is :sent)
     turns.count_datagram(ended - now, outgoing.is_due)
     if not outgoing.is_due { break }
     now = ended
   }
 
-  true
+  :paused
 }
 
 // Linux lets a sleep overrun by up to 0.5% of its length, which soon exceeds the margin. So a long
@@ -160,13 +175,20 @@ fn receive(socket: net.Socket, edit request: List<u8>, wait: Duration) -> Udp.re
   })
 }
 
-// Returns when it's canceled, or if the socket fails. Bursts take turns with requests, since a
-// message's wait only begins when it's read. Sending a report counts as a request.
-fn serve(socket: net.Socket, edit broker: Broker<net.Peer>) {
+// Runs until it's canceled or the socket fails, and returns how many messages were still to be
+// sent. Bursts take turns with requests, since a message's wait only begins when it's read. Sending
+// a report counts as a request.
+fn serve(socket: net.Socket, edit broker: Broker<net.Peer>) -> i128 {
+  claim if last send_bursts returned :interrupted(unsent) {
+    result == broker.waiting_count() + unsent
+  } else {
+    result == broker.waiting_count()
+  }
+
   claim before receive(_, _, wait) {
     send_bursts.calls.size > receive.calls.size + send_report.calls.size
       and (wait == 0s
-        or (last send_bursts returned false
+        or (last send_bursts returned :finished
           and last Broker<net.Peer>.time_until_due returned longest
           and if longest is some(time) { wait <= sleep_for(time) }))
   }
@@ -189,7 +211,12 @@ fn serve(socket: net.Socket, edit broker: Broker<net.Peer>) {
 
   var request = List<u8>(), turns = Turns()
   while tasks.yield_now() {
-    is_sending = send_bursts(socket, edit broker, edit turns)
+    is_sending = match send_bursts(socket, edit broker, edit turns) {
+      :paused => true
+      :finished => false
+      :interrupted(unsent) => return broker.waiting_count() + unsent
+    }
+
     started = Clock.monotonic()
     until_due = broker.time_until_due(started)
     if not is_sending { turns = Turns() }
@@ -204,7 +231,7 @@ fn serve(socket: net.Socket, edit broker: Broker<net.Peer>) {
           turns.pass()
           continue
         }
-        :closed | :malformed => return
+        :closed | :malformed => break
       }
     }
 
@@ -213,6 +240,8 @@ fn serve(socket: net.Socket, edit broker: Broker<net.Peer>) {
       turns.count_request(Clock.monotonic() - started, until_due == 0s, load)
     }
   }
+
+  broker.waiting_count()
 }
 
 fn main() -> u8 {
@@ -222,18 +251,15 @@ fn main() -> u8 {
   Console.line("listening on {listen}")
 
   var broker = Broker.new<net.Peer>(margin)
-  was_told_to_stop = with Reports = reporter.Queues() {
+  (unsent, was_told_to_stop) = with Reports = reporter.Queues() {
     tasks.cancel_when(
-      () => {
-        serve(socket, edit broker)
-        tasks.is_canceled()
-      },
+      () => (serve(socket, edit broker), tasks.is_canceled()),
       () => {
         _ = tasks.cancel_when(() => Signal.wait_for_term(), reporter.run)
       },
     )
   }
 
-  Log.line("stopping with {broker.waiting_count()} unsent messages")
+  Log.line("stopping with {unsent} unsent messages")
   if was_told_to_stop { 0 } else { io.report(1, "wakeups: the socket failed") }
 }

@@ -457,7 +457,7 @@ fn slow_main() -> u8 {
   var broker = Broker.new<net.Peer>(10ms)
   with Reports = reporter.Queues() {
     tasks.cancel_when(
-      () => serve(socket, edit broker),
+      () => { _ = serve(socket, edit broker) },
       () => {
         if tasks.sleep(1m) is :woke { reporter.run() }
       },

@@ -211,6 +211,10 @@ pub spec fn Ring.waiting_on(self, topic: Name) -> [Message] {
   backlog.messages.items()
 }
 
+pub spec fn Ring.waiting_count(self) -> Int {
+  @backlogs.values().sum(backlog => backlog.messages.size)
+}
+
 // How many of the topic's messages are left for a later burst.
 spec fn Ring.staying_on(self, topic: Name) -> Int {
   backlog = @backlogs.get(topic) else return 0
@@ -271,6 +275,7 @@ spec fn is_packed(datagram: Datagram, was: Ring, ring: Ring) -> Bool {
     and datagram.entries.first()?.topic == datagram.topic
     and datagram.entries.first()?.message.deadline == datagram.deadline
     and datagram.message_count == datagram.entries.size
+    and ring.waiting_count() == was.waiting_count() - datagram.message_count
     and is_most_urgent_first(datagram.entries, ring)
 }
 
@@ -316,6 +321,7 @@ fn Ring.wake(edit self) {
   }
 
   claim every _, backlog in @backlogs { backlog.leaving > 0 }
+  claim @waiting_count() == (old self).waiting_count()
 
   for at in 0..@backlogs.size {
     invariant @backlogs.size == old @backlogs.size
@@ -360,7 +366,7 @@ fn Ring.next_to_leave(self) -> Size? {
 fn Ring.drop_first(edit self, position: Size) {
   proved require position < @backlogs.size and @backlogs.value_at(position).leaving > 0
   claim @size_limit == old @size_limit and identical(@subscriptions, old @subscriptions)
-  claim @next_number == old @next_number
+  claim @next_number == old @next_number and @waiting_count() == (old self).waiting_count() - 1
   claim every topic: Name {
     before = (old self).waiting_on(topic)
     @staying_on(topic) == (old self).staying_on(topic)
@@ -441,6 +447,7 @@ fn Ring.fill_datagram(edit self, begins_burst: Bool, is_hurried: Bool) -> Datagr
       == numbering.heading(@next_number) + datagram.entries.flat_map(entry => entry.message.line)
     invariant datagram.message_count <= datagram.bytes.size <= @size_limit
     invariant datagram.message_count == datagram.entries.size
+    invariant @waiting_count() == (old self).waiting_count() - datagram.message_count
     invariant not is_hurried or is_brief(datagram)
     invariant is_most_urgent_first(datagram.entries, self)
     invariant every topic: Name { @staying_on(topic) == (old self).staying_on(topic) }
