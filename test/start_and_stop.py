@@ -67,6 +67,16 @@ def a_shutdown_counts_what_it_drops(log_ms, go_at, stop_at):
         assert int(logged[1]) + arrived == (76_755 if go_at else 76_500), (log, arrived)
 
 
+def the_first_line_gives_the_port(asked):
+    with Broker(asked) as broker:
+        printed = re.fullmatch(r"listening on 127\.0\.0\.1:(\d+)\n", broker.first_line)
+        port = int(printed[1])
+        assert port != 0 and asked in (0, port), broker.first_line
+        expect(broker.connect(port), "ring a 20", "+ring")
+
+
 a_shutdown_counts_what_it_drops(2000, None, 1.55)
 a_shutdown_counts_what_it_drops(2000, None, 1)
 a_shutdown_counts_what_it_drops(60000, 1, 1.05)
+the_first_line_gives_the_port(PORT)
+the_first_line_gives_the_port(0)
