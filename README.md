@@ -7,6 +7,8 @@ A UDP broker that gathers a wearable's subscriptions into as few transmissions a
     stet build
     tmp/main --listen 127.0.0.1:9000
 
+Its first line gives its address, as in `listening on 127.0.0.1:9000`. With port 0 that has the port that the system chose, and the socket has only the system's default room for unread requests, which on Linux is about 250.
+
 It keeps everything in memory, and has no accounts, so use it on a trusted network. Try it from bash:
 
 ```bash

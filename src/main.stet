@@ -6,7 +6,7 @@ must only panic explicitly
 
 import cli
 import io
-import net
+import net { LocalPort }
 import serving
 import tasks
 import ./broker { Broker }
@@ -248,7 +248,8 @@ fn main() -> u8 {
   Options { listen, margin } = cli.read<Options>("wakeups") catch e { return cli.report(e) }
   _serving = serving.begin()
   socket = net.listen_udp(listen.host, listen.port) catch e { return io.report(1, "wakeups: {e}") }
-  Console.line("listening on {listen}")
+  port = LocalPort.of_socket(socket) else listen.port.number()
+  Console.line("listening on {listen.line_with_port(port)}")
 
   var broker = Broker.new<net.Peer>(margin)
   (unsent, was_told_to_stop) = with Reports = reporter.Queues() {
