@@ -1,8 +1,7 @@
 # Notes
 
 ## Open questions about the spec
-- **What happens to a message that fits a ring's size limit, but not beside a number?** A number takes 5 bytes, and rules 4, 5 and 12 leave no way to send such a message. So a ring skips it while numbering is on, and the publisher is told. If one is already waiting, `number on` gets `-message too large` and changes nothing, since sending it early would break rules 3 and 13.
-- **Should a replay leave out earlier messages that wouldn't fit now that numbering is on?** It's taken that it shouldn't. A replay goes by whether each message fitted when it came, so `number` changes no report, try or plan.
+None.
 
 ## Rules that must always hold
 1. No message is held past its subscription's limit.
@@ -28,7 +27,7 @@
 - A replay has an hour or 5,000 messages at most, for all of a ring's topics together.
 - A whole replay's costliest is the subscription that forced the most wakeups, even if relaxing it saves nothing because another is due just after it.
 - The answer to a ring's own request isn't a burst. It goes out at once, fits the ring's size limit and carries no waiting messages.
-- A ring skips a message that's too large for its datagrams or finds its backlog full, and the publisher is told.
+- A ring skips a message that's too large for its datagrams, beside any number, or finds its backlog full. Only the publisher is told.
 - A shutdown sends neither waiting messages nor the rest of a burst that's under way. Its log counts each of those once for each ring, and leaves out any that the system had already refused to send.
 - Anyone who can reach the port may do anything, and a sender's address is believed, so the broker belongs on a trusted network.
 - A message's wait is counted from when the broker reads it. The broker goes on reading while it sends, even in an overload, but a flood can still keep a request waiting or lose it.
@@ -46,7 +45,7 @@
 - A message that comes during a burst waits for the next one, unless it replaces a value that's still to go, or something is due for that ring before the burst ends. Then it's part of the same burst.
 - A message takes up room in its backlog until it's sent, even once its burst has begun.
 - A report, a try or a plan describes the moment when its request was read. It's dropped if the address that asked has become a ring's by the time it's written.
-- A replay includes messages that were skipped for lack of room, but not those that were too large when they came, or those of a subscription that has ended.
+- A replay includes messages that were skipped for lack of room, but not those that were too large when they came, or those of a subscription that has ended. So `number` changes no report, try or plan.
 - A replay takes timers to be exact and sending to take no time, and lets a message that comes just as a burst is due join it. So a report, a try or a plan can be off by a wakeup, or miss a `*`, for each message that comes while a real burst is due or being sent.
 - A burst that the system refused to send still counts as a real burst.
 - A burst that's under way when the ring's subscriptions change isn't among the real bursts that are counted from then on.

@@ -2,7 +2,7 @@
 // that's unread may be the most urgent message of all, and a flood of them never ends.
 
 // This is about twice what it takes to send one datagram to every ring.
-pub const longest_turn = 2ms
+const longest_turn = 2ms
 
 // With no time to spare, bursts get this many times as long as requests.
 const haste = 20
