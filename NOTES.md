@@ -4,52 +4,50 @@
 None.
 
 ## Rules that must always hold
+A question is a report, a try or a plan.
+
 1. No message is held past its subscription's limit.
 2. Replacing a value never extends the original deadline.
 3. My ring is woken only when something is due, and then it gets everything that's waiting.
 4. Every datagram fits my ring's size limit and contains only whole messages.
 5. A message that was accepted for my ring is sent once, in its topic's order, unless I asked for only the newest value and a newer one came, or I unsubscribed.
-6. The wakeups that a report says I'd save are the ones that the broker would really have saved on the replayed traffic.
-7. A report, a try or a plan tells me whenever its replay has lost messages of the last hour for lack of room.
-8. Such a report blames only a subscription that really woke my ring, and no other woke it more often since my subscriptions last changed.
-9. A plan meets my budget whenever my caps allow, never relaxes a subscription beyond its cap, and would miss its goal if any one subscription had a shorter choice.
-10. The wakeups that a try or a plan gives are the ones that the broker would really have made under those limits, on the replayed traffic.
-11. Asking for a report, a try or a plan changes nothing, and makes no ring's message late.
-12. While numbering stays on, each datagram of my ring's bursts has the next number, so a gap means that one was lost.
-13. Numbering never costs my ring a wakeup.
-14. My message isn't made late by messages that could wait, or by anyone's questions.
-15. When the broker stops, its log gives exactly how many messages it dropped.
+6. My message isn't made late by messages that could wait, or by anyone's questions.
+7. Asking a question changes nothing.
+8. The wakeups and savings in an answer are the ones that the broker would really have had under those limits, on the replayed traffic.
+9. An answer tells me whenever its replay has lost messages of the last hour for lack of room. Such a report blames only a subscription that really woke my ring, and no other woke it more often since my subscriptions last changed.
+10. A plan meets my budget whenever my caps allow, never relaxes a subscription beyond its cap, and would miss its goal if any one subscription had a shorter choice.
+11. While numbering stays on, each datagram of my ring's bursts has the next number, so a gap means that one was lost.
+12. Numbering never costs my ring a wakeup.
+13. When the broker stops, its log gives exactly how many messages it dropped.
 
 ## Other rules
-- A message is due one margin before its deadline, since a timer never fires early and sending takes time. That's 10 ms, unless `--margin` says otherwise.
-- A burst doesn't begin earlier under load. So if more is due than can be sent in one margin, about 2,500 datagrams at the default, messages are late in spite of rule 1, and the report counts it.
-- Datagrams aren't paced, so a ring that reads slowly may lose some of a burst, and the broker can't tell. The ring can, if it has asked for numbers.
-- A replay has an hour or 5,000 messages at most, for all of a ring's topics together.
-- A whole replay's costliest is the subscription that forced the most wakeups, even if relaxing it saves nothing because another is due just after it.
-- The answer to a ring's own request isn't a burst. It goes out at once, fits the ring's size limit and carries no waiting messages.
-- A ring skips a message that's too large for its datagrams, beside any number, or finds its backlog full. Only the publisher is told.
-- A shutdown sends neither waiting messages nor the rest of a burst that's under way. Its log counts each of those once for each ring, and leaves out any that the system had already refused to send.
-- Anyone who can reach the port may do anything, and a sender's address is believed, so the broker belongs on a trusted network.
-- A message's wait is counted from when the broker reads it. The broker goes on reading while it sends, even in an overload, but a flood can still keep a request waiting or lose it.
-- A limit that's no longer than the margin makes each message due at once. It has a burst of its own, unless the next one is read while the broker is still sending what's due.
+
+### Requests
+- A request may end with CR LF, but a CR at the end of a value is part of the value.
+- A datagram that doesn't begin with a command gets no reply.
+- Every request but `pub` is safe to repeat. A repeated `pub` is a second message.
+- The reply to a ring's own request isn't a burst. It goes out at once and carries no waiting messages.
+- `ring` with a known name moves that ring to the sender's address, with its subscriptions and waiting messages. Its size limit can't change until it's forgotten, and an address holds one ring.
+
+### Waiting messages
+- A new subscriber gets only what's published afterward.
 - A shorter limit applies to messages that are already waiting, and a longer one doesn't. If that puts a deadline in the past, the burst goes at once and counts as late.
 - After a change from `all` to `latest`, the next value replaces everything that's waiting on the topic.
 - A skipped message replaces nothing, so a `latest` subscriber still gets the last value that fit.
-- A new subscriber gets only what's published afterward.
-- `ring` with a known name moves that ring to the sender's address, with its subscriptions, waiting messages and numbering. Its size limit can't change until it's forgotten, and an address holds one ring.
-- A ring never expires, since a keepalive would cost battery.
-- Every request but `pub` is safe to repeat. A repeated `pub` is a second message.
-- A request may end with CR LF, but a CR at the end of a value is part of the value.
-- A datagram that doesn't begin with a command gets no reply.
-- A burst is late if any of its messages leaves at least 1 ms after its own deadline.
-- A message that comes during a burst waits for the next one, unless it replaces a value that's still to go, or something is due for that ring before the burst ends. Then it's part of the same burst.
 - A message takes up room in its backlog until it's sent, even once its burst has begun.
-- A report, a try or a plan describes the moment when its request was read. It's dropped if the address that asked has become a ring's by the time it's written.
-- A replay includes messages that were skipped for lack of room, but not those that were too large when they came, or those of a subscription that has ended. So `number` changes no report, try or plan.
-- A replay takes timers to be exact and sending to take no time, and lets a message that comes just as a burst is due join it. So a report, a try or a plan can be off by a wakeup, or miss a `*`, for each message that comes while a real burst is due or being sent.
-- A burst that the system refused to send still counts as a real burst.
-- A burst that's under way when the ring's subscriptions change isn't among the real bursts that are counted from then on.
+
+### Bursts
+- A limit that's no longer than the margin makes each message due at once. It has a burst of its own, unless the next one is read while the broker is still sending what's due.
+- A message that comes during a burst waits for the next one, unless it replaces a value that's still to go, or something is due for that ring before the burst ends. Then it's part of the same burst.
+- A burst is late if any of its messages leaves at least 1 ms after its own deadline.
+- A shutdown sends neither waiting messages nor the rest of a burst that's under way. Its log counts each of those once for each ring, and leaves out any that the system had already refused to send.
+
+### Questions
+- An answer describes the moment when its question was read. It's dropped if the address that asked has become a ring's by the time it's written.
+- A replay includes messages that were skipped for lack of room, but not those that were too large when they came, or those of a subscription that has ended.
+- A replay takes timers to be exact and sending to take no time, and lets a message that comes just as a burst is due join it. So an answer can be off by a wakeup, or miss a `*`, for each message that comes while a real burst is due or being sent.
 - If two messages are due at the same moment, a replay charges the wakeup to the one that came first. Subscriptions that cost the same are listed by name.
-- A plan never shortens a limit, even if its cap is shorter.
-- A plan's budget goes by the time from the replay's first message to its last, so quiet time before or after those earns no wakeups.
+- The seconds in `replayed:` run from the replay's first message to its last, so quiet time before or after those adds nothing to a plan's budget.
+- A burst that the system refused to send counts as a real burst.
+- A burst that's under way when the ring's subscriptions change isn't among the real bursts that are counted from then on.
 - The number after `saves` has commas, and the savings in a report's table don't.

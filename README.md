@@ -9,7 +9,7 @@ A UDP broker that gathers a wearable's subscriptions into as few transmissions a
 
 Its first line gives its address, as in `listening on 127.0.0.1:9000`. With port 0 that has the port that the system chose, and the socket has only the system's default room for unread requests, which on Linux is about 250.
 
-It keeps everything in memory, and has no accounts, so use it on a trusted network. Try it from bash:
+It keeps everything in memory. Anyone who can reach the port may do anything, and a sender's address is believed, so use it on a trusted network. Try it from bash:
 
 ```bash
 exec 3<>/dev/udp/127.0.0.1/9000  # a ring
@@ -178,14 +178,15 @@ A datagram is normally filled, but that takes time. So if another ring's deadlin
 
 Bursts take turns with requests too, so the broker looks for one about every 2 ms, however much is due. Requests get up to half the time if, at the pace so far, what's due would still go with a third of the margin to spare. Otherwise that lasts until they've taken a fiftieth of the time to the earliest deadline, and they then get about a twentieth of the time. So a long burst doesn't hold up an urgent message, and a flood of requests costs what's due very little.
 
-A message can still be late if the machine stalls, or if more falls due within one margin than can be sent in it. Our test machine sends about 250 datagrams in a millisecond. With 256 rings of 20 bytes, 8 messages that were published together were on time, and 30 were up to 22 ms late. For such flurries, use a wider margin.
+A message can still be late if the machine stalls, or if more falls due within one margin than can be sent in it, since a burst doesn't begin earlier under load. The report counts that. Our test machine sends about 250 datagrams in a millisecond. With 256 rings of 20 bytes, 8 messages that were published together were on time, and 30 were up to 22 ms late. For such flurries, use a wider margin.
 
 ## Limits
 
 - A `*` goes by the replayed messages alone. A limit that's longer than the replay, such as 24h, may fill a backlog with no `*`.
 - Only the publisher learns of a skipped message. After `number on`, a replay still has earlier messages that would no longer fit.
 - A plan from a few seconds of traffic can miss its rate, even if that traffic goes on unchanged.
-- A restart forgets every ring, and tells none. A dead ring keeps its address until it's forgotten.
+- A restart forgets every ring, and tells none. A ring never expires, since a keepalive would cost battery, so a dead one keeps its address until it's forgotten.
+- Datagrams aren't paced, so a ring that reads slowly may lose some of a burst. The broker can't tell, but the ring can if it has asked for numbers.
 - A burst may pause for other rings' due messages, and still counts as one.
 - A limit that's shorter than the margin leaves less time for sending, so it may be missed for many rings at once.
 - A full send buffer can cost 10 s for each datagram. All rings share one socket, and nothing else is sent or read while a send waits for room.
@@ -194,21 +195,19 @@ A message can still be late if the machine stalls, or if more falls due within o
 
 ## What's proved
 
-The numbers are those of the rules in NOTES.md.
-
 - **Requests.** Every read, even during a burst, has room for the largest datagram. A request that's refused or can't be parsed changes nothing. Otherwise a `ring`, `sub`, `unsub`, `number` or `forget` is carried out as it was asked, and no request changes any other address, size limit or subscription.
-- **Deadlines (part of 1, and 2).** Each message's deadline is within its subscription's limit, counted from when the broker read it. No request makes a deadline later, and a new value takes over that of the oldest one it replaces.
-- **What's due goes first (part of 1).** While anything is due, the next datagram begins with the most urgent message of any ring. Before each request, the broker sends what's due until the bursts' turn is over, and begins no datagram more than 2 ms into a turn. That a turn is long enough is only tested. It doesn't ask to sleep during a burst, or past the time when a message is due.
-- **Bursts (3).** A burst begins only when its ring has something due, and takes in all of that ring's waiting messages. Later ones join it only when something is due or they replace a value. Its messages go most urgent first. There's a datagram to send exactly when something is due or a burst is under way, and sending it changes no other ring.
-- **Datagrams (4).** Every datagram of a burst fits the ring's size limit, and holds only whole messages after any number. The burst's next message wouldn't have fitted in it, unless another ring has something due, the datagram has at least 8 messages, and the rest can wait 3 ms longer than its first. If another ring is already 1 ms late, no message after the eighth could have waited that long. A report, a try or a plan is never sent to a ring, and every other reply fits the smallest size limit.
-- **Delivery (5).** Every subscribed ring accepts a message that fits its datagrams and its backlog. No request removes a waiting message, but for `forget` of its ring, its ring's `unsub` of its topic, or a newer value under `latest`. Only a publication adds one, once and at the end of its topic. A ring that moves keeps everything. A message stops waiting when it's put in a datagram, oldest of its topic first, and each datagram is handed to the system once, for that ring's address.
-- **Numbers (12, part of 13).** While numbering is on, each datagram of a burst begins with its ring's next number, as `#` and three digits, and uses up just that one. While it's off, as it is for a new ring, there's no such line. Only a ring's own `number` request changes its setting or restarts its count. `number on` begins at 1 unless it's on already, and is carried out only if every waiting message fits beside a number. The request leaves the same messages due at the same times, and a numbered burst begins by the same rule as any other. A message that's skipped never gets a number, so it leaves no gap.
-- **Asking (part of 11).** A report, a try or a plan changes nothing in the broker. The broker sets aside a true copy of the question, and of that ring's subscriptions and history. Picking out the last hour and replaying it are left to another task.
+- **Deadlines.** Each message's deadline is within its subscription's limit, counted from when the broker read it. No request makes a deadline later, and a new value takes over that of the oldest one it replaces.
+- **What's due goes first.** While anything is due, the next datagram begins with the most urgent message of any ring. Before each request, the broker sends what's due until the bursts' turn is over, and begins no datagram more than 2 ms into a turn. That a turn is long enough is only tested. It doesn't ask to sleep during a burst, or past the time when a message is due.
+- **Bursts.** A burst begins only when its ring has something due, and takes in all of that ring's waiting messages. Later ones join it only when something is due or they replace a value. Its messages go most urgent first. There's a datagram to send exactly when something is due or a burst is under way, and sending it changes no other ring.
+- **Datagrams.** Every datagram of a burst fits the ring's size limit, and holds only whole messages after any number. The burst's next message wouldn't have fitted in it, unless another ring has something due, the datagram has at least 8 messages, and the rest can wait 3 ms longer than its first. If another ring is already 1 ms late, no message after the eighth could have waited that long. A report, a try or a plan is never sent to a ring, and every other reply fits the smallest size limit.
+- **Delivery.** Every subscribed ring accepts a message that fits its datagrams and its backlog. No request removes a waiting message, but for `forget` of its ring, its ring's `unsub` of its topic, or a newer value under `latest`. Only a publication adds one, once and at the end of its topic. A ring that moves keeps everything. A message stops waiting when it's put in a datagram, oldest of its topic first, and each datagram is handed to the system once, for that ring's address.
+- **Numbers.** While numbering is on, each datagram of a burst begins with its ring's next number, as `#` and three digits, and uses up just that one. While it's off, as it is for a new ring, there's no such line. Only a ring's own `number` request changes its setting or restarts its count. `number on` begins at 1 unless it's on already, and is carried out only if every waiting message fits beside a number. The request leaves the same messages due at the same times, and a numbered burst begins by the same rule as any other. A message that's skipped never gets a number, so it leaves no gap.
+- **Asking.** A report, a try or a plan changes nothing in the broker. The broker sets aside a true copy of the question, and of that ring's subscriptions and history. Picking out the last hour and replaying it are left to another task.
 - **Sending a report.** Each written report, try or plan that comes back from that task is handed to the system whole and once, even during a burst, unless its address has become a ring's.
-- **The replay (part of 6 and 10).** Given when each message came and when it's due, the replay's wakeups serve every message in time, and no schedule does that with fewer. Longer limits never give it more wakeups. That it's given the right messages and times is only tested.
-- **A plan (9).** Each planned limit is the present one, or a longer multiple of 100 ms within its cap. The plan meets its budget if any such limits do, and otherwise none have fewer wakeups. It would miss its goal if any one subscription had a shorter choice. All of that goes by the replay's count of wakeups and of seconds.
-- **A replay that's cut short (7, 8).** A replay is taken to be cut short exactly when a message of the last hour was pushed out for lack of room, and its subscription hasn't ended since. The costliest then has begun a burst, no other subscription has begun more, and it's the first by name in a tie. Each burst is counted once, for the topic of its first message. A request clears a ring's counts if it changes that ring's subscriptions, and otherwise leaves them alone.
-- **Stopping (part of 15).** The count that the loop ends with is that of every message that's waiting, once for each ring, and those of any datagram whose send was canceled or found the socket closed. No datagram is taken after that one.
+- **The replay.** Given when each message came and when it's due, the replay's wakeups serve every message in time, and no schedule does that with fewer. Longer limits never give it more wakeups. That it's given the right messages and times is only tested.
+- **A plan.** Each planned limit is the present one, or a longer multiple of 100 ms within its cap. The plan meets its budget if any such limits do, and otherwise none have fewer wakeups. It would miss its goal if any one subscription had a shorter choice. All of that goes by the replay's count of wakeups and of seconds.
+- **A replay that's cut short.** A replay is taken to be cut short exactly when a message of the last hour was pushed out for lack of room, and its subscription hasn't ended since. The costliest then has begun a burst, no other subscription has begun more, and it's the first by name in a tie. Each burst is counted once, for the topic of its first message. A request clears a ring's counts if it changes that ring's subscriptions, and otherwise leaves them alone.
+- **Stopping.** The count that the loop ends with is that of every message that's waiting, once for each ring, and those of any datagram whose send was canceled or found the socket closed. No datagram is taken after that one.
 - The broker's own code can't overflow a number or index out of range, apart from counters of 128 bits.
 
 **None of this proves that a message leaves on time.** The proofs are about deadlines and order, and not about how long anything takes. Nor does a deadline allow for the time that a message spends behind other requests before it's read.
@@ -217,11 +216,11 @@ The proofs about requests begin once a request has been parsed, and those about 
 
 ## What's only tested
 
-- **Being on time (the rest of 1 and 11, and 14).** That depends on the machine and the load. The broker is tested on a simulated network, with stalls, sleeps that overrun, slow reports and a slow link, and on real sockets with 256 rings. On a simulated machine whose work takes time, calls are timed from when they're sent, among generated flurries, floods and short messages. `slow/on_time.py tmp/main` times them in the built broker, which the gate doesn't do. It's also tested that `--margin` is the margin used, and that no publication or question takes much memory at once.
-- **Rule 6 itself.** A report's counts, savings and `*` are compared with real runs of the broker under those limits, including limits within the margin. So are the savings of a replay that's cut short.
-- **Rule 10 itself.** The wakeups and `*` of a try, and of a plan's `sub` lines, are compared with real runs in the same way.
-- **Rule 13 itself.** Runs with and without numbering are compared, with sending taken to be instant. Numbering gives no more wakeups, and the very same bursts if no message is too large for it. That a reply has no number is tested too.
-- **The rest of 15.** That a canceled send sends nothing, that the log has the loop's count, and that a shutdown is prompt.
+- **Being on time.** That depends on the machine and the load. The broker is tested on a simulated network, with stalls, sleeps that overrun, slow reports and a slow link, and on real sockets with 256 rings. On a simulated machine whose work takes time, calls are timed from when they're sent, among generated flurries, floods and short messages. `slow/on_time.py tmp/main` times them in the built broker, which the gate doesn't do. It's also tested that `--margin` is the margin used, and that no publication or question takes much memory at once.
+- **A report's savings.** A report's counts, savings and `*` are compared with real runs of the broker under those limits, including limits within the margin. So are the savings of a replay that's cut short.
+- **A try's and a plan's wakeups.** The wakeups and `*` of a try, and of a plan's `sub` lines, are compared with real runs in the same way.
+- **That numbering costs no wakeup.** Runs with and without numbering are compared, with sending taken to be instant. Numbering gives no more wakeups, and the very same bursts if no message is too large for it. That a reply has no number is tested too.
+- **Stopping.** That a canceled send sends nothing, that the log has the loop's count, and that a shutdown is prompt.
 - That a plan is the very one that its two steps define, which is compared with a plain model that tries every choice. The wording of a try or a plan, including its `sub` lines and `out of reach`, and the order of refusals.
 - Which messages a history is given and told to forget, the `bursts` line, and a report's wording, including its `cut short:` and `costliest:` lines.
 - That a replay runs on another thread, and that each report, try or plan comes back from there to the loop, in order and with the address that asked.
