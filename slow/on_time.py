@@ -3,60 +3,38 @@
 
 It needs a quiet Linux machine whose net.core.rmem_max is 4 MiB, so the gate doesn't run it.
 """
-import contextlib
 import multiprocessing
+import pathlib
 import socket
 import struct
-import subprocess
 import sys
 import time
+
+sys.path.insert(0, str(pathlib.Path(__file__).resolve().parent.parent / "test"))
+from harness import HOST, Broker, read_lines
 
 RUNS = 5
 SO_TIMESTAMPNS = 35
 ON_TIME = "bursts: 1 in all, 0 late, 0 failed"
 
 
-class Broker(contextlib.ExitStack):
+class TimedBroker(Broker):
+    """The kernel notes when each of its clients gets a datagram."""
+
     def __init__(self, margin_ms):
-        super().__init__()
+        # On port 0, the broker would have less room for unread requests.
         with socket.socket(socket.AF_INET, socket.SOCK_DGRAM) as probe:
-            probe.bind(("127.0.0.1", 0))
-            self.address = probe.getsockname()
-        command = [sys.argv[1], "--listen", "%s:%d" % self.address, "--margin", f"{margin_ms}ms"]
-        process = self.enter_context(subprocess.Popen(command, stdout=subprocess.PIPE))
-        self.callback(process.kill)
-        process.stdout.readline()
-        self.publisher = self.connect()
+            probe.bind((HOST, 0))
+            _, port = probe.getsockname()
+        super().__init__(sys.argv[1], port, margin_ms)
 
     def connect(self):
-        client = self.enter_context(socket.socket(socket.AF_INET, socket.SOCK_DGRAM))
-        client.setsockopt(socket.SOL_SOCKET, socket.SO_RCVBUF, 4 << 20)
+        client = super().connect()
         client.setsockopt(socket.SOL_SOCKET, SO_TIMESTAMPNS, 1)
-        client.connect(self.address)
-        client.settimeout(20)
         return client
 
-    def add_ring(self, name, size_limit, subscriptions):
-        ring = self.connect()
-        assert ask(ring, f"ring {name} {size_limit}") == "+ring\n"
-        for subscription in subscriptions:
-            assert ask(ring, f"sub {subscription}") == "+sub\n"
-        return ring
-
-    def publish(self, message):
-        """Returns when it was sent."""
-        sent = time.time()
-        assert ask(self.publisher, f"pub {message}").endswith(" 0\n")
-        return sent
-
     def bursts(self, name):
-        with self.connect() as developer:
-            return ask(developer, f"report {name}").splitlines()[1]
-
-
-def ask(client, request):
-    client.send(request.encode())
-    return client.recv(65536).decode()
+        return self.ask(f"report {name}")[1]
 
 
 def hear(client):
@@ -64,13 +42,6 @@ def hear(client):
     datagram, [(_, _, stamp)], _, _ = client.recvmsg(65536, 64)
     seconds, nanoseconds = struct.unpack("ll", stamp)
     return datagram.decode().splitlines(), seconds + nanoseconds / 1e9
-
-
-def read_lines(client, count):
-    lines = []
-    while len(lines) < count:
-        lines += hear(client)[0]
-    return lines
 
 
 def sleep_until(moment):
@@ -82,7 +53,9 @@ class Flurry:
         self.broker = broker
         self.rings = [broker.add_ring(f"r{n}", 20, ["log 2000 all"]) for n in range(255)]
         self.logs = [f"log {n:010}" for n in range(count)]
-        self.start = min(broker.publish(log) for log in self.logs)
+        self.start = time.time()
+        for log in self.logs:
+            broker.publish(log, accepted=255)
 
     def expect_every_log(self):
         for ring in self.rings:
@@ -95,14 +68,15 @@ class Flurry:
 
 def time_a_call(broker, ring):
     """Returns how many milliseconds it took."""
-    sent = broker.publish("call 1")
+    sent = time.time()
+    broker.publish("call 1")
     lines, arrived = hear(ring)
     assert lines == ["call 1"], lines
     return (arrived - sent) * 1000
 
 
 def a_call_during_the_flurry():
-    with Broker(500) as broker:
+    with TimedBroker(500) as broker:
         ring = broker.add_ring("u", 20, ["call 100 all"])
         flurry = Flurry(broker)
         sleep_until(flurry.start + 1.51)
@@ -114,7 +88,7 @@ def a_call_during_the_flurry():
 
 
 def a_call_during_an_overload():
-    with Broker(10) as broker:
+    with TimedBroker(10) as broker:
         ring = broker.add_ring("u", 20, ["call 20 all"])
         flurry = Flurry(broker, 1000)
         sleep_until(flurry.start + 2.01)
@@ -131,7 +105,7 @@ def flood(client, start, end):
 
 
 def a_flood_during_the_flurry():
-    with Broker(500) as broker:
+    with TimedBroker(500) as broker:
         flurry = Flurry(broker)
         times = (flurry.start + 1.4, flurry.start + 2.2)
         flooder = multiprocessing.get_context("fork").Process(
@@ -148,13 +122,14 @@ def a_flood_during_the_flurry():
 
 def a_call_ahead_of_short_messages(rounds=10):
     topics = [f"t{n}" for n in range(31)]
-    with Broker(10) as broker:
+    with TimedBroker(10) as broker:
         subscriptions = ["call 200 all"] + [f"{topic} 600000 all" for topic in topics]
         rings = [broker.add_ring(f"r{n}", 1472, subscriptions) for n in range(256)]
         others = [f"{topic} 1" for topic in topics] * rounds
         for message in others:
-            broker.publish(message)
-        sent = broker.publish("call 1")
+            broker.publish(message, accepted=256)
+        sent = time.time()
+        broker.publish("call 1", accepted=256)
         time.sleep(0.3)
         took = 0
         for ring in rings:
@@ -172,12 +147,12 @@ def a_call_ahead_of_full_backlogs():
 
 def a_call_behind_questions():
     took = 0
-    with Broker(10) as broker:
+    with TimedBroker(10) as broker:
         for n in range(255):
             broker.add_ring(f"r{n}", 20, ["motion 3600000 latest"])
         ring = broker.add_ring("u", 20, ["call 20 all"])
         for _ in range(5000):
-            broker.publish("motion 1")
+            broker.publish("motion 1", accepted=255)
         developer = broker.connect()
         for command, operands in [("report", ""), ("plan", " 0"), ("try", " motion 0")]:
             for n in range(200):

@@ -1,82 +1,44 @@
 #!/usr/bin/env python3
 """Starts and stops the built broker, with real sockets and signals."""
-import contextlib
 import os
 import re
-import socket
+import signal
 import subprocess
 import time
 
+from harness import Broker, read_waiting
+
+PROGRAM = os.environ["PROGRAM"]
 PORT = int(os.environ["PORT"])
 
 
-class Broker(contextlib.ExitStack):
-    def __init__(self, port):
-        super().__init__()
-        command = [os.environ["PROGRAM"], "--listen", f"127.0.0.1:{port}", "--margin", "500ms"]
-        self.process = self.enter_context(
-            subprocess.Popen(command, stdout=subprocess.PIPE, stderr=subprocess.PIPE, text=True)
-        )
-        self.callback(self.process.kill)
-        self.first_line = self.process.stdout.readline()
-
-    def connect(self, port):
-        client = self.enter_context(socket.socket(socket.AF_INET, socket.SOCK_DGRAM))
-        client.setsockopt(socket.SOL_SOCKET, socket.SO_RCVBUF, 4 << 20)
-        client.connect(("127.0.0.1", port))
-        client.settimeout(20)
-        return client
-
-
-def expect(client, request, reply):
-    client.send(request.encode())
-    got = client.recv(65536).decode()
-    assert got == reply + "\n", (request, got)
-
-
-def count_arrivals(ring):
-    ring.setblocking(False)
-    count = 0
-    with contextlib.suppress(BlockingIOError):
-        while True:
-            count += ring.recv(65536).count(b"\n")
-    return count
+def the_first_line_gives_the_port(asked):
+    with Broker(PROGRAM, asked) as broker:
+        assert broker.first_line == f"listening on 127.0.0.1:{broker.port}\n", broker.first_line
+        assert broker.port != 0 and asked in (0, broker.port), broker.first_line
+        broker.add_ring("a", 20)
 
 
 def a_shutdown_counts_what_it_drops(log_ms, go_at, stop_at):
-    with Broker(PORT) as broker:
-        rings = [broker.connect(PORT) for _ in range(255)]
-        for n, ring in enumerate(rings):
-            expect(ring, f"ring r{n} 20", "+ring")
-            expect(ring, f"sub log {log_ms} all", "+sub")
-            expect(ring, "sub go 0 all", "+sub")
-        publisher, start = broker.connect(PORT), time.monotonic()
+    with Broker(PROGRAM, PORT, margin_ms=500, stderr=subprocess.PIPE) as broker:
+        rings = [broker.add_ring(f"r{n}", 20, [f"log {log_ms} all", "go 0 all"]) for n in range(255)]
+        start = time.monotonic()
         for n in range(300):
-            expect(publisher, f"pub log {n:010}", "+pub 255 0")
+            broker.publish(f"log {n:010}", accepted=255)
         if go_at:
             time.sleep(max(start + go_at - time.monotonic(), 0))
-            expect(publisher, "pub go 1", "+pub 255 0")
+            broker.publish("go 1", accepted=255)
         time.sleep(max(start + stop_at - time.monotonic(), 0))
 
-        broker.process.terminate()
-        output, log = broker.process.communicate(timeout=20)
-        assert broker.process.returncode == 0 and output == "", output
+        log = broker.stop(signal.SIGTERM)
         logged = re.fullmatch(r"stopping with (\d+) unsent messages\n", log)
         assert logged, log
-        arrived = sum(count_arrivals(ring) for ring in rings)
+        arrived = sum(datagram.count("\n") for ring in rings for datagram in read_waiting(ring))
         assert int(logged[1]) + arrived == (76_755 if go_at else 76_500), (log, arrived)
 
 
-def the_first_line_gives_the_port(asked):
-    with Broker(asked) as broker:
-        printed = re.fullmatch(r"listening on 127\.0\.0\.1:(\d+)\n", broker.first_line)
-        port = int(printed[1])
-        assert port != 0 and asked in (0, port), broker.first_line
-        expect(broker.connect(port), "ring a 20", "+ring")
-
-
+the_first_line_gives_the_port(PORT)
+the_first_line_gives_the_port(0)
 a_shutdown_counts_what_it_drops(2000, None, 1.55)
 a_shutdown_counts_what_it_drops(2000, None, 1)
 a_shutdown_counts_what_it_drops(60000, 1, 1.05)
-the_first_line_gives_the_port(PORT)
-the_first_line_gives_the_port(0)
