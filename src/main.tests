@@ -4,15 +4,25 @@ import tasks
 import server/scenarios { checkpoint, send_sigterm, udp_connect_to, wait, write_bytes }
 import ./machine { Machine, MachineClock, MachineUdp, Packet, Speed }
 
-with scenarios, Machine = machine.State()
+with scenarios, Machine = machine.State(), Wire = Departures {}
 
-fn with_broker(scenario: fn()) {
-  scenarios.run(main, settings: ["--listen", "127.0.0.1:8090"], scenario)
+const host = "127.0.0.1"
+
+// Runs the scenario against `program`, which is main, or main with some of its providers replaced.
+fn with_program(program: concurrent fn() -> u8, margin: Duration? = none, scenario: fn()) {
+  var arguments: List<Text> = ["--listen", "{host}:{scenarios.port}"]
+  if margin is some(time) { arguments += ["--margin", "{time.ms()}ms"] }
+  scenarios.run(program, settings: arguments.map(each => each[..]), scenario)
 }
+
+fn with_broker(margin: Duration? = none, scenario: fn()) { with_program(main, margin, scenario) }
+
+// Gives the named client an address of its own.
+fn connect(client: Str) { udp_connect_to(client, scenarios.port) }
 
 // Sends a request from the named client's own address, and returns the next datagram that it gets.
 fn ask(client: Str, request: Str) -> Text {
-  udp_connect_to(client, 8090)
+  connect(client)
   write_bytes(client, request, 5ms).bytes().utf8_lossy()
 }
 
@@ -77,7 +87,7 @@ test "a burst begins one margin before a deadline, and takes what else is waitin
 
 test "--margin says how long before a deadline its burst begins" {
   margin = each(0, 250)
-  scenarios.run(main, settings: ["--listen", "127.0.0.1:8090", "--margin", "{margin}ms"], () => {
+  with_broker(margin: 1ms * margin, () => {
     add_ring("ann", 20, ["a 1000 all"])
     _ = publish("a 1")
     published_at = scenarios.now()
@@ -145,7 +155,7 @@ test "waiting messages follow a ring that moves, and are dropped with their subs
 test "messages that are published at once share one burst" {
   with_broker(() => {
     add_ring("ann", 100, ["a 60000 all"])
-    for n in 0..3 { udp_connect_to("publisher{n}", 8090) }
+    for n in 0..3 { connect("publisher{n}") }
 
     replies = simulate(only: [], () => {
       tasks.map_index(3, n => write_bytes("publisher{n}", "pub a {n}", 10s).bytes().utf8_lossy())
@@ -289,7 +299,7 @@ test "a replay has the messages that found no room, and not those that were too 
   })
 }
 
-// Refuses to send any datagram that has the word "unlucky", and takes 15 ms over a "slow" one.
+// Refuses to send any datagram that has the word "unlucky".
 data FlakyUdp {}
 
 FlakyUdp is Udp {
@@ -297,18 +307,19 @@ FlakyUdp is Udp {
   forward receive, receive_now, reply_all, close
 
   fn reply(self, socket: net.Socket, to: net.Peer, bytes: [u8]) -> Udp.reply {
-    if bytes.contains("slow") { _ = tasks.sleep(15ms) }
     if bytes.contains("unlucky") { :refused } else { Udp.reply(socket, to, bytes) }
   }
 }
 
-fn flaky_main() -> u8 {
+fn main_with_flaky_link() -> u8 {
   with Udp = FlakyUdp {} { main() }
 }
 
+fn with_flaky_link(scenario: fn()) { with_program(main_with_flaky_link, scenario) }
+
 test "a refused datagram fails its own burst, and the others are still sent" {
   unlucky = each(0..3)
-  scenarios.run(flaky_main, settings: ["--listen", "127.0.0.1:8090"], () => {
+  with_flaky_link(() => {
     add_ring("ann", 20, ["a 1000 all"])
     add_ring("bo", 20, ["b 1000 all"])
     messages = List.filled_by(3, n => if n == unlucky { "a unlucky one" } else { "a datagram {n}" })
@@ -327,7 +338,7 @@ test "a refused datagram fails its own burst, and the others are still sent" {
 
 // The slow message's own deadline is 3 ms after the quick one's.
 test "a burst is late if its last datagram is, though it began on time" {
-  scenarios.run(flaky_main, settings: ["--listen", "127.0.0.1:8090"], () => {
+  with_slow_link(() => {
     add_ring("ann", 20, ["a 1000 all"])
     for message in ["a quick datagram", "a slow datagram"] { _ = publish(message) }
 
@@ -336,7 +347,8 @@ test "a burst is late if its last datagram is, though it began on time" {
   })
 }
 
-// Takes 1 ms over each datagram of a burst, and notes when each message left.
+// Takes 1 ms over each datagram of a burst, or 14 ms if it has the word "slow", and notes when each
+// message left.
 data SlowUdp {}
 
 SlowUdp is Udp {
@@ -345,7 +357,7 @@ SlowUdp is Udp {
 
   fn reply(self, socket: net.Socket, to: net.Peer, bytes: [u8]) -> Udp.reply {
     if not bytes.starts_with("+") {
-      _ = tasks.sleep(1ms)
+      _ = tasks.sleep(if bytes.contains("slow") { 14ms } else { 1ms })
       for line in bytes.utf8_lossy().lines() { Wire.note(line, Clock.now()) }
     }
 
@@ -364,9 +376,7 @@ fn main_with_slow_link() -> u8 {
   with Udp = SlowUdp {} { main() }
 }
 
-fn with_slow_link(scenario: fn()) {
-  scenarios.run(main_with_slow_link, settings: ["--listen", "127.0.0.1:8090"], scenario)
-}
+fn with_slow_link(scenario: fn()) { with_program(main_with_slow_link, scenario) }
 
 // Publishes a message that fills a datagram of 20 bytes, and returns it with the time before that.
 fn publish_number(topic: Str, number: Int) -> (Text, Moment) {
@@ -380,8 +390,7 @@ fn left_within(limit: Duration, published: (Text, Moment)) -> Bool {
   Wire.list().any(((line, time)) => line == published.0 and time <= published.1 + limit)
 }
 
-test "one ring's log doesn't hold up another's call, that came before its burst or during it"
-    with Wire = Departures {} {
+test "one ring's log doesn't hold up another's call, that came before its burst or during it" {
   pause = each(0ms, 50ms)
   with_slow_link(() => {
     add_ring("ann", 20, ["log 3600000 all", "tap 30 all"])
@@ -396,7 +405,7 @@ test "one ring's log doesn't hold up another's call, that came before its burst 
   })
 }
 
-test "a topic's newer messages don't hold up another topic's oldest" with Wire = Departures {} {
+test "a topic's newer messages don't hold up another topic's oldest" {
   with_slow_link(() => {
     add_ring("ann", 20, ["steps 1000 all", "pulse 1000 all"])
     _ = publish_number("steps", 0)
@@ -426,7 +435,7 @@ type Flurries = List<Flurry> where it.size <= 8
 
 test "if the link has time for what's due, each message leaves once, in order and on time" (
   flurries: Flurries,
-) with Wire = Departures {} {
+) {
   with_slow_link(() => {
     for topic in Topic.all {
       add_ring(topic.ring, 20, ["{topic.name} {topic.limit.ms()} all"])
@@ -452,8 +461,8 @@ test "if the link has time for what's due, each message leaves once, in order an
 }
 
 // Work takes no time in a scene, so this stands for a broker whose first report takes a minute.
-fn slow_main() -> u8 {
-  socket = net.listen_udp("127.0.0.1", 8090) catch _ { return 1 }
+fn main_with_slow_reports() -> u8 {
+  socket = net.listen_udp(host, scenarios.port) catch _ { return 1 }
   var broker = Broker.new<net.Peer>(10ms)
   with Reports = reporter.Queues() {
     tasks.cancel_when(
@@ -467,8 +476,10 @@ fn slow_main() -> u8 {
   0
 }
 
+fn with_slow_reports(scenario: fn()) { with_program(main_with_slow_reports, scenario) }
+
 test "a slow report holds up no request or burst, and describes the time it was asked for" {
-  scenarios.run(slow_main, () => {
+  with_slow_reports(() => {
     add_ring("ann", 20, ["call 30 all"])
     expect ask("developer", "report ann") == ""
     expect publish("call mum") == "+pub 1 0\n"
@@ -479,7 +490,7 @@ test "a slow report holds up no request or burst, and describes the time it was 
 }
 
 test "a report isn't sent to an address that has since become a ring's" {
-  scenarios.run(slow_main, () => {
+  with_slow_reports(() => {
     add_ring("ann", 20, [])
     expect ask("bo", "report ann") == ""
     add_ring("bo", 20, [])
@@ -488,7 +499,7 @@ test "a report isn't sent to an address that has since become a ring's" {
 }
 
 test "256 reports may be pending, and another is refused until there's room" {
-  scenarios.run(slow_main, () => {
+  with_slow_reports(() => {
     add_ring("ann", 20, [])
     for _ in 0..256 { expect ask("developer", "report ann") == "" }
 
@@ -504,7 +515,7 @@ test "developers who ask at once each get their own report, while a message is p
   with_broker(() => {
     for n in 0..3 { add_ring("ring{n}", 20, ["a 60000 all"]) }
 
-    for n in 0..4 { udp_connect_to("client{n}", 8090) }
+    for n in 0..4 { connect("client{n}") }
 
     replies = simulate(only: [], () => {
       tasks.map_index(4, n => {
@@ -527,7 +538,7 @@ test "a limit within the margin costs a wakeup for each message, even if they co
   with_broker(() => {
     add_ring("ann", 100, ["a {limit} all", "log 60000 all"])
     _ = publish("log 1")
-    for n in 0..3 { udp_connect_to("publisher{n}", 8090) }
+    for n in 0..3 { connect("publisher{n}") }
 
     _ = tasks.map_index(3, n => write_bytes("publisher{n}", "pub a 1", 1s))
     expect hear("ann", 1s) == "a 1\nlog 1\n"
@@ -539,13 +550,9 @@ test "a limit within the margin costs a wakeup for each message, even if they co
   })
 }
 
-fn call_ann() {
-  expect publish("call mum") == "+pub 1 0\n" and hear("ann", 1s) != ""
-}
-
 fn wake_ann_with_30_calls() {
   add_ring("ann", 64, ["call 0 all", "motion 3600000 latest"])
-  for _ in 0..30 { call_ann() }
+  for _ in 0..30 { _ = call("ann") }
 }
 
 fn publish_motion(count: Int) {
@@ -602,7 +609,7 @@ test "real bursts are counted from the last change in a ring's subscriptions" {
     expect ask("ann", "sub call 5 all") == "+sub\n"
     expect verdict_on_ann() == ["+report ann 6", cut_short]
 
-    call_ann()
+    _ = call("ann")
     expect verdict_on_ann() == ["+report ann 7", cut_short, "costliest: call (real bursts: 1 of 1)"]
     expect ask("developer", "report ann").contains("bursts: 31 in all")
   })
@@ -667,7 +674,7 @@ fn begin_the_longest_burst() {
   expect publish("call 1") == "+pub 1 0\n"
 }
 
-test "a request is read whole during a burst" with Wire = Departures {} {
+test "a request is read whole during a burst" {
   message = "doc {"x".repeat(1467)}"
   with_slow_link(() => {
     begin_the_longest_burst()
@@ -678,7 +685,7 @@ test "a request is read whole during a burst" with Wire = Departures {} {
   })
 }
 
-test "a report that's written during a burst arrives whole, and once" with Wire = Departures {} {
+test "a report that's written during a burst arrives whole, and once" {
   with_slow_link(() => {
     begin_the_longest_burst()
     expect ask("developer", "report bob") == """
@@ -748,7 +755,7 @@ const questions: List<Text> = ["plan ann 0", "try ann call 5", "report ann"]
 
 test "a slow try or plan holds up no burst, and describes the time it was asked for" {
   question = each("try ann call 5", "plan ann 0 call 5")
-  scenarios.run(slow_main, () => {
+  with_slow_reports(() => {
     add_ring("ann", 20, ["call 30 all"])
     expect ask("developer", question) == ""
     expect publish("call mum") == "+pub 1 0\n"
@@ -761,7 +768,7 @@ test "a slow try or plan holds up no burst, and describes the time it was asked 
 
 test "a try or a plan isn't sent to an address that is a ring's, or has become one" {
   question = each("try ann call 5", "plan ann 0")
-  scenarios.run(slow_main, () => {
+  with_slow_reports(() => {
     add_ring("ann", 20, ["call 30 all"])
     expect ask("ann", question) == "-not for rings\n"
     expect ask("bo", question) == ""
@@ -771,7 +778,7 @@ test "a try or a plan isn't sent to an address that is a ring's, or has become o
 }
 
 test "reports, tries and plans share the limit of 256, and are answered in order" {
-  scenarios.run(slow_main, () => {
+  with_slow_reports(() => {
     add_ring("ann", 20, ["call 30 all"])
     for n in 0..256 { expect ask("developer", questions[n % 3]) == "" }
 
@@ -789,7 +796,7 @@ test "developers who ask different questions at once each get their own answer" 
   requests = questions + ["pub call 1"]
   with_broker(() => {
     add_ring("ann", 20, ["call 60000 all"])
-    for n in 0..4 { udp_connect_to("client{n}", 8090) }
+    for n in 0..4 { connect("client{n}") }
 
     replies = simulate(only: [], () => {
       tasks.map_index(4, n => write_bytes("client{n}", requests[n], 10s).bytes().utf8_lossy())
@@ -809,10 +816,11 @@ fn add_numbered_ring(subscriptions: [Str]) {
 }
 
 // Publishes a call, and returns the next datagram that the ring gets.
-fn call(ring: Str) -> Text {
-  wait(10ms)
-  _ = publish("call 1")
-  hear(ring, 1s)
+fn call(ring: Str, subscribers: Int = 1) -> Text {
+  expect publish("call 1") == "+pub {subscribers} 0\n"
+  datagram = hear(ring, 1s)
+  expect datagram != ""
+  datagram
 }
 
 test "each burst's datagram begins with the next number, and comes at its usual time" {
@@ -869,9 +877,9 @@ test "each ring has its own setting and count" {
   with_broker(() => {
     add_numbered_ring(["call 0 all"])
     add_ring("bo", 64, ["call 0 all"])
-    expect call("ann") == "#001\ncall 1\n" and hear("bo", 1s) == "call 1\n"
+    expect call("ann", subscribers: 2) == "#001\ncall 1\n" and hear("bo", 1s) == "call 1\n"
     set_numbering("bo", "on")
-    expect call("ann") == "#002\ncall 1\n" and hear("bo", 1s) == "#001\ncall 1\n"
+    expect call("ann", subscribers: 2) == "#002\ncall 1\n" and hear("bo", 1s) == "#001\ncall 1\n"
   })
 }
 
@@ -915,7 +923,7 @@ test "numbering is on or off, and only for a ring" {
 }
 
 test "a datagram that the system refuses uses up its number" {
-  scenarios.run(flaky_main, settings: ["--listen", "127.0.0.1:8090"], () => {
+  with_flaky_link(() => {
     add_numbered_ring(["call 0 all"])
     expect call("ann") == "#001\ncall 1\n"
     _ = publish("call unlucky")
@@ -950,7 +958,7 @@ test "numbering changes no report, and the count of real bursts goes on" {
       expect ask("developer", "report ann") == report
     }
 
-    call_ann()
+    _ = call("ann")
     expect verdict_on_ann().has("costliest: call (real bursts: 31 of 31)")
   })
 }
@@ -958,7 +966,7 @@ test "numbering changes no report, and the count of real bursts goes on" {
 test "calls that are published at once get numbers in the order that they're sent" {
   with_broker(() => {
     add_numbered_ring(["call 0 all"])
-    for n in 0..3 { udp_connect_to("publisher{n}", 8090) }
+    for n in 0..3 { connect("publisher{n}") }
 
     _ = simulate(only: [], () => {
       tasks.map_index(3, n => write_bytes("publisher{n}", "pub call 1", 10s))
@@ -1011,11 +1019,10 @@ fn main_on_machine() -> u8 {
 }
 
 fn Script.run(self, margin: Duration, speed: Speed, scenario: fn()) {
-  settings = ["--listen", "127.0.0.1:8090", "--margin", "{margin.ms()}ms"]
   sim.set_max_delay(0ms)
   start = Clock.monotonic()
   Machine.load(@packets, speed, start)
-  scenarios.run(main_on_machine, settings: settings, () => {
+  with_program(main_on_machine, margin, () => {
     wait(start + setup_time - Clock.monotonic())
     scenario()
   })
