@@ -1,15 +1,19 @@
 // These tests run the real main on a simulated network and clock.
-import sim
 import tasks
 import server/scenarios { checkpoint, send_sigterm, udp_connect_to, wait, write_bytes }
-import ./machine { Machine, MachineClock, MachineUdp, Packet, Speed }
+import ./testing/machine {
+  Machine, Script, Speed, developer, flooder, flurry, log_line, on_time, publisher,
+}
 
 with scenarios, Machine = machine.State(), Wire = Departures {}
 
 const host = "127.0.0.1"
 
+// This lets another file run main with providers of its own.
+pub fn run_main() -> u8 { main() }
+
 // Runs the scenario against `program`, which is main, or main with some of its providers replaced.
-fn with_program(program: concurrent fn() -> u8, margin: Duration? = none, scenario: fn()) {
+pub fn with_program(program: concurrent fn() -> u8, margin: Duration? = none, scenario: fn()) {
   var arguments: List<Text> = ["--listen", "{host}:{scenarios.port}"]
   if margin is some(time) { arguments += ["--margin", "{time.ms()}ms"] }
   scenarios.run(program, settings: arguments.map(each => each[..]), scenario)
@@ -976,113 +980,24 @@ test "calls that are published at once get numbers in the order that they're sen
   })
 }
 
-// The tests below run on a machine whose work takes time. Rings are clients 1 to 256.
-const publisher = 1000
-const developer = 1001
-const flooder = 1002
-
-// A script's times count from the end of this, which is for the rings to subscribe.
-const setup_time = 1s
-
-type Script { packets: List<Packet> = [], rings: Int = 0 }
-
-fn Script.send(edit self, time: Duration, client: Int, request: Str) {
-  @packets.push(Packet { time: setup_time + time, client, text: request })
-}
-
-fn Script.add_rings(edit self, count: Int, size_limit: Int, subscriptions: [Str]) {
-  for _ in 0..count {
-    @rings += 1
-    time = 2ms * @rings - setup_time
-    @send(time, @rings, "ring r{@rings} {size_limit}")
-    for subscription in subscriptions { @send(time, @rings, "sub {subscription}") }
-  }
-}
-
-fn Script.flood(edit self, from: Duration, to: Duration, pause: Duration) {
-  for n in 0..(to - from) / pause { @send(from + pause * n, flooder, "pub nobody 1") }
-}
-
-fn log_line(number: Int) -> Text { "log {number.zero_pad(10)}" }
-
-// Each of the first rings gets those logs, a datagram for each, with a limit of 2 s.
-fn flurry(logs: Int, rings: Int = 255) -> Script {
-  var script = Script {}
-  script.add_rings(rings, 20, ["log 2000 all"])
-  for n in 0..logs { script.send(170us * n, publisher, "pub {log_line(n)}") }
-
-  script
-}
-
-fn main_on_machine() -> u8 {
-  with Clock = MachineClock {}, Udp = MachineUdp {} { main() }
-}
-
-fn Script.run(self, margin: Duration, speed: Speed, scenario: fn()) {
-  sim.set_max_delay(0ms)
-  start = Clock.monotonic()
-  Machine.load(@packets, speed, start)
-  with_program(main_on_machine, margin, () => {
-    wait(start + setup_time - Clock.monotonic())
-    scenario()
-  })
-}
-
-// What the broker has sent to each client, apart from short replies.
-type Traffic { packets: Map<Int, List<Packet>> }
-
-fn Traffic.new() -> Traffic {
-  sent = Machine.sent().filter(packet => packet.text[0] != '+' or packet.text.lines().size > 1)
-  Traffic { packets: sent.group_by(packet => packet.client) }
-}
-
-// Plays the script, and then asks for each ring's report.
-fn Script.play(take self, margin: Duration, speed: Speed = Speed {}) -> Traffic {
-  for ring in 1..=@rings { @send(1m + 1ms * ring, developer, "report r{ring}") }
-
-  @run(margin, speed, () => wait(2m))
-  Traffic()
-}
-
-fn Traffic.lines(self, ring: Int) -> List<Text> {
-  packets = @packets.get(ring) else return []
-  packets.flat_map(packet => packet.text.lines().map(line => Text(line)))
-}
-
-fn Traffic.arrival(self, ring: Int, line: Str) -> Duration {
-  packet = @packets[ring].first_where(each => each.text.lines().has(line)) else panic("it's lost")
-  packet.time - setup_time
-}
-
-fn Traffic.bursts(self, ring: Int) -> Text {
-  report = @packets[developer].last_where(each => each.text.starts_with("+report r{ring} "))
-  (report else panic("it has no report")).text.lines()[1]
-}
-
-const on_time = "bursts: 1 in all, 0 late, 0 failed"
-
-fn Traffic.expect_logs_on_time(self, logs: Int, rings: Int = 255) {
-  lines = List.filled_by(logs, log_line)
-  for ring in 1..=rings { expect @lines(ring) == lines and @bursts(ring) == on_time }
-}
-
 test "other rings' bursts don't hold up a call, when they have time to spare" {
   var script = flurry(300)
   script.add_rings(1, 20, ["call 100 all"])
   script.send(1510ms, publisher, "pub call 1")
-  traffic = script.play(500ms)
-  expect traffic.arrival(256, "call 1") - 1510ms <= 100ms and traffic.bursts(256) == on_time
-  traffic.expect_logs_on_time(300)
+  transcript = script.play(500ms)
+  expect transcript.arrival(256, "call 1") - 1510ms <= 100ms and transcript.bursts(256) == on_time
+  transcript.expect_logs_on_time(300)
 }
 
 test "in an overload, a call is on time or its report says that it was late" {
   var script = flurry(1000)
   script.add_rings(1, 20, ["call 20 all"])
   script.send(2010ms, publisher, "pub call 1")
-  traffic = script.play(10ms)
-  expect traffic.arrival(256, "call 1") - 2010ms <= 20ms or traffic.bursts(256).contains(" 1 late")
+  transcript = script.play(10ms)
+  expect transcript.arrival(256, "call 1") - 2010ms <= 20ms
+    or transcript.bursts(256).contains(" 1 late")
   lines = List.filled_by(1000, log_line)
-  for ring in 1..=255 { expect traffic.lines(ring) == lines }
+  for ring in 1..=255 { expect transcript.lines(ring) == lines }
 }
 
 test "a flood of requests doesn't make a flurry late" {
@@ -1120,10 +1035,10 @@ test "a call is on time whenever it comes, and behind however many requests, if 
     script.send(time, publisher, "pub call {n}")
   }
 
-  traffic = script.play(500ms, Speed { datagram: link.datagram })
-  traffic.expect_logs_on_time(logs, rings: 40)
+  transcript = script.play(500ms, Speed { datagram: link.datagram })
+  transcript.expect_logs_on_time(logs, rings: 40)
   for ring in 41..41 + callees {
-    for n, time in times { expect traffic.arrival(ring, "call {n}") - time <= 20ms }
+    for n, time in times { expect transcript.arrival(ring, "call {n}") - time <= 20ms }
   }
 }
 
@@ -1141,8 +1056,8 @@ test "no flood makes a flurry late that takes up to 90% of the margin" (
   logs = link.logs_in(90 - spare * 89 / 100)
   var script = flurry(logs, rings: 40)
   script.flood(1490ms + 4ms * start, 2100ms, flood.request * 3 / 4)
-  traffic = script.play(500ms, Speed { datagram: link.datagram, request: flood.request })
-  traffic.expect_logs_on_time(logs, rings: 40)
+  transcript = script.play(500ms, Speed { datagram: link.datagram, request: flood.request })
+  transcript.expect_logs_on_time(logs, rings: 40)
 }
 
 test "messages that can't wait still have a burst each, when they come together for every ring" {
@@ -1150,8 +1065,10 @@ test "messages that can't wait still have a burst each, when they come together 
   script.add_rings(256, 20, ["call {each(0, 10)} latest"])
   for n in 0..3 { script.send(0s, publisher, "pub call {n}") }
 
-  traffic = script.play(10ms)
-  for ring in 1..=256 { expect traffic.lines(ring) == ["call 0", "call 1", "call 2"] }
+  transcript = script.play(10ms)
+  for ring in 1..=256 {
+    expect transcript.lines(ring) == ["call 0", "call 1", "call 2"]
+  }
 }
 
 test "short messages that can wait don't make a call late" {
@@ -1163,10 +1080,10 @@ test "short messages that can wait don't make a call late" {
   for n, message in others { script.send(170us * n, publisher, "pub {message}") }
 
   script.send(1s, publisher, "pub call 1")
-  traffic = script.play(10ms)
+  transcript = script.play(10ms)
   for ring in 1..=256 {
-    expect traffic.arrival(ring, "call 1") - 1s <= 200ms and traffic.bursts(ring) == on_time
-    expect traffic.lines(ring) == ["call 1"] + others
+    expect transcript.arrival(ring, "call 1") - 1s <= 200ms and transcript.bursts(ring) == on_time
+    expect transcript.lines(ring) == ["call 1"] + others
   }
 }
 
@@ -1198,11 +1115,11 @@ test "a call is on time for any number of rings, whatever else they have waiting
   for n, message in others { script.send(170us * n, publisher, "pub {message}") }
 
   script.send(timing.call_time, publisher, "pub call")
-  traffic = script.play(timing.margin)
+  transcript = script.play(timing.margin)
   for ring in 1..=rings {
-    expect traffic.arrival(ring, "call") - timing.call_time <= timing.call_limit
-    expect traffic.bursts(ring).contains(" 0 late")
-    expect traffic.lines(ring).filter(line => line.starts_with("a")) == others
+    expect transcript.arrival(ring, "call") - timing.call_time <= timing.call_limit
+    expect transcript.bursts(ring).contains(" 0 late")
+    expect transcript.lines(ring).filter(line => line.starts_with("a")) == others
   }
 }
 
@@ -1220,10 +1137,10 @@ test "datagrams are full unless time is short, and the rest then follows in the 
   for n in 0..100 { script.send(170us * n, publisher, "pub log {n}") }
 
   script.send(1s, publisher, "pub call 1")
-  traffic = script.play(margin)
-  expect traffic.packets[1][0].text.lines().size == first_lines
+  transcript = script.play(margin)
+  expect transcript.packets[1][0].text.lines().size == first_lines
   for ring in 1..=rings {
-    expect traffic.lines(ring).size == 101 and traffic.bursts(ring) == on_time
+    expect transcript.lines(ring).size == 101 and transcript.bursts(ring) == on_time
   }
 }
 
@@ -1233,29 +1150,10 @@ test "questions don't hold up a call, even in a flurry that takes most of the ma
   for ring in 1..=200 { script.send(1510ms, developer, "report r{ring}") }
 
   script.send(1510ms, publisher, "pub call 1")
-  traffic = script.play(500ms)
-  expect traffic.arrival(256, "call 1") - 1510ms <= 20ms
-  expect traffic.packets[developer].size == 200 + 256
-  traffic.expect_logs_on_time(420)
-}
-
-// Plays the script until that time, and then stops the broker. Returns how many messages had
-// arrived, and how many its log says are unsent.
-fn Script.stop_at(self, time: Duration, speed: Speed = Speed {}) -> (Int, Int) {
-  var unsent = 0
-  @run(500ms, speed, () => {
-    wait(time)
-    since = checkpoint()
-    send_sigterm()
-    expect since.exit_codes() == [0] and checkpoint().at - since.at < 1000
-    [line] = since.log_lines()[..] else panic("it should log just one line")
-    unsent = line.words().get(2)?.to_int() else panic("it has no count")
-    expect line == "stopping with {unsent} unsent messages"
-  })
-
-  traffic = Traffic()
-  arrived = traffic.packets.keys().flat_map(ring => traffic.lines(ring))
-  (arrived.count(line => not line.starts_with("#")), unsent)
+  transcript = script.play(500ms)
+  expect transcript.arrival(256, "call 1") - 1510ms <= 20ms
+  expect transcript.packets[developer].size == 200 + 256
+  transcript.expect_logs_on_time(420)
 }
 
 test "a shutdown counts the messages that are due, and finishes no burst" {
