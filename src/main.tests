@@ -1,6 +1,11 @@
 // These tests run the real main on a simulated network and clock.
 import tasks
-import server/scenarios { checkpoint, send_sigterm, udp_connect_to, wait, write_bytes }
+import server/scenarios { checkpoint, send_sigterm, wait, write_bytes }
+import ./testing/clients {
+  add_ring, ask, call, connect, hear, publish, publish_motion, set_numbering, verdict_on_ann,
+  wake_ann_with_30_calls,
+}
+import ./testing/links { Departures, Wire, with_flaky_link, with_slow_link }
 import ./testing/machine {
   Machine, Script, Speed, developer, flooder, flurry, log_line, on_time, publisher,
 }
@@ -20,27 +25,6 @@ pub fn with_program(program: concurrent fn() -> u8, margin: Duration? = none, sc
 }
 
 fn with_broker(margin: Duration? = none, scenario: fn()) { with_program(main, margin, scenario) }
-
-// Gives the named client an address of its own.
-fn connect(client: Str) { udp_connect_to(client, scenarios.port) }
-
-// Sends a request from the named client's own address, and returns the next datagram that it gets.
-fn ask(client: Str, request: Str) -> Text {
-  connect(client)
-  write_bytes(client, request, 5ms).bytes().utf8_lossy()
-}
-
-// Returns the next datagram that the client gets within the time limit.
-fn hear(client: Str, limit: Duration) -> Text {
-  write_bytes(client, "", limit).bytes().utf8_lossy()
-}
-
-fn add_ring(name: Str, size_limit: Int, subscriptions: [Str]) {
-  expect ask(name, "ring {name} {size_limit}") == "+ring\n"
-  for subscription in subscriptions { expect ask(name, "sub {subscription}") == "+sub\n" }
-}
-
-fn publish(message: Str) -> Text { ask("publisher", "pub {message}") }
 
 test "a ring registers, and may repeat that or move" {
   with_broker(() => {
@@ -303,24 +287,6 @@ test "a replay has the messages that found no room, and not those that were too 
   })
 }
 
-// Refuses to send any datagram that has the word "unlucky".
-data FlakyUdp {}
-
-FlakyUdp is Udp {
-  forward listen, connect, connect_public, write, write_all, send, send_public
-  forward receive, receive_now, reply_all, close
-
-  fn reply(self, socket: net.Socket, to: net.Peer, bytes: [u8]) -> Udp.reply {
-    if bytes.contains("unlucky") { :refused } else { Udp.reply(socket, to, bytes) }
-  }
-}
-
-fn main_with_flaky_link() -> u8 {
-  with Udp = FlakyUdp {} { main() }
-}
-
-fn with_flaky_link(scenario: fn()) { with_program(main_with_flaky_link, scenario) }
-
 test "a refused datagram fails its own burst, and the others are still sent" {
   unlucky = each(0..3)
   with_flaky_link(() => {
@@ -350,37 +316,6 @@ test "a burst is late if its last datagram is, though it began on time" {
     expect ask("developer", "report ann").contains("bursts: 1 in all, 1 late (by up to 2ms)")
   })
 }
-
-// Takes 1 ms over each datagram of a burst, or 14 ms if it has the word "slow", and notes when each
-// message left.
-data SlowUdp {}
-
-SlowUdp is Udp {
-  forward listen, connect, connect_public, write, write_all, send, send_public
-  forward receive, receive_now, reply_all, close
-
-  fn reply(self, socket: net.Socket, to: net.Peer, bytes: [u8]) -> Udp.reply {
-    if not bytes.starts_with("+") {
-      _ = tasks.sleep(if bytes.contains("slow") { 14ms } else { 1ms })
-      for line in bytes.utf8_lossy().lines() { Wire.note(line, Clock.now()) }
-    }
-
-    Udp.reply(socket, to, bytes)
-  }
-}
-
-shared port Wire = Departures { note, list }
-
-type Departures { lines: List<(Text, Moment)> = [] }
-
-fn Departures.note(edit self, line: Str, time: Moment) { @lines.push((line, time)) }
-fn Departures.list(self) -> List<(Text, Moment)> { @lines }
-
-fn main_with_slow_link() -> u8 {
-  with Udp = SlowUdp {} { main() }
-}
-
-fn with_slow_link(scenario: fn()) { with_program(main_with_slow_link, scenario) }
 
 // Publishes a message that fills a datagram of 20 bytes, and returns it with the time before that.
 fn publish_number(topic: Str, number: Int) -> (Text, Moment) {
@@ -554,15 +489,6 @@ test "a limit within the margin costs a wakeup for each message, even if they co
   })
 }
 
-fn wake_ann_with_30_calls() {
-  add_ring("ann", 64, ["call 0 all", "motion 3600000 latest"])
-  for _ in 0..30 { _ = call("ann") }
-}
-
-fn publish_motion(count: Int) {
-  for n in 0..count { expect publish("motion {n}") == "+pub 1 0\n" }
-}
-
 test "a busy topic that fills the replay isn't blamed for another's bursts" {
   with_broker(() => {
     wake_ann_with_30_calls()
@@ -585,13 +511,6 @@ test "a busy topic that fills the replay isn't blamed for another's bursts" {
     expect ask("elsewhere", "ring ann 64") == "+ring\n"
     expect ask("developer", "report ann") == report
   })
-}
-
-// The report's first line, and those between `replayed:` and the table.
-fn verdict_on_ann() -> List<Text> {
-  lines = ask("developer", "report ann").lines().map(line => Text(line))
-  heading = lines.find_where(line => line.starts_with("topic ")) else panic("it has no table")
-  lines[..1] + lines[3..heading]
 }
 
 const cut_short = "cut short: older messages of the last hour were left out"
@@ -812,19 +731,9 @@ test "developers who ask different questions at once each get their own answer" 
   })
 }
 
-fn set_numbering(ring: Str, setting: Str) { expect ask(ring, "number {setting}") == "+number\n" }
-
 fn add_numbered_ring(subscriptions: [Str]) {
   add_ring("ann", 64, subscriptions)
   set_numbering("ann", "on")
-}
-
-// Publishes a call, and returns the next datagram that the ring gets.
-fn call(ring: Str, subscribers: Int = 1) -> Text {
-  expect publish("call 1") == "+pub {subscribers} 0\n"
-  datagram = hear(ring, 1s)
-  expect datagram != ""
-  datagram
 }
 
 test "each burst's datagram begins with the next number, and comes at its usual time" {
