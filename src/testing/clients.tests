@@ -49,3 +49,15 @@ pub fn verdict_on_ann() -> List<Text> {
   heading = lines.find_where(line => line.starts_with("topic ")) else panic("it has no table")
   lines[..1] + lines[3..heading]
 }
+
+// Begins a burst of 31,001 datagrams, which takes 31 s over the slow link.
+pub fn begin_the_longest_burst() {
+  add_ring("long", 20, ["call 0 all"])
+  add_ring("bob", 1472, ["doc 0 all"])
+  for topic in 1..32 {
+    expect ask("long", "sub t{topic} 86400000 all") == "+sub\n"
+    for n in 0..1000 { expect publish("t{topic} {n.zero_pad(14)}") == "+pub 1 0\n" }
+  }
+
+  expect publish("call 1") == "+pub 1 0\n"
+}
