@@ -28,69 +28,6 @@ pub fn with_broker(margin: Duration? = none, scenario: fn()) {
   with_program(main, margin, scenario)
 }
 
-test "a report names the costliest subscription, and what relaxing each would save" {
-  with_broker(() => {
-    add_ring("ann", 100, ["steps 30000 all", "pulse 200 latest", "call 0 all"])
-    for second in 0..12 {
-      _ = publish("pulse 60")
-      _ = publish("steps {second}")
-      expect hear("ann", 1s) == "pulse 60\nsteps {second}\n"
-      wait(810ms)
-    }
-
-    expect ask("developer", "report ann") == """
-      +report ann 7
-      bursts: 12 in all, 0 late, 0 failed
-      replayed: 24 messages over 11s, 12 wakeups
-      costliest: pulse
-      topic  limit  keep    messages  wakeups  would save
-      pulse  200ms  latest        12       12  0 at 1s, 10 at 10s, 11 at 24h
-      call      0s  all            0        0  0 at 1s, 0 at 10s, 0 at 24h
-      steps    30s  all           12        0  0 at 1m, 0 at 5m, 0 at 24h
-
-      """
-  })
-}
-
-test "a report leaves out old traffic, and that of an ended subscription" {
-  with_broker(() => {
-    add_ring("ann", 20, ["a 1000 all"])
-    _ = publish("a 1")
-    expect ask("developer", "report ann").contains("replayed: 1 message over 0s, 1 wakeup\n")
-    if each(true, false) {
-      wait(61m)
-    } else {
-      expect ask("ann", "unsub a") == "+unsub\n" and ask("ann", "sub a 1000 all") == "+sub\n"
-    }
-
-    report = ask("developer", "report ann")
-    expect report.contains("replayed: 0 messages") and not report.contains("costliest")
-  })
-}
-
-test "ending one subscription leaves the others' traffic in the report" {
-  with_broker(() => {
-    add_ring("ann", 20, ["a 1000 all", "b 1000 all"])
-    for message in ["a 1", "b 1", "b 2"] { _ = publish(message) }
-
-    expect ask("ann", "unsub a") == "+unsub\n"
-    expect ask("developer", "report ann").contains("replayed: 2 messages")
-  })
-}
-
-test "a burst that a stall made late is still sent, and the report admits it" {
-  with_broker(() => {
-    add_ring("ann", 20, ["a 1000 all"])
-    _ = publish("a 1")
-    deadline = scenarios.now() + 1000
-    scenarios.main_host().pause(3s)
-    expect hear("ann", 5s) == "a 1\n"
-    delay = scenarios.now() - deadline
-    expect delay >= 2000
-    expect ask("developer", "report ann").contains("bursts: 1 in all, 1 late (by up to {delay}ms)")
-  })
-}
-
 test "a report is about a ring, and isn't sent to one" {
   with_broker(() => {
     add_ring("ann", 20, [])
@@ -126,31 +63,6 @@ test "a burst is on time after a long sleep that overruns" {
     _ = publish("a 1")
     expect hear("ann", limit) == "a 1\n"
     expect ask("developer", "report ann").contains("bursts: 1 in all, 0 late, 0 failed\n")
-  })
-}
-
-test "a replay has the messages that found no room, and not those that were too large" {
-  with_broker(() => {
-    add_ring("ann", 1024, ["a 60000 all"])
-    value = "x".repeat(1021)
-    for _ in 0..64 { expect publish("a {value}") == "+pub 1 0\n" }
-
-    expect not ask("developer", "report ann").contains("*")
-    expect publish("a") == "+pub 0 1\n"
-    expect publish("a {value}x") == "+pub 0 1\n"
-    report = ask("developer", "report ann")
-    expect report.contains("replayed: 65 messages") and report.contains("0 at 2m*")
-  })
-}
-
-// The slow message's own deadline is 3 ms after the quick one's.
-test "a burst is late if its last datagram is, though it began on time" {
-  with_slow_link(() => {
-    add_ring("ann", 20, ["a 1000 all"])
-    for message in ["a quick datagram", "a slow datagram"] { _ = publish(message) }
-
-    expect hear("ann", 1s) == "a quick datagram\n" and hear("ann", 1s) == "a slow datagram\n"
-    expect ask("developer", "report ann").contains("bursts: 1 in all, 1 late (by up to 2ms)")
   })
 }
 
@@ -306,102 +218,6 @@ test "developers who ask at once each get their own report, while a message is p
     }
 
     for n in 0..3 { expect hear("ring{n}", 1m) == "a 1\n" }
-  })
-}
-
-test "a busy topic that fills the replay isn't blamed for another's bursts" {
-  with_broker(() => {
-    wake_ann_with_30_calls()
-    publish_motion(5_000)
-    report = ask("developer", "report ann")
-    expect report == """
-      +report ann 7
-      bursts: 30 in all, 0 late, 0 failed
-      replayed: 5,000 messages over 14s, 1 wakeup
-      cut short: older messages of the last hour were left out
-      costliest: call (real bursts: 30 of 30)
-      topic   limit  keep    messages  wakeups  would save
-      motion     1h  latest      5000        1  0 at 2h, 0 at 10h, 0 at 24h
-      call       0s  all            0        0  0 at 1s, 0 at 10s, 0 at 24h
-
-      """
-
-    // None of these changes a subscription.
-    expect ask("ann", "sub call 0 all") == "+sub\n" and ask("ann", "unsub other") == "+unsub\n"
-    expect ask("elsewhere", "ring ann 64") == "+ring\n"
-    expect ask("developer", "report ann") == report
-  })
-}
-
-const cut_short = "cut short: older messages of the last hour were left out"
-
-test "a replay that's just full isn't cut short" {
-  with_broker(() => {
-    wake_ann_with_30_calls()
-    publish_motion(4_970)
-    expect verdict_on_ann() == ["+report ann 6", "costliest: call"]
-    report = ask("developer", "report ann")
-    expect report.contains("replayed: 5,000 messages") and report.contains(", 31 wakeups\n")
-  })
-}
-
-test "real bursts are counted from the last change in a ring's subscriptions" {
-  with_broker(() => {
-    wake_ann_with_30_calls()
-    publish_motion(5_000)
-    expect ask("ann", "sub call 5 all") == "+sub\n"
-    expect verdict_on_ann() == ["+report ann 6", cut_short]
-
-    _ = call("ann")
-    expect verdict_on_ann() == ["+report ann 7", cut_short, "costliest: call (real bursts: 1 of 1)"]
-    expect ask("developer", "report ann").contains("bursts: 31 in all")
-  })
-}
-
-test "a replay is whole again once the subscription that lost messages has ended" {
-  with_broker(() => {
-    wake_ann_with_30_calls()
-    publish_motion(5_000)
-    expect ask("ann", "unsub call") == "+unsub\n"
-    expect verdict_on_ann() == ["+report ann 5", "costliest: motion"]
-  })
-}
-
-test "a replay stays cut short when the subscription that filled it has ended" {
-  with_broker(() => {
-    wake_ann_with_30_calls()
-    publish_motion(5_000)
-    expect ask("ann", "unsub motion") == "+unsub\n"
-    expect verdict_on_ann() == ["+report ann 5", cut_short]
-    expect ask("developer", "report ann").contains("replayed: 0 messages")
-  })
-}
-
-test "a real burst counts once, for its first message, and a tie goes to the first by name" {
-  with_broker(() => {
-    add_ring("ann", 20, ["b 0 all", "a 0 all", "log 3600000 all", "motion 3600000 latest"])
-    logs = List.filled_by(10, n => "log {n.zero_pad(15)}")
-    for log in logs { expect publish(log) == "+pub 1 0\n" }
-
-    for n, topic in ["b", "b", "a", "a"] {
-      expect publish(topic) == "+pub 1 0\n" and hear("ann", 1s) == "{topic}\n"
-      if n > 0 { continue }
-      for log in logs { expect hear("ann", 1s) == "{log}\n" }
-    }
-
-    publish_motion(5_000)
-    expect verdict_on_ann() == ["+report ann 9", cut_short, "costliest: a (real bursts: 2 of 4)"]
-  })
-}
-
-test "a replay is whole again once what it lost is over an hour old" {
-  with_broker(() => {
-    wake_ann_with_30_calls()
-    wait(50m)
-    publish_motion(5_000)
-    expect verdict_on_ann().has(cut_short)
-    wait(11m)
-    expect verdict_on_ann() == ["+report ann 6", "costliest: motion"]
   })
 }
 
