@@ -1,13 +1,10 @@
 // These tests run the real main on a simulated network and clock.
 import tasks
-import server/scenarios { checkpoint, send_sigterm, wait, write_bytes }
-import ./testing/clients {
-  add_ring, ask, call, connect, hear, publish, publish_motion, set_numbering, verdict_on_ann,
-  wake_ann_with_30_calls,
-}
-import ./testing/links { Departures, Wire, with_flaky_link, with_slow_link }
+import server/scenarios { wait }
+import ./testing/clients { add_ring, ask, hear, publish }
+import ./testing/links { Departures, Wire, with_slow_link }
 import ./testing/machine {
-  Machine, Script, Speed, developer, flooder, flurry, log_line, on_time, publisher,
+  Machine, Percent, Script, Speed, developer, flooder, flurry, log_line, on_time, publisher,
 }
 
 with scenarios, Wire = Departures {}, Machine = machine.State()
@@ -26,18 +23,6 @@ pub fn with_program(program: concurrent fn() -> u8, margin: Duration? = none, sc
 
 pub fn with_broker(margin: Duration? = none, scenario: fn()) {
   with_program(main, margin, scenario)
-}
-
-test "a shutdown is prompt, and wakes no ring" {
-  with_broker(() => {
-    add_ring("ann", 20, ["a 60000 all"])
-    for _ in 0..2 { _ = publish("a 1") }
-
-    since = checkpoint()
-    send_sigterm()
-    expect since.exit_codes() == [0] and checkpoint().at - since.at < 1000
-    expect since.was_logged("2 unsent") and hear("ann", 2m) == ""
-  })
 }
 
 test "a long sleep ends before a message is due, even if it overruns by 0.5%" {
@@ -158,164 +143,6 @@ fn main_with_slow_reports() -> u8 {
 
 pub fn with_slow_reports(scenario: fn()) { with_program(main_with_slow_reports, scenario) }
 
-fn add_numbered_ring(subscriptions: [Str]) {
-  add_ring("ann", 64, subscriptions)
-  set_numbering("ann", "on")
-}
-
-test "each burst's datagram begins with the next number, and comes at its usual time" {
-  with_broker(() => {
-    add_numbered_ring(["hr 200 latest", "steps 30000 all"])
-    for message in ["steps 1", "hr 61"] { _ = publish(message) }
-
-    start = scenarios.now()
-    expect hear("ann", 1s) == "#001\nhr 61\nsteps 1\n" and scenarios.now() - start == 190
-    wait(807ms)
-    _ = publish("hr 62")
-    expect scenarios.now() - start == 1000
-    expect hear("ann", 1s) == "#002\nhr 62\n" and scenarios.now() - start == 1190
-  })
-}
-
-test "each datagram of a burst has its own number" {
-  message = "log {"x".repeat(35)}"
-  with_broker(() => {
-    add_numbered_ring(["log 100 all"])
-    for _ in 0..3 { _ = publish(message) }
-
-    for number in ["#001", "#002", "#003"] { expect hear("ann", 1s) == "{number}\n{message}\n" }
-
-    expect ask("developer", "report ann").contains("\nbursts: 1 in all, 0 late, 0 failed\n")
-  })
-}
-
-test "#999 is followed by #000" {
-  with_broker(() => {
-    add_numbered_ring(["call 0 all"])
-    for n in 1..=998 {
-      expect call("ann") == "#{n / 100}{n / 10 % 10}{n % 10}\ncall 1\n"
-    }
-
-    for number in ["#999", "#000", "#001"] { expect call("ann") == "{number}\ncall 1\n" }
-  })
-}
-
-test "repeating `number on` changes nothing, and turning it off and on begins again" {
-  with_broker(() => {
-    add_numbered_ring(["call 0 all"])
-    expect call("ann") == "#001\ncall 1\n"
-    set_numbering("ann", "on")
-    expect call("ann") == "#002\ncall 1\n"
-    set_numbering("ann", "off")
-    expect call("ann") == "call 1\n"
-    set_numbering("ann", "on")
-    expect call("ann") == "#001\ncall 1\n"
-  })
-}
-
-test "each ring has its own setting and count" {
-  with_broker(() => {
-    add_numbered_ring(["call 0 all"])
-    add_ring("bo", 64, ["call 0 all"])
-    expect call("ann", subscribers: 2) == "#001\ncall 1\n" and hear("bo", 1s) == "call 1\n"
-    set_numbering("bo", "on")
-    expect call("ann", subscribers: 2) == "#002\ncall 1\n" and hear("bo", 1s) == "#001\ncall 1\n"
-  })
-}
-
-test "a ring that moves keeps its numbering, and one that's forgotten loses it" {
-  with_broker(() => {
-    add_numbered_ring(["call 0 all"])
-    expect call("ann") == "#001\ncall 1\n"
-    expect ask("elsewhere", "ring ann 64") == "+ring\n"
-    expect call("elsewhere") == "#002\ncall 1\n"
-    expect ask("elsewhere", "forget ann") == "+forget\n"
-    expect ask("elsewhere", "ring ann 64") == "+ring\n"
-    expect ask("elsewhere", "sub call 0 all") == "+sub\n"
-    expect call("elsewhere") == "call 1\n"
-  })
-}
-
-test "numbering applies to what's already waiting, and doesn't hurry it" {
-  with_broker(() => {
-    add_ring("ann", 64, ["steps 30000 all"])
-    _ = publish("steps 1")
-    start = scenarios.now()
-    wait(1s)
-    set_numbering("ann", "on")
-    expect hear("ann", 1m) == "#001\nsteps 1\n" and scenarios.now() - start == 29_990
-  })
-}
-
-test "numbering is on or off, and only for a ring" {
-  with_broker(() => {
-    add_ring("ann", 64, [])
-    for request in ["number", "number yes", "number on 1"] {
-      for client in ["ann", "stranger"] { expect ask(client, request) == "-bad request\n" }
-    }
-
-    for request in ["number on", "number off"] {
-      expect ask("stranger", request) == "-not a ring\n"
-    }
-
-    set_numbering("ann", "off")
-  })
-}
-
-test "a datagram that the system refuses uses up its number" {
-  with_flaky_link(() => {
-    add_numbered_ring(["call 0 all"])
-    expect call("ann") == "#001\ncall 1\n"
-    _ = publish("call unlucky")
-    expect call("ann") == "#003\ncall 1\n"
-  })
-}
-
-test "`number on` is refused until a message that leaves no room for a number has gone" {
-  message = "log {"x".repeat(55)}"
-  with_broker(() => {
-    add_ring("ann", 64, ["log 1000 all"])
-    expect publish(message) == "+pub 1 0\n"
-    start = scenarios.now()
-    expect ask("ann", "number on") == "-message too large\n"
-    expect hear("ann", 1s) == "{message}\n" and scenarios.now() - start == 990
-
-    set_numbering("ann", "on")
-    expect publish(message) == "+pub 0 1\n" and publish(message[..58]) == "+pub 1 0\n"
-    expect hear("ann", 1s) == "#001\n{message[..58]}\n" and hear("ann", 1m) == ""
-    expect ask("developer", "report ann").contains("\nreplayed: 2 messages")
-  })
-}
-
-test "numbering changes no report, and the count of real bursts goes on" {
-  with_broker(() => {
-    wake_ann_with_30_calls()
-    publish_motion(5_000)
-    report = ask("developer", "report ann")
-    expect report.contains("(real bursts: 30 of 30)")
-    for setting in ["on", "off", "on"] {
-      set_numbering("ann", setting)
-      expect ask("developer", "report ann") == report
-    }
-
-    _ = call("ann")
-    expect verdict_on_ann().has("costliest: call (real bursts: 31 of 31)")
-  })
-}
-
-test "calls that are published at once get numbers in the order that they're sent" {
-  with_broker(() => {
-    add_numbered_ring(["call 0 all"])
-    for n in 0..3 { connect("publisher{n}") }
-
-    _ = simulate(only: [], () => {
-      tasks.map_index(3, n => write_bytes("publisher{n}", "pub call 1", 10s))
-    })
-
-    for number in ["#001", "#002", "#003"] { expect hear("ann", 1s) == "{number}\ncall 1\n" }
-  })
-}
-
 test "other rings' bursts don't hold up a call, when they have time to spare" {
   var script = flurry(300)
   script.add_rings(1, 20, ["call 100 all"])
@@ -342,7 +169,6 @@ test "a flood of requests doesn't make a flurry late" {
   script.play(500ms).expect_logs_on_time(300)
 }
 
-type Percent = Int where 0 <= it <= 100
 type Calls = List<Percent> where 1 <= it.size <= 3
 
 table Link | datagram: Duration {
@@ -490,45 +316,4 @@ test "questions don't hold up a call, even in a flurry that takes most of the ma
   expect transcript.arrival(256, "call 1") - 1510ms <= 20ms
   expect transcript.packets[developer].size == 200 + 256
   transcript.expect_logs_on_time(420)
-}
-
-test "a shutdown counts the messages that are due, and finishes no burst" {
-  (arrived, unsent) = flurry(300).stop_at(1550ms)
-  expect arrived + unsent == 76_500 and 0 < arrived < 15_000
-}
-
-test "a shutdown before the bursts counts every message, once for each ring" {
-  expect flurry(300).stop_at(1s) == (0, 76_500)
-}
-
-test "a shutdown counts the messages that were riding along" {
-  var script = Script {}
-  script.add_rings(255, 20, ["log 60000 all", "go 0 all"])
-  for n in 0..300 { script.send(170us * n, publisher, "pub {log_line(n)}") }
-
-  script.send(1s, publisher, "pub go 1")
-  (arrived, unsent) = script.stop_at(1050ms)
-  expect arrived + unsent == 76_755 and 0 < arrived < 15_000
-}
-
-test "whenever the broker stops, what arrived and what it counts add up to what it accepted" (
-  time: Percent,
-  size_left_out: Percent,
-  is_numbered: Bool,
-  are_riders: Bool,
-) {
-  var script = Script {}
-  script.add_rings(20, 120 - size_left_out, [
-    "log {if are_riders { 60000 } else { 2000 }} all",
-    "go 0 all",
-  ])
-  for ring in 1..=20 {
-    script.send(0s, ring, if is_numbered { "number on" } else { "number off" })
-  }
-
-  for n in 0..50 { script.send(170us * n, publisher, "pub log {n}") }
-
-  script.send(1500ms, publisher, "pub go")
-  (arrived, unsent) = script.stop_at(1501ms + 1ms * time, Speed { datagram: 300us })
-  expect arrived + unsent == 20 * 51
 }

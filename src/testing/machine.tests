@@ -118,6 +118,9 @@ pub const flooder = 1002
 // A script's times count from the end of this, which is for the rings to subscribe.
 const setup_time = 1s
 
+// For generating a script's sizes and times.
+pub type Percent = Int where 0 <= it <= 100
+
 // The requests that the machine is to get.
 pub data Script { packets: List<Packet> = [], rings: Int = 0 }
 
