@@ -18,20 +18,16 @@ pub fn with_broker(margin: Duration? = none, scenario: fn()) {
   with_program(main, margin, scenario)
 }
 
-test "a long sleep ends before a message is due, even if it overruns by 0.5%" {
-  until_due = each(101ms, 25s, 24h)
-  sleep = sleep_for(until_due)
-  expect until_due / 2 < sleep and sleep + sleep / 200 < until_due
-}
-
-// Work takes no time in a scene, so this stands for a broker whose first report takes a minute.
-fn main_with_slow_reports() -> u8 {
+// Work takes no time in a scene, so this stands for a broker that spends a minute on a report. It
+// does that once, when it has run for `after`.
+fn main_with_slow_reports(after: Duration) -> u8 {
   socket = net.listen_udp(host, scenarios.port) catch _ { return 1 }
   var broker = Broker.new<net.Peer>(10ms)
   with Reports = reporter.Queues() {
     tasks.cancel_when(
       () => { _ = serve(socket, edit broker) },
       () => {
+        _ = tasks.within(after, reporter.run)
         if tasks.sleep(1m) is :woke { reporter.run() }
       },
     )
@@ -40,4 +36,12 @@ fn main_with_slow_reports() -> u8 {
   0
 }
 
-pub fn with_slow_reports(scenario: fn()) { with_program(main_with_slow_reports, scenario) }
+pub fn with_slow_reports(after: Duration = 0s, scenario: fn()) {
+  with_program(() => main_with_slow_reports(after), scenario)
+}
+
+test "a long sleep ends before a message is due, even if it overruns by 0.5%" {
+  until_due = each(101ms, 25s, 24h)
+  sleep = sleep_for(until_due)
+  expect until_due / 2 < sleep and sleep + sleep / 200 < until_due
+}

@@ -1,6 +1,6 @@
 // Who may ask a question, and what happens while its answer is pending.
 import tasks
-import server/scenarios { write_bytes }
+import server/scenarios { wait, write_bytes }
 import /src/main { with_broker, with_slow_reports }
 import /src/testing/clients { add_ring, ask, begin_the_longest_burst, connect, hear, publish }
 import /src/testing/links { Departures, Wire, with_slow_link }
@@ -58,6 +58,21 @@ test "a slow try or plan holds up no burst, and describes the time it was asked 
     expect hear("ann", 1s) == "call mum\n" and scenarios.now() - published_at == 20
     expect ask("ann", "unsub call") == "+unsub\n"
     expect hear("developer", 1m).contains("\nreplayed: 0 messages over 0s, 0 wakeups\n")
+  })
+}
+
+test "a report that's pending when its ring is forgotten still arrives, as it would have been" {
+  with_slow_reports(after: 10s, () => {
+    add_ring("a", 20, ["log 60000 all"])
+    _ = publish("log 1")
+    kept = ask("developer", "report a")
+    expect kept.starts_with("+report a 5\n")
+
+    wait(10s)
+    expect ask("developer", "report a") == ""
+    expect ask("developer", "forget a") == "+forget\n"
+    expect ask("developer", "report a") == "-no such ring\n"
+    expect hear("developer", 1m) == kept and hear("developer", 1m) == ""
   })
 }
 

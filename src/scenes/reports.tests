@@ -30,6 +30,35 @@ test "a report names the costliest subscription, and what relaxing each would sa
   })
 }
 
+test "a report on a ring with no subscriptions has an empty table" {
+  with_broker(() => {
+    add_ring("a", 20, [])
+    expect ask("developer", "report a") == """
+      +report a 3
+      bursts: 0 in all, 0 late, 0 failed
+      replayed: 0 messages over 0s, 0 wakeups
+      topic  limit  keep  messages  wakeups  would save
+
+      """
+  })
+}
+
+test "the row for a limit of a day has no savings, and no spaces at its end" {
+  with_broker(() => {
+    add_ring("a", 20, ["log 86400000 all"])
+    _ = publish("log 1")
+    expect ask("developer", "report a") == """
+      +report a 5
+      bursts: 0 in all, 0 late, 0 failed
+      replayed: 1 message over 0s, 1 wakeup
+      costliest: log
+      topic  limit  keep  messages  wakeups  would save
+      log      24h  all          1        1
+
+      """
+  })
+}
+
 test "a report leaves out old traffic, and that of an ended subscription" {
   with_broker(() => {
     add_ring("ann", 20, ["a 1000 all"])
