@@ -1,6 +1,6 @@
-fn line_of_size(size: Int) -> Line {
-  Line.of(copy "{"x".repeat(size - 1)}\n".bytes) else panic("not a line")
-}
+import ./testing/values { line_of }
+
+fn line_of_size(size: Int) -> Line { line_of("x".repeat(size - 1)) }
 
 test "a newer value replaces what's waiting, and inherits its deadline" {
   start = Clock.monotonic()

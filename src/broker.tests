@@ -1,6 +1,7 @@
 import sim
 import ./costs { Analysis }
 import ./terms { DelayLimit, Keep, Rate }
+import ./testing/values { limit_of, line_of, name_of, terms_of }
 
 fn Broker.take_bursts(edit self, now: MonotonicTime) -> List<Outgoing<Address>> {
   var datagrams = List<Outgoing<Address>>()
@@ -17,7 +18,7 @@ test "what's due goes first, and then the rings that are awake take turns" {
     if n != 1 { broker.subscribe(n, "call", terms_of(1s * (4 - n), :all)) }
   }
 
-  line = Line.of(copy "a whole datagram\n".bytes) else panic("not a line")
+  line = line_of("a whole datagram")
   now = Clock.monotonic()
   for topic in ["log", "log", "call"] { _ = broker.publish(name_of(topic), line, now) }
 
@@ -41,7 +42,7 @@ test "a ring's 4,097th message doesn't move its whole history" {
   var broker = Broker.new<Int>(10ms)
   broker.register(0, "ann", 20)
   broker.subscribe(0, "a", Terms { limit: 24h, keep: :latest })
-  line = Line.of(copy "a 1\n".bytes) else panic("not a line")
+  line = line_of("a 1")
   now = Clock.monotonic()
   for _ in 0..4096 { _ = broker.publish("a", line, now) }
 
@@ -58,7 +59,7 @@ test "no publication takes much memory at once, whatever came before" {
   keep = each(Keep.all, Keep.latest)
   interlude = each(Interlude.all)
   terms = Terms { limit: 24h, keep }
-  line = Line.of(copy "a 1\n".bytes) else panic("not a line")
+  line = line_of("a 1")
   now = Clock.monotonic()
   var broker = Broker.new<Int>(10ms)
   broker.register(0, "ann", 20)
@@ -104,12 +105,6 @@ data Wakeup { ms: Int, wearer: Wearer, lines: List<Text> }
 
 fn by_topic(lines: [Text]) -> List<Text> { lines.sorted_by(line => line[0]) }
 
-fn name_of(text: Str) -> Name { Name.of(text) else panic("not a name") }
-
-fn terms_of(limit: Duration, keep: Keep) -> Terms {
-  Terms { limit: DelayLimit.of(limit) else panic("not a limit"), keep }
-}
-
 // Drives a broker as the server does, by sleeping for as long as it says.
 type Rig {
   broker: Broker<Wearer>,
@@ -133,7 +128,7 @@ fn Rig.register(edit self, wearer: Wearer) {
 fn Rig.now(self) -> MonotonicTime { @start + 1ms * @ms }
 
 fn Rig.publish(edit self, topic: Topic, text: Str) {
-  line = Line.of(concat([text, "\n"])) else panic("not a line")
+  line = line_of(text)
   _ = @broker.publish(name_of(topic.name), line, @now())
 }
 
@@ -404,7 +399,7 @@ fn run_flurries(
     broker.subscribe(:ann, name_of(topic.name), terms[Int(topic)])
   }
 
-  line = Line.of(concat(["x".repeat(1400), "\n"])) else panic("not a line")
+  line = line_of("x".repeat(1400))
   for flurry in flurries {
     now += 250ms * flurry.pause
     if not broker.take_bursts(now - 1us).is_empty() { wakeups += 1 }
@@ -476,7 +471,7 @@ test "a ring that sends a plan's lines really has the wakeups and the warning th
 ) {
   terms = choices.map(((limit, keep)) => terms_of(limit.duration(), keep))
   limits = Map.of_pairs(Topic.all.filter_map(topic => {
-    (name_of(topic.name), terms_of((try caps[Int(topic)]).duration(), :all).limit)
+    (name_of(topic.name), limit_of((try caps[Int(topic)]).duration()))
   }))
 
   rates: List<Rate> = [0, 1800]

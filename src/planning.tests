@@ -1,5 +1,6 @@
 import ./history { Arrival }
 import ./terms { Margin, Terms }
+import ./testing/values { limit_of, name_of, terms_of }
 
 test budget_for {
   0, 1h            => 1
@@ -9,10 +10,6 @@ test budget_for {
   3_600_000, 999ms => 1
   3_600_000, 1h    => 3_600_001
 }
-
-fn name_of(text: Str) -> Name { Name.of(text) else panic("not a name") }
-
-fn limit_of(ms: Int) -> DelayLimit { DelayLimit.of(1ms * ms) else panic("not a limit") }
 
 // Times are in twentieths of a second, so that they often tie, and fall on a choice or between two.
 type Ticks = Int where 0 <= it <= 24
@@ -85,7 +82,7 @@ fn Model.plan(self, budget: Int) -> List<Int> {
 
 fn Model.traffic(self) -> Traffic {
   subscriptions = Map.of(Topic.all, topic => {
-    (name_of(topic.name), Terms { limit: limit_of(@present(Int(topic))), keep: :all })
+    (name_of(topic.name), terms_of(1ms * @present(Int(topic)), :all))
   })
 
   var time = Clock.monotonic(), arrivals = List<Arrival>()
@@ -104,7 +101,7 @@ test "a plan is the one that a plain model finds by trying every choice" (
 ) {
   model = Model { subscriptions, publications, margin_ms: setting.margin_ms }
   caps = Map.of_pairs(Topic.all.filter_map(topic => {
-    (name_of(topic.name), limit_of((try subscriptions[Int(topic)].cap) * tick_ms))
+    (name_of(topic.name), limit_of(1ms * tick_ms * (try subscriptions[Int(topic)].cap)))
   }))
 
   seconds = publications.last_items(max(publications.size - 1, 0)).sum(each => each.pause) / 20
@@ -124,7 +121,7 @@ test "a plan can go as far as a day, and no further" {
   subscriptions = Map.of_pairs([(name_of("a"), Terms { limit: 0s, keep: :all })])
   arrivals = List.filled_by(2, n => Arrival { topic: "a", size: 10, time: start + 1h * n })
   made = plan(Traffic(subscriptions, arrivals, Margin.of(margin) else panic("too wide")), 0, Map())
-  expect made.limits == [limit_of(limit.ms())] and made.outcome.wakeups == wakeups
+  expect made.limits == [limit_of(limit)] and made.outcome.wakeups == wakeups
 }
 
 test "a ring with no subscriptions has an empty plan" {

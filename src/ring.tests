@@ -1,8 +1,7 @@
 import ./terms { DelayLimit, Keep }
+import ./testing/values { line_of, name_of }
 
 fn at(time: Duration) -> MonotonicTime { MonotonicTime.distant_past() + 1000h + time }
-
-fn name_of(text: Str) -> Name { Name.of(text) else panic("not a name") }
 
 fn ring_with(subscriptions: [(Name, DelayLimit, Keep)]) -> Ring {
   var ring = Ring(20)
@@ -12,7 +11,7 @@ fn ring_with(subscriptions: [(Name, DelayLimit, Keep)]) -> Ring {
 }
 
 fn Ring.put(edit self, topic: Name, value: Str, time: Duration) -> Outcome {
-  @offer(topic, Line.of(copy "{topic} {value}\n".bytes) else panic("not a line"), at(time))
+  @offer(topic, line_of("{topic} {value}"), at(time))
 }
 
 fn Ring.datagram_at(edit self, time: Duration) -> Text? {
