@@ -1,14 +1,8 @@
 import sim
 import ./costs { Analysis }
 import ./terms { DelayLimit, Keep, Rate }
+import ./testing/driver { Burst, Driver }
 import ./testing/values { limit_of, line_of, name_of, terms_of }
-
-fn Broker.take_bursts(edit self, now: MonotonicTime) -> List<Outgoing<Address>> {
-  var datagrams = List<Outgoing<Address>>()
-  while @take_datagram(now) is some(outgoing) { datagrams.push(outgoing) }
-
-  datagrams
-}
 
 test "what's due goes first, and then the rings that are awake take turns" {
   var broker = Broker.new<Int>(0s)
@@ -22,7 +16,9 @@ test "what's due goes first, and then the rings that are awake take turns" {
   now = Clock.monotonic()
   for topic in ["log", "log", "call"] { _ = broker.publish(name_of(topic), line, now) }
 
-  datagrams = broker.take_bursts(now + 4s)
+  var datagrams = List<Outgoing<Int>>()
+  while broker.take_datagram(now + 4s) is some(outgoing) { datagrams.push(outgoing) }
+
   expect datagrams.map(each => each.address) == [3, 2, 0, 0, 2, 3, 0, 2, 3]
   expect datagrams.count(each => each.is_due) == 3
 }
@@ -60,23 +56,23 @@ test "no publication takes much memory at once, whatever came before" {
   interlude = each(Interlude.all)
   terms = Terms { limit: 24h, keep }
   line = line_of("a 1")
-  now = Clock.monotonic()
-  var broker = Broker.new<Int>(10ms)
-  broker.register(0, "ann", 20)
+  var driver = Driver.new<Int>(10ms)
+  driver.broker.register(0, "ann", 20)
   for count in [100, history.max_arrivals + 1] {
-    broker.subscribe(0, "a", terms)
+    driver.broker.subscribe(0, "a", terms)
     for _ in 0..count {
-      expect sim.bytes_allocated(() => { _ = broker.publish("a", line, now) }) <= most_for_one_ring
+      bytes = sim.bytes_allocated(() => { _ = driver.broker.publish("a", line, driver.now) })
+      expect bytes <= most_for_one_ring
     }
 
     match interlude {
       :nothing => {}
-      :burst => _ = broker.take_bursts(now + 24h)
-      :resubscribe => broker.unsubscribe(0, "a")
-      :move => for address in [1, 0] { broker.register(address, "ann", 20) }
+      :burst => driver.wait(24h)
+      :resubscribe => driver.broker.unsubscribe(0, "a")
+      :move => for address in [1, 0] { driver.broker.register(address, "ann", 20) }
       :start_over => {
-        broker.forget("ann")
-        broker.register(0, "ann", 20)
+        driver.broker.forget("ann")
+        driver.broker.register(0, "ann", 20)
       }
     }
   }
@@ -105,60 +101,14 @@ data Wakeup { ms: Int, wearer: Wearer, lines: List<Text> }
 
 fn by_topic(lines: [Text]) -> List<Text> { lines.sorted_by(line => line[0]) }
 
-// Drives a broker as the server does, by sleeping for as long as it says.
-type Rig {
-  broker: Broker<Wearer>,
-  start: MonotonicTime,
-  ms: Int = 0,
-  wakeups: List<Wakeup> = [],
-  headings: List<(Wearer, Text)> = [],  // what came before each datagram's messages
+fn register(edit driver: Driver<Wearer>, wearer: Wearer) {
+  driver.broker.register(wearer, name_of(wearer.name), size_limits[Int(wearer)])
 }
 
-fn Rig.new() -> Rig {
-  var rig = Rig { broker: Broker.new<Wearer>(2ms), start: Clock.monotonic() }
-  for wearer in Wearer.all { rig.register(wearer) }
-
-  rig
-}
-
-fn Rig.register(edit self, wearer: Wearer) {
-  @broker.register(wearer, name_of(wearer.name), size_limits[Int(wearer)])
-}
-
-fn Rig.now(self) -> MonotonicTime { @start + 1ms * @ms }
-
-fn Rig.publish(edit self, topic: Topic, text: Str) {
-  line = line_of(text)
-  _ = @broker.publish(name_of(topic.name), line, @now())
-}
-
-fn Rig.send_bursts(edit self) {
-  datagrams = @broker.take_bursts(@now())
-  if datagrams.is_empty() { panic("it woke with nothing due") }
-  for wearer, burst in datagrams.group_by(each => each.address) {
-    expect burst.all(each => each.datagram.bytes.size <= size_limits[Int(wearer)])
-    expect burst[0].datagram.begins_burst and not burst[1..].any(each => each.datagram.begins_burst)
-    var text = ""
-    for each in burst {
-      bytes = each.datagram.bytes
-      start = if bytes.starts_with("#") { bytes.find_or_end('\n') + 1 } else { 0 }
-      expect start < bytes.size
-      @headings.push((wearer, bytes[..start].utf8_lossy()))
-      text += bytes[start..].utf8_lossy()
-    }
-
-    @wakeups.push(Wakeup { ms: @ms, wearer, lines: by_topic(text.lines().map(line => Text(line))) })
-  }
-}
-
-fn Rig.wait(edit self, ms: Int) {
-  end = @ms + ms
-  while @broker.time_until_due(@now()) is some(sleep) and @ms + sleep.ms() < end {
-    @ms += sleep.ms()
-    @send_bursts()
-  }
-
-  @ms = end
+// Returns a datagram's number line, which may be empty, and its messages.
+fn split_heading(datagram: Str) -> (Str, Str) {
+  start = if datagram.starts_with("#") { datagram.find_or_end('\n') + 1 } else { 0 }
+  (datagram[..start], datagram[start..])
 }
 
 // The spec, as plainly as it can be put. Each message has its own deadline, and the model looks at
@@ -241,53 +191,67 @@ fn Model.wait(edit self, ms: Int) {
   }
 }
 
+// Checks each datagram's number against the model's, and returns the burst as the model has it.
+fn read_burst(burst: Burst<Wearer>, start: MonotonicTime, edit model: Model) -> Wakeup {
+  var lines = List<Text>()
+  for datagram in burst.datagrams {
+    (heading, messages) = split_heading(datagram)
+    expect heading == model.take_heading(burst.address)
+    expect messages != "" and datagram.size <= size_limits[Int(burst.address)]
+    for line in messages.lines() { lines.push(line) }
+  }
+
+  Wakeup { ms: (burst.time - start).ms(), wearer: burst.address, lines: by_topic(lines) }
+}
+
 // Returns the broker's wakeups.
 fn run_beside_model(steps: [Step]) -> List<Wakeup> {
   // Ann begins with every topic, so that few runs are silent.
   opening = Topic.all.map(topic => Step.subscribe(:ann, topic, 9, :latest))
-  var rig = Rig(), model = Model {}
+  var driver = Driver.new<Wearer>(2ms), model = Model {}, wakeups = List<Wakeup>()
+  start = driver.now
+  for wearer in Wearer.all { register(edit driver, wearer) }
+
   for n, step in opening + steps + [Step.wait(12)] {
     match step {
       :subscribe(wearer, topic, limit, keep) => {
-        rig.broker.subscribe(wearer, name_of(topic.name), terms_of(1ms * limit, keep))
+        driver.broker.subscribe(wearer, name_of(topic.name), terms_of(1ms * limit, keep))
         model.subscribe(wearer, topic, limit, keep)
       }
       :unsubscribe(wearer, topic) => {
-        rig.broker.unsubscribe(wearer, name_of(topic.name))
+        driver.broker.unsubscribe(wearer, name_of(topic.name))
         model.subscriptions.swap_remove((wearer, topic))
         model.drop(wearer, topic)
       }
       :number(wearer, is_on) => if model.number(wearer, is_on) {
-        rig.broker.set_numbering(wearer, is_on)
+        driver.broker.set_numbering(wearer, is_on)
       } else {
-        expect rig.broker.set_numbering(wearer, is_on) fails :too_large
+        expect driver.broker.set_numbering(wearer, is_on) fails :too_large
       }
       :publish(topic, padding) => {
         text = "{topic.name} {n}{".".repeat(padding)}"
-        rig.publish(topic, text)
+        _ = driver.broker.publish(name_of(topic.name), line_of(text), driver.now)
         model.publish(topic, text)
       }
-      :register_again(wearer) => rig.register(wearer)
+      :register_again(wearer) => register(edit driver, wearer)
       :start_over(wearer) => {
-        rig.broker.forget(name_of(wearer.name))
-        rig.register(wearer)
+        driver.broker.forget(name_of(wearer.name))
+        register(edit driver, wearer)
         model.subscriptions.retain((key, _) => key.0 != wearer)
         model.held.retain(each => each.wearer != wearer)
         model.numbered.swap_remove(wearer)
       }
       :wait(ms) => {
-        rig.wait(ms)
+        driver.wait(1ms * ms)
         model.wait(ms)
-        for (wearer, heading) in replace(edit rig.headings, []) {
-          expect heading == model.take_heading(wearer)
-        }
+        for burst in driver.take_bursts() { wakeups.push(read_burst(burst, start, edit model)) }
       }
     }
   }
 
-  expect rig.wakeups.sorted_by(wakeup => (wakeup.ms, Int(wakeup.wearer))) == model.wakeups
-  expect rig.broker.waiting_count() == 0
-  rig.wakeups
+  expect wakeups.sorted_by(wakeup => (wakeup.ms, Int(wakeup.wearer))) == model.wakeups
+  expect driver.broker.waiting_count() == 0
+  wakeups
 }
 
 test "the broker sends what a plain model does, at the same times" (steps: List<Step>) {
@@ -329,22 +293,23 @@ fn Limit.duration(self) -> Duration {
 
 // Returns Ann's report on the traffic, and how often she was really woken.
 fn run_traffic(terms: [Terms], traffic: [Publication]) -> (Analysis, Int) {
-  var rig = Rig()
+  var driver = Driver.new<Wearer>(2ms)
+  register(edit driver, :ann)
   for topic in Topic.all {
-    rig.broker.subscribe(:ann, name_of(topic.name), terms[Int(topic)])
+    driver.broker.subscribe(:ann, name_of(topic.name), terms[Int(topic)])
   }
 
   for each in traffic {
-    rig.wait(250 * each.pause)
-    rig.publish(each.topic, each.topic.name)
+    driver.wait(250ms * each.pause)
+    _ = driver.broker.publish(name_of(each.topic.name), line_of(each.topic.name), driver.now)
 
     // The server sends such a message before it reads the next, even one that came with it.
-    if terms[Int(each.topic)].limit <= 1ms * margin_ms { rig.send_bursts() }
+    if terms[Int(each.topic)].limit <= 1ms * margin_ms { expect driver.send_bursts() == 1 }
   }
 
-  analysis = rig.broker.snapshot("ann", :report, rig.now()).analyze()
-  rig.wait(25h.ms())
-  (analysis, rig.wakeups.size)
+  analysis = driver.broker.snapshot("ann", :report, driver.now).analyze()
+  driver.wait(25h)
+  (analysis, driver.bursts.size)
 }
 
 fn expect_real_savings(analysis: Analysis, terms: [Terms], traffic: [Publication]) {
@@ -393,27 +358,25 @@ fn run_flurries(
   flurries: [Flurry],
   question: Question = :report,
 ) -> (Snapshot, Int, Bool) {
-  var broker = Broker.new<Wearer>(2ms), now = Clock.monotonic(), wakeups = 0, has_missed = false
-  broker.register(:ann, "ann", 1472)
+  var driver = Driver.new<Wearer>(2ms), has_missed = false
+  driver.broker.register(:ann, "ann", 1472)
   for topic in Topic.all {
-    broker.subscribe(:ann, name_of(topic.name), terms[Int(topic)])
+    driver.broker.subscribe(:ann, name_of(topic.name), terms[Int(topic)])
   }
 
   line = line_of("x".repeat(1400))
   for flurry in flurries {
-    now += 250ms * flurry.pause
-    if not broker.take_bursts(now - 1us).is_empty() { wakeups += 1 }
+    driver.wait(250ms * flurry.pause)
     for _ in 0..flurry.count {
-      if broker.publish(name_of(flurry.topic.name), line, now).skipped > 0 { has_missed = true }
-      if terms[Int(flurry.topic)].limit <= 2ms and not broker.take_bursts(now).is_empty() {
-        wakeups += 1
-      }
+      receipt = driver.broker.publish(name_of(flurry.topic.name), line, driver.now)
+      if receipt.skipped > 0 { has_missed = true }
+      if terms[Int(flurry.topic)].limit <= 1ms * margin_ms { _ = driver.send_bursts() }
     }
   }
 
-  snapshot = broker.snapshot("ann", question, now)
-  if not broker.take_bursts(now + 25h).is_empty() { wakeups += 1 }
-  (snapshot, wakeups, has_missed)
+  snapshot = driver.broker.snapshot("ann", question, driver.now)
+  driver.wait(25h)
+  (snapshot, driver.bursts.size, has_missed)
 }
 
 test "a saving is flagged exactly when the broker would really skip a message" (

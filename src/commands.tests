@@ -2,6 +2,7 @@
 // was published and all that the ring was sent.
 import sim
 import ./terms { Keep }
+import ./testing/driver { Driver }
 
 type Topic = a | b | c
 
@@ -79,42 +80,33 @@ fn Diary.verdict(self, now: MonotonicTime, first_row: [Str]) -> List<Text> {
 
 const developer = -1
 
-// Sends what's due after each request and sleeps for as long as the broker says, as the server
-// does.
-type Bench { broker: Broker<Int>, now: MonotonicTime, address: Int = 0, diary: Diary = Diary {} }
+// A broker with one ring, and the diary that its reports are checked against.
+type Bench { driver: Driver<Int>, address: Int = 0, diary: Diary = Diary {} }
 
-fn Bench.new() -> Bench {
-  var bench = Bench { broker: Broker.new<Int>(10ms), now: Clock.monotonic() }
-  bench.request("ring ann 20")
+fn Bench.new(size_limit: Int = 20) -> Bench {
+  var bench = Bench { driver: Driver.new<Int>(10ms) }
+  bench.request("ring ann {size_limit}")
   bench
 }
 
+fn Bench.submit(edit self, request: Str, sender: Int, is_busy: Bool = false) -> Answer {
+  answer(edit @driver.broker, sender, request, @driver.now, is_busy)
+}
+
+// The ring makes a request that has to succeed.
 fn Bench.request(edit self, request: Str) {
-  outcome = answer(edit @broker, @address, request, @now, false)
-  expect outcome is :reply(text) and text.starts_with("+")
+  expect @submit(request, @address) is :reply(text) and text.starts_with("+")
+  @send_bursts()
+}
+
+fn Bench.wait(edit self, length: Duration) {
+  @driver.wait(length)
   @send_bursts()
 }
 
 fn Bench.send_bursts(edit self) {
-  var is_first = true
-  while @broker.take_datagram(@now) is some(outgoing) {
-    @broker.count(outgoing, @now, true)
-    if is_first {
-      @diary.woken_by.push(outgoing.datagram.bytes.cut(' ').0.utf8_lossy())
-    }
-
-    is_first = false
-  }
-}
-
-fn Bench.wait(edit self, length: Duration) {
-  end = @now + length
-  while @broker.time_until_due(@now) is some(sleep) and @now + sleep <= end {
-    @now += sleep
-    @send_bursts()
-  }
-
-  @now = end
+  _ = @driver.send_bursts()
+  for burst in @driver.take_bursts() { @diary.woken_by.push(burst.datagrams[0].cut(' ').0) }
 }
 
 fn Bench.run(edit self, step: Step) {
@@ -128,7 +120,7 @@ fn Bench.run(edit self, step: Step) {
       @request("unsub {topic.name}")
     }
     :publish(topic, amount) => for _ in 0..amount.count {
-      @diary.publish(topic, @now)
+      @diary.publish(topic, @driver.now)
       @request("pub {topic.name} 1234")
     }
     :publish_too_large(topic) => @request("pub {topic.name} {"x".repeat(20)}")
@@ -146,7 +138,7 @@ fn Bench.run(edit self, step: Step) {
 }
 
 fn Bench.ask(edit self, request: Str, sender: Int = developer, is_busy: Bool = false) -> Text {
-  match answer(edit @broker, sender, request, @now, is_busy) {
+  match @submit(request, sender, is_busy) {
     :nothing => ""
     :reply(text) => text.utf8_lossy()
     :report(snapshot) => snapshot.write().flat_map(datagram => datagram).utf8_lossy()
@@ -160,11 +152,11 @@ fn Bench.check_report(edit self) {
   lines = text.lines()
   heading = lines.find_where(line => line.starts_with("topic ")) else panic("it has no table")
   first_row = (lines.get(heading + 1) else "").words().list()
-  replayed = @diary.kept.count(each => @now - each.1 <= 1h)
+  replayed = @diary.kept.count(each => @driver.now - each.1 <= 1h)
 
   expect lines[0] == "+report ann {lines.size - 1}"
   expect lines[2].starts_with("replayed: {replayed.with_commas()} message")
-  expect lines[3..heading].map(line => Text(line)) == @diary.verdict(@now, first_row)
+  expect lines[3..heading].map(line => Text(line)) == @diary.verdict(@driver.now, first_row)
 }
 
 test "a report says when it has lost messages, and then blames what really woke the ring most" (
@@ -217,14 +209,12 @@ test "a subscription that's refused leaves the count of real bursts alone" {
     bench.run(step)
   }
 
-  expect answer(edit bench.broker, bench.address, "sub b 0 all", bench.now, false) is :reply(text)
-    and text == "-too many topics\n"
+  expect bench.ask("sub b 0 all", bench.address) == "-too many topics\n"
   expect bench.report().contains("\ncostliest: a (real bursts: 5001 of 5001)\n")
 }
 
 fn ring_with(subscriptions: [Str]) -> Bench {
-  var bench = Bench { broker: Broker.new<Int>(10ms), now: Clock.monotonic() }
-  bench.request("ring ann 64")
+  var bench = Bench(size_limit: 64)
   for subscription in subscriptions { bench.request("sub {subscription}") }
 
   bench
@@ -454,7 +444,7 @@ test "a plan is refused as a try is, or if its rate is missing or too high" {
 const most_for_one_question = 32_000
 
 fn Bench.cost_of(edit self, request: Str) -> Int {
-  sim.bytes_allocated(() => { _ = answer(edit @broker, developer, request, @now, false) })
+  sim.bytes_allocated(() => { _ = @submit(request, developer) })
 }
 
 test "a question about a full replay doesn't copy it" {
@@ -490,6 +480,6 @@ test "no request takes much memory, whatever the ring's history and whatever que
   for (opening, filler, size) in requests {
     request = opening.text + filler.text.repeat(Int(size else 0) / filler.text.size)
     expect bench.cost_of(request) <= most_for_one_question + 3 * request.size
-    pending.push(answer(edit bench.broker, developer, request, bench.now, false))
+    pending.push(bench.submit(request, developer))
   }
 }
