@@ -404,7 +404,7 @@ fn answer_lines(snapshot: Snapshot) -> List<Text> {
 }
 
 // Checks what an answer says of the changed terms against a broker that had them from the start.
-fn expect_real_outcome(label: Str, lines: [Text], was: Int, changed: [Terms], flurries: [Flurry]) {
+fn expect_real_forecast(label: Str, lines: [Text], was: Int, changed: [Terms], flurries: [Flurry]) {
   (_, wakeups, has_missed) = run_flurries(changed, flurries)
   expect lines.has("{label}: {wakeups.with_noun("wakeup")}, saves {was - wakeups}")
   expect lines[lines.size - 1].starts_with("* ") == has_missed
@@ -424,7 +424,7 @@ test "a try gives the wakeups and the warning that the broker really has with th
   }
 
   (snapshot, wakeups, _) = run_flurries(terms, flurries, :trial(limits))
-  expect_real_outcome("tried", answer_lines(snapshot), wakeups, changed, flurries)
+  expect_real_forecast("tried", answer_lines(snapshot), wakeups, changed, flurries)
 }
 
 test "a ring that sends a plan's lines really has the wakeups and the warning that it gives" (
@@ -451,6 +451,6 @@ test "a ring that sends a plan's lines really has the wakeups and the warning th
       }
     }
 
-    expect_real_outcome("planned", lines, wakeups, changed, flurries)
+    expect_real_forecast("planned", lines, wakeups, changed, flurries)
   }
 }

@@ -40,11 +40,11 @@ fn savings(traffic: Traffic, subscription: Size, wakeup_count: Size) -> List<Sav
   var limits = traffic.present_limits(), savings = List<Saving>()
   for limit in relaxed_limits(traffic.subscriptions.value_at(subscription).limit) {
     limits[subscription] = limit
-    outcome = traffic.outcome(limits)
+    forecast = traffic.forecast(limits)
     savings.push(Saving {
       limit,
-      wakeups: wakeup_count - outcome.wakeups,
-      overflows: outcome.overflows,
+      wakeups: wakeup_count - forecast.wakeups,
+      overflows: forecast.overflows,
     })
   }
 

@@ -1,6 +1,6 @@
 // Chooses a ring's limits for a budget of wakeups.
 import ./terms { DelayLimit, Name, Rate, max_delay_limit }
-import ./traffic { Outcome, Traffic, longer_limits_cost_no_more }
+import ./traffic { Forecast, Traffic, longer_limits_cost_no_more }
 
 // A level is a limit that's counted in steps.
 const step = 100ms
@@ -11,7 +11,7 @@ type Level = Int where 0 <= it <= top_level
 pub data Plan {
   budget: Int,
   limits: List<DelayLimit>,
-  outcome: Outcome,  // which has more wakeups than the budget only if that's out of reach
+  forecast: Forecast,  // which has more wakeups than the budget only if that's out of reach
 }
 
 // Says that the limit is the present one, or a longer multiple of 100 ms that's within the cap.
@@ -155,18 +155,18 @@ proof fn stays_needed(
 pub fn plan(traffic: Traffic, rate: Rate, caps: Map<Name, DelayLimit>) -> Plan {
   claim result.budget == 1 + rate * traffic.span().seconds() / 3600
   claim are_choices(traffic, caps, result.limits)
-  claim result.outcome == traffic.outcome(result.limits)
-  claim result.outcome.wakeups == traffic.wakeups(result.limits).size
+  claim result.forecast == traffic.forecast(result.limits)
+  claim result.forecast.wakeups == traffic.wakeups(result.limits).size
 
   // It meets the budget if any choices do, and otherwise no choices come closer.
   claim every other: List<DelayLimit> {
     if are_choices(traffic, caps, other) {
-      result.outcome.wakeups <= max(result.budget, traffic.wakeups(other).size)
+      result.forecast.wakeups <= max(result.budget, traffic.wakeups(other).size)
     }
   }
 
   claim every at in 0..result.limits.size {
-    is_needed(traffic, caps, result.limits, at, max(result.budget, result.outcome.wakeups))
+    is_needed(traffic, caps, result.limits, at, max(result.budget, result.forecast.wakeups))
   }
 
   budget = budget_for(rate, traffic.span())
@@ -196,5 +196,5 @@ pub fn plan(traffic: Traffic, rate: Rate, caps: Map<Name, DelayLimit>) -> Plan {
     }
   }
 
-  Plan { budget, outcome: traffic.outcome(limits), limits }
+  Plan { budget, forecast: traffic.forecast(limits), limits }
 }

@@ -111,7 +111,7 @@ test "a plan is the one that a plain model finds by trying every choice" (
     limits = model.plan(1 + rate * seconds / 3600)
     expect made.budget == 1 + rate * seconds / 3600
     expect made.limits.map(limit => limit.ms()) == limits
-    expect made.outcome.wakeups == model.wakeups(limits)
+    expect made.forecast.wakeups == model.wakeups(limits)
   }
 }
 
@@ -121,10 +121,10 @@ test "a plan can go as far as a day, and no further" {
   subscriptions = Map.of_pairs([(name_of("a"), Terms { limit: 0s, keep: :all })])
   arrivals = List.filled_by(2, n => Arrival { topic: "a", size: 10, time: start + 1h * n })
   made = plan(Traffic(subscriptions, arrivals, Margin.of(margin) else panic("too wide")), 0, Map())
-  expect made.limits == [limit_of(limit)] and made.outcome.wakeups == wakeups
+  expect made.limits == [limit_of(limit)] and made.forecast.wakeups == wakeups
 }
 
 test "a ring with no subscriptions has an empty plan" {
   made = plan(Traffic(Map(), [], 10ms), 0, Map())
-  expect made.budget == 1 and made.limits.is_empty() and made.outcome.wakeups == 0
+  expect made.budget == 1 and made.limits.is_empty() and made.forecast.wakeups == 0
 }

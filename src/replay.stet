@@ -1,7 +1,7 @@
 // Works out when the broker would wake a ring, from the times that its messages arrive and are due.
 
-// Several things can happen without the clock moving, and `turn` puts those in order.
-pub data Instant { time: MonotonicTime, turn: Size }
+// Several things can happen without the clock moving, and `order` says which comes first.
+pub data Instant { time: MonotonicTime, order: Size }
 
 Instant is Ordered
 

@@ -3,8 +3,8 @@
 fn forced_by(spans: [(Int, Int)]) -> List<Int> {
   start = Clock.monotonic()
   windows = List.filled_by(spans.size, at => {
-    arrived = Instant { time: start + 1s * spans[at].0, turn: 0 }
-    Window { subscription: at, arrived, due: Instant { time: start + 1s * spans[at].1, turn: 0 } }
+    arrived = Instant { time: start + 1s * spans[at].0, order: 0 }
+    Window { subscription: at, arrived, due: Instant { time: start + 1s * spans[at].1, order: 0 } }
   })
 
   wakeups(windows).map(window => Int(window.subscription))

@@ -8,7 +8,7 @@ import ./planning { Plan }
 import ./protocol { Question }
 import ./tally { Tally }
 import ./terms { DelayLimit, Margin, Name, Terms, max_datagram_size }
-import ./traffic { Outcome, Traffic }
+import ./traffic { Forecast, Traffic }
 
 // A replay that's cut short may have lost the very messages that woke the ring, so the costliest
 // subscription then goes by the real bursts.
@@ -123,16 +123,16 @@ fn describe_replay(messages: Int, span: Duration, wakeups: Int, coverage: Covera
   text
 }
 
-fn describe_outcome(outcome: Outcome, present_wakeups: Size) -> Text {
-  "{describe_wakeups(outcome.wakeups)}, saves {(present_wakeups - outcome.wakeups).with_commas()}"
+fn describe_forecast(forecast: Forecast, present_wakeups: Size) -> Text {
+  "{describe_wakeups(forecast.wakeups)}, saves {(present_wakeups - forecast.wakeups).with_commas()}"
 }
 
 fn describe_trial(traffic: Traffic, coverage: Coverage, limits: Map<Name, DelayLimit>) -> Text {
   present = traffic.wakeups(traffic.present_limits()).size
-  outcome = traffic.outcome(traffic.limits_with(limits))
+  forecast = traffic.forecast(traffic.limits_with(limits))
   var text = describe_replay(traffic.messages.size, traffic.span(), present, coverage)
-  text += "tried: {describe_outcome(outcome, present)}\n"
-  if outcome.overflows { text += overflow_warning }
+  text += "tried: {describe_forecast(forecast, present)}\n"
+  if forecast.overflows { text += overflow_warning }
   text
 }
 
@@ -140,10 +140,10 @@ fn describe_plan(traffic: Traffic, coverage: Coverage, plan: Plan) -> Text {
   proved require plan.limits.size == traffic.subscriptions.size
 
   present = traffic.wakeups(traffic.present_limits()).size
-  reach = if plan.outcome.wakeups > plan.budget { ", out of reach" } else { "" }
+  reach = if plan.forecast.wakeups > plan.budget { ", out of reach" } else { "" }
   var text = describe_replay(traffic.messages.size, traffic.span(), present, coverage)
   text += "budget: {describe_wakeups(plan.budget)}{reach}\n"
-  text += "planned: {describe_outcome(plan.outcome, present)}\n"
+  text += "planned: {describe_forecast(plan.forecast, present)}\n"
 
   var changes = List<(Name, Terms)>()
   for at, limit in plan.limits {
@@ -156,7 +156,7 @@ fn describe_plan(traffic: Traffic, coverage: Coverage, plan: Plan) -> Text {
   changes.sort_by(change => change.0[..])
   for (topic, terms) in changes { text += "sub {topic} {terms.limit.ms()} {terms.keep.name}\n" }
 
-  if plan.outcome.overflows { text += overflow_warning }
+  if plan.forecast.overflows { text += overflow_warning }
   text
 }
 

@@ -5,12 +5,12 @@ import ./replay { Instant, Window }
 import ./terms { DelayLimit, Margin, Name, Terms }
 
 // An arrival, with its subscription's position in place of the topic.
-pub data Message { subscription: Size, size: u16, time: MonotonicTime }
+pub data ReplayedMessage { subscription: Size, size: u16, time: MonotonicTime }
 
 // A list of limits has one for each subscription, in the same order.
 pub type Traffic {
   pub readonly subscriptions: Map<Name, Terms>,
-  pub readonly messages: List<Message>,
+  pub readonly messages: List<ReplayedMessage>,
   pub readonly margin: Margin,
 }
   claim every message in @messages { message.subscription < @subscriptions.size }
@@ -27,7 +27,7 @@ pub fn Traffic.new(
 
   messages = arrivals.filter_map(arrival => {
     subscription = try subscriptions.position(arrival.topic)
-    Message { subscription, size: arrival.size, time: arrival.time }
+    ReplayedMessage { subscription, size: arrival.size, time: arrival.time }
   })
 
   Traffic { subscriptions, messages, margin }
@@ -53,7 +53,7 @@ fn Traffic.window(self, at: Size, limits: [DelayLimit]) -> Window {
   proved require at < @messages.size and limits.size == @subscriptions.size
 
   message = @messages[at]
-  arrived = Instant { time: message.time, turn: at }
+  arrived = Instant { time: message.time, order: at }
   wait = limits[message.subscription] - @margin
 
   // A message that can't wait is sent before the next is read, even if the clock hasn't moved. Any
@@ -61,7 +61,7 @@ fn Traffic.window(self, at: Size, limits: [DelayLimit]) -> Window {
   due = if wait <= 0s {
     arrived
   } else {
-    Instant { time: message.time + wait, turn: @messages.size }
+    Instant { time: message.time + wait, order: @messages.size }
   }
 
   Window { subscription: message.subscription, arrived, due }
@@ -97,36 +97,36 @@ pub proof fn longer_limits_cost_no_more(
 }
 
 // What one subscription has waiting for the wakeup at that position.
-data Load { wakeup: Int = 0, messages: Int = 0, bytes: Int = 0 }
+data Waiting { wakeup: Int = 0, messages: Int = 0, bytes: Int = 0 }
 
 fn Traffic.overflows(self, wakeups: [Window]) -> Bool {
-  var loads = List.filled(@subscriptions.size, Load {}), next = 0
+  var backlogs = List.filled(@subscriptions.size, Waiting {}), next = 0
   for at, message in @messages {
-    arrived = Instant { time: message.time, turn: at }
+    arrived = Instant { time: message.time, order: at }
     while next < wakeups.size and wakeups[next].due < arrived { next += 1 }
 
     if @subscriptions.value_at(message.subscription).keep == :latest { continue }
-    edit load = loads[message.subscription]
-    if load.wakeup != next { load = Load { wakeup: next } }
-    if load.messages >= backlog.max_messages or load.bytes > backlog.max_bytes - Int(message.size) {
-      return true
-    }
+    edit waiting = backlogs[message.subscription]
+    if waiting.wakeup != next { waiting = Waiting { wakeup: next } }
+    if waiting.messages >= backlog.max_messages { return true }
+    if waiting.bytes > backlog.max_bytes - Int(message.size) { return true }
 
-    load.messages += 1
-    load.bytes += message.size
+    waiting.messages += 1
+    waiting.bytes += message.size
   }
 
   false
 }
 
-pub data Outcome {
+// What the traffic would cost under some limits.
+pub data Forecast {
   wakeups: Size,
   overflows: Bool,  // whether some backlog would fill up, so that the ring would miss messages
 }
 
-pub fn Traffic.outcome(self, limits: [DelayLimit]) -> Outcome {
+pub fn Traffic.forecast(self, limits: [DelayLimit]) -> Forecast {
   proved require limits.size == @subscriptions.size
 
   wakeups = @wakeups(limits)
-  Outcome { wakeups: wakeups.size, overflows: @overflows(wakeups) }
+  Forecast { wakeups: wakeups.size, overflows: @overflows(wakeups) }
 }
