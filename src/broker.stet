@@ -3,7 +3,7 @@ import ./causes { Causes }
 import ./history { Arrival, History }
 import ./packing { Line }
 import ./protocol { Question, Refusal }
-import ./report { Snapshot }
+import ./answers { Snapshot }
 import ./ring { Datagram, Outcome, Ring }
 import ./tally { Tally }
 import ./terms { Margin, Name, SizeLimit, Terms }
@@ -497,7 +497,7 @@ pub fn Broker.snapshot(self, name: Name, question: Question, now: MonotonicTime)
 
   claim if succeeds {
     @clients.get(name) is some(client)
-      and report.is_true_to(result.coverage, client.history, client.causes, now)
+      and answers.is_true_to(result.coverage, client.history, client.causes, now)
       and result.holds(question, client.ring.subscriptions, client.history, now, @margin)
   }
 

@@ -2,21 +2,21 @@
 import ./backlog { Backlog, Message }
 import ./broker { Broker, counts_from_last_change, was_offered }
 import ./protocol { Refusal, Request }
-import ./report { Snapshot }
+import ./answers { Snapshot }
 import ./ring { Ring }
 import ./terms { Name, min_datagram_size }
 
-pub type Answer =
+pub type Response =
   | nothing
-  | reply(List<u8>)   // to send back at once
-  | report(Snapshot)  // a report, a try or a plan, to send back when it has been written
+  | reply(List<u8>)     // to send back at once
+  | question(Snapshot)  // whose answer is sent when it has been written
 
-// A reply fits the smallest size limit, and a report isn't for a ring.
-spec fn suits_sender(answer: Answer, is_ring: Bool) -> Bool {
-  match answer {
+// A reply fits the smallest size limit, and a ring gets no answer to a question.
+spec fn suits_sender(response: Response, is_ring: Bool) -> Bool {
+  match response {
     :nothing => true
     :reply(datagram) => datagram.size <= min_datagram_size and datagram.last() == '\n'
-    :report(_) => not is_ring
+    :question(_) => not is_ring
   }
 }
 
@@ -169,29 +169,29 @@ spec fn keeps_numbers<Address: Key + Plain>(
 }
 
 // Says that an answer goes by the question that was asked, and by that ring as it is now.
-spec fn reports_truly<Address: Key + Plain>(
+spec fn has_true_snapshot<Address: Key + Plain>(
   request: Request,
   now: MonotonicTime,
   broker: Broker<Address>,
-  answer: Answer,
+  response: Response,
 ) -> Bool {
-  :report(snapshot) = answer else return true
+  :question(snapshot) = response else return true
   request is :ask(name, question)
     and broker.clients.get(name) is some(client)
-    and report.is_true_to(snapshot.coverage, client.history, client.causes, now)
+    and answers.is_true_to(snapshot.coverage, client.history, client.causes, now)
     and snapshot.holds(question, client.ring.subscriptions, client.history, now, broker.margin)
 }
 
-spec fn is_refusal(answer: Answer) -> Bool { answer is :reply(text) and text.first() == '-' }
+spec fn is_refusal(response: Response) -> Bool { response is :reply(text) and text.first() == '-' }
 
-// `is_busy` says that there's no room for another report.
-pub fn answer<Address: Key + Plain>(
+// `is_busy` says that there's no room for another question.
+pub fn respond<Address: Key + Plain>(
   edit broker: Broker<Address>,
   sender: Address,
   datagram: [u8],
   now: MonotonicTime,
   is_busy: Bool,
-) -> Answer {
+) -> Response {
   claim suits_sender(result, (old broker).has_ring_at(sender) or broker.has_ring_at(sender))
   claim if protocol.parse(datagram) returns some(request) {
     loses_nothing(request, sender, now, old broker, broker)
@@ -200,7 +200,7 @@ pub fn answer<Address: Key + Plain>(
       and changes_no_other_terms(request, sender, old broker, broker)
       and keeps_counts(old broker, broker)
       and keeps_numbers(request, sender, old broker, broker)
-      and reports_truly(request, now, broker, result)
+      and has_true_snapshot(request, now, broker, result)
       and (request is not :ask(_, _) or identical(broker, old broker))
       and if is_refusal(result) {
         identical(broker, old broker)
@@ -225,7 +225,7 @@ fn run<Address: Key + Plain>(
   request: Request,
   now: MonotonicTime,
   is_busy: Bool,
-) -> Answer fails Refusal {
+) -> Response fails Refusal {
   claim if succeeds {
     suits_sender(result, (old broker).has_ring_at(sender) or broker.has_ring_at(sender))
   }
@@ -236,7 +236,7 @@ fn run<Address: Key + Plain>(
   claim changes_no_other_terms(request, sender, old broker, broker)
   claim keeps_counts(old broker, broker)
   claim keeps_numbers(request, sender, old broker, broker)
-  claim if succeeds { reports_truly(request, now, broker, result) }
+  claim if succeeds { has_true_snapshot(request, now, broker, result) }
   claim if succeeds {
     is_carried_out(request, sender, broker) and not is_refusal(result)
   }
@@ -269,12 +269,12 @@ fn run<Address: Key + Plain>(
       reply("+pub {receipt.accepted} {receipt.skipped}\n")
     }
     :ask(ring, question) => {
-      // A report's rows might not fit a ring's size limit.
+      // An answer's lines might not fit a ring's size limit.
       if broker.name_at(sender) is not none { fail :not_for_rings }
       if is_busy { fail :busy }
-      :report(broker.snapshot(ring, question, now))
+      :question(broker.snapshot(ring, question, now))
     }
   }
 }
 
-fn reply(text: Str) -> Answer { :reply(copy text.bytes) }
+fn reply(text: Str) -> Response { :reply(copy text.bytes) }

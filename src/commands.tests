@@ -89,8 +89,8 @@ fn Bench.new(size_limit: Int = 20) -> Bench {
   bench
 }
 
-fn Bench.submit(edit self, request: Str, sender: Int, is_busy: Bool = false) -> Answer {
-  answer(edit @driver.broker, sender, request, @driver.now, is_busy)
+fn Bench.submit(edit self, request: Str, sender: Int, is_busy: Bool = false) -> Response {
+  respond(edit @driver.broker, sender, request, @driver.now, is_busy)
 }
 
 // The ring makes a request that has to succeed.
@@ -141,7 +141,7 @@ fn Bench.ask(edit self, request: Str, sender: Int = developer, is_busy: Bool = f
   match @submit(request, sender, is_busy) {
     :nothing => ""
     :reply(text) => text.utf8_lossy()
-    :report(snapshot) => snapshot.write().flat_map(datagram => datagram).utf8_lossy()
+    :question(snapshot) => snapshot.write().flat_map(datagram => datagram).utf8_lossy()
   }
 }
 
@@ -472,7 +472,7 @@ test "no request takes much memory, whatever the ring's history and whatever que
   steps: Steps,
   requests: List<(Opening, Filler, u16?)>,
 ) {
-  var bench = Bench(), pending = List<Answer>()
+  var bench = Bench(), pending = List<Response>()
   for topic in Topic.all { bench.run(:subscribe(topic, :hour, :latest)) }
 
   for step in [Step.publish(:a, :all)] + steps { bench.run(step) }

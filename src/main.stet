@@ -1,7 +1,7 @@
 // wakeups --listen HOST:PORT [--margin 10ms]
 //
-// One task owns the broker and the socket, and another writes reports, which here include tries and
-// plans. README.md describes the protocol.
+// One task owns the broker and the socket, and another writes the answers to questions.
+// README.md describes the protocol.
 must only panic explicitly
 
 import cli
@@ -14,18 +14,18 @@ import ./commands
 import ./costs
 import ./history { History }
 import ./replay
-import ./reporter { Finished, Job, Reports }
+import ./questions { Answer, Asked, Questions }
 import ./terms { Margin, min_datagram_size }
 import ./turns { Turns }
 
 // The task that sends the bursts never stops to copy out a history, or to replay one.
-claim never uses History.recent except [reporter.write_on_helper_thread]
-claim never uses costs.analyze except [reporter.write_on_helper_thread]
-claim never uses replay.wakeups except [reporter.write_on_helper_thread]
+claim never uses History.recent except [questions.write_on_helper_thread]
+claim never uses costs.analyze except [questions.write_on_helper_thread]
+claim never uses replay.wakeups except [questions.write_on_helper_thread]
 
 // There's no other way to take a ring's messages, or to send a datagram.
 claim never uses Broker.take_datagram except [send_bursts]
-claim never uses Udp except [net.listen_udp, receive, send_bursts, send_report, answer]
+claim never uses Udp except [net.listen_udp, receive, send_bursts, send_answer, respond]
 
 // This is more than UDP can carry, so a request that's too long is refused and not dropped.
 const max_request_size = 65_535
@@ -122,37 +122,44 @@ fn sleep_for(until_due: Duration) -> Duration {
   if until_due > 100ms { until_due - until_due / 100 } else { until_due }
 }
 
-// The address may have become a ring's while the report was written, and then it might not fit.
-fn send_report(socket: net.Socket, broker: Broker<net.Peer>, report: Finished) {
-  claim before Udp.reply(_, to, _) { to == report.address and not broker.has_ring_at(to) }
+// The address may have become a ring's while the answer was written, and then it might not fit.
+fn send_answer(socket: net.Socket, broker: Broker<net.Peer>, answer: Answer) {
+  claim before Udp.reply(_, to, _) { to == answer.address and not broker.has_ring_at(to) }
 
   // Otherwise each of its datagrams is sent once, in order.
-  claim before Udp.reply(_, _, bytes) { report.datagrams.get(Udp.reply.calls.size) == bytes }
-  claim broker.has_ring_at(report.address) or Udp.reply.calls.size == report.datagrams.size
+  claim before Udp.reply(_, _, bytes) { answer.datagrams.get(Udp.reply.calls.size) == bytes }
+  claim broker.has_ring_at(answer.address) or Udp.reply.calls.size == answer.datagrams.size
 
-  if broker.name_at(report.address) is not none { return }
-  for datagram in report.datagrams { _ = Udp.reply(socket, report.address, datagram) }
+  if broker.name_at(answer.address) is not none { return }
+  for datagram in answer.datagrams { _ = Udp.reply(socket, answer.address, datagram) }
 }
 
-fn answer(socket: net.Socket, edit broker: Broker<net.Peer>, sender: net.Peer, request: [u8]) {
+fn respond(socket: net.Socket, edit broker: Broker<net.Peer>, sender: net.Peer, request: [u8]) {
   claim Udp.reply.calls.size <= 1
   claim before Udp.reply(_, to, reply) { to == sender and reply.size <= min_datagram_size }
 
   // The request is carried out once, as it came, and a message's wait begins at the clock's time.
-  claim commands.answer<net.Peer>.calls.size == 1
-  claim before commands.answer<net.Peer>(_, from, datagram, now, _) {
+  claim commands.respond<net.Peer>.calls.size == 1
+  claim before commands.respond<net.Peer>(_, from, datagram, now, _) {
     from == sender and datagram == request and last Clock.monotonic returned time and time == now
   }
 
-  match take commands.answer(edit broker, sender, request, Clock.monotonic(), Reports.is_full()) {
+  match take commands.respond(
+    edit broker,
+    sender,
+    request,
+    Clock.monotonic(),
+    Questions.is_full(),
+  ) {
     :nothing => {}
     // A client has to allow for a lost reply.
     :reply(reply) => _ = Udp.reply(socket, sender, reply)
-    :report(snapshot) => Reports.add(Job { address: sender, snapshot })
+    :question(snapshot) => Questions.add_question(Asked { address: sender, snapshot })
   }
 }
 
-// Also stops waiting when a report has been written. With no wait, reads a request if one has come.
+// Also stops waiting when an answer has been written. With no wait, reads a request if one has
+// come.
 fn receive(socket: net.Socket, edit request: List<u8>, wait: Duration) -> Udp.receive {
   claim never uses Udp except [Udp.receive, Udp.receive_now]
 
@@ -170,14 +177,14 @@ fn receive(socket: net.Socket, edit request: List<u8>, wait: Duration) -> Udp.re
     }
   }
 
-  tasks.cancel_on_wake(reporter.has_finished, () => {
+  tasks.cancel_on_wake(questions.has_answer, () => {
     tasks.limit_waits(wait, () => Udp.receive(socket, edit request, max_request_size))
   })
 }
 
 // Runs until it's canceled or the socket fails, and returns how many messages were still to be
 // sent. Bursts take turns with requests, since a message's wait only begins when it's read. Sending
-// a report counts as a request.
+// an answer counts as a request.
 fn serve(socket: net.Socket, edit broker: Broker<net.Peer>) -> i128 {
   claim if last send_bursts returned :interrupted(unsent) {
     result == broker.waiting_count() + unsent
@@ -186,7 +193,7 @@ fn serve(socket: net.Socket, edit broker: Broker<net.Peer>) -> i128 {
   }
 
   claim before receive(_, _, wait) {
-    send_bursts.calls.size > receive.calls.size + send_report.calls.size
+    send_bursts.calls.size > receive.calls.size + send_answer.calls.size
       and (wait == 0s
         or (last send_bursts returned :finished
           and last Broker<net.Peer>.time_until_due returned longest
@@ -197,16 +204,16 @@ fn serve(socket: net.Socket, edit broker: Broker<net.Peer>) -> i128 {
     last Clock.monotonic returned time and time == now
   }
 
-  claim before answer(_, _, sender, _) { last receive returned :ok(_, from) and from == sender }
+  claim before respond(_, _, sender, _) { last receive returned :ok(_, from) and from == sender }
 
-  // Each report that's collected is sent once, before the next request is read.
-  claim before receive { last Reports.take_finished returned none }
-  claim before send_report(_, _, sent) {
-    last Reports.take_finished returned some(report) and identical(sent, report)
+  // Each answer that's collected is sent once, before the next request is read.
+  claim before receive { last Questions.take_answer returned none }
+  claim before send_answer(_, _, sent) {
+    last Questions.take_answer returned some(answer) and identical(sent, answer)
   }
 
-  claim before Reports.take_finished {
-    Reports.take_finished.calls.size == send_report.calls.size + receive.calls.size
+  claim before Questions.take_answer {
+    Questions.take_answer.calls.size == send_answer.calls.size + receive.calls.size
   }
 
   var request = List<u8>(), turns = Turns()
@@ -221,12 +228,12 @@ fn serve(socket: net.Socket, edit broker: Broker<net.Peer>) -> i128 {
     until_due = broker.time_until_due(started)
     if not is_sending { turns = Turns() }
 
-    if Reports.take_finished() is some(report) {
-      send_report(socket, broker, report)
+    if Questions.take_answer() is some(answer) {
+      send_answer(socket, broker, answer)
     } else {
       wait = if is_sending { 0s } else { until_due.map(sleep_for) else forever }
       match receive(socket, edit request, wait) {
-        :ok(_, sender) => answer(socket, edit broker, sender, request)
+        :ok(_, sender) => respond(socket, edit broker, sender, request)
         :refused | :timed_out | :canceled => {
           turns.pass()
           continue
@@ -252,11 +259,11 @@ fn main() -> u8 {
   Console.line("listening on {listen.line_with_port(port)}")
 
   var broker = Broker.new<net.Peer>(margin)
-  (unsent, was_told_to_stop) = with Reports = reporter.Queues() {
+  (unsent, was_told_to_stop) = with Questions = questions.Queues() {
     tasks.cancel_when(
       () => (serve(socket, edit broker), tasks.is_canceled()),
       () => {
-        _ = tasks.cancel_when(() => Signal.wait_for_term(), reporter.run)
+        _ = tasks.cancel_when(() => Signal.wait_for_term(), questions.run)
       },
     )
   }

@@ -18,17 +18,17 @@ pub fn with_broker(margin: Duration? = none, scenario: fn()) {
   with_program(main, margin, scenario)
 }
 
-// Work takes no time in a scene, so this stands for a broker that spends a minute on a report. It
-// does that once, when it has run for `after`.
-fn main_with_slow_reports(after: Duration) -> u8 {
+// Work takes no time in a scene, so this stands for a broker that spends a minute on an answer.
+// It does that once, when it has run for `after`.
+fn main_with_slow_answers(after: Duration) -> u8 {
   socket = net.listen_udp(host, scenarios.port) catch _ { return 1 }
   var broker = Broker.new<net.Peer>(10ms)
-  with Reports = reporter.Queues() {
+  with Questions = questions.Queues() {
     tasks.cancel_when(
       () => { _ = serve(socket, edit broker) },
       () => {
-        _ = tasks.within(after, reporter.run)
-        if tasks.sleep(1m) is :woke { reporter.run() }
+        _ = tasks.within(after, questions.run)
+        if tasks.sleep(1m) is :woke { questions.run() }
       },
     )
   }
@@ -36,8 +36,8 @@ fn main_with_slow_reports(after: Duration) -> u8 {
   0
 }
 
-pub fn with_slow_reports(after: Duration = 0s, scenario: fn()) {
-  with_program(() => main_with_slow_reports(after), scenario)
+pub fn with_slow_answers(after: Duration = 0s, scenario: fn()) {
+  with_program(() => main_with_slow_answers(after), scenario)
 }
 
 test "a long sleep ends before a message is due, even if it overruns by 0.5%" {

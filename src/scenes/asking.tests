@@ -1,7 +1,7 @@
 // Who may ask a question, and what happens while its answer is pending.
 import tasks
 import server/scenarios { wait, write_bytes }
-import /src/main { with_broker, with_slow_reports }
+import /src/main { with_broker, with_slow_answers }
 import /src/testing/clients { add_ring, ask, begin_the_longest_burst, connect, hear, publish }
 import /src/testing/links { Departures, Wire, with_slow_link }
 
@@ -18,7 +18,7 @@ test "a report is about a ring, and isn't sent to one" {
 }
 
 test "a report isn't sent to an address that has since become a ring's" {
-  with_slow_reports(() => {
+  with_slow_answers(() => {
     add_ring("ann", 20, [])
     expect ask("bo", "report ann") == ""
     add_ring("bo", 20, [])
@@ -28,7 +28,7 @@ test "a report isn't sent to an address that has since become a ring's" {
 
 test "a try or a plan isn't sent to an address that is a ring's, or has become one" {
   question = each("try ann call 5", "plan ann 0")
-  with_slow_reports(() => {
+  with_slow_answers(() => {
     add_ring("ann", 20, ["call 30 all"])
     expect ask("ann", question) == "-not for rings\n"
     expect ask("bo", question) == ""
@@ -38,7 +38,7 @@ test "a try or a plan isn't sent to an address that is a ring's, or has become o
 }
 
 test "a slow report holds up no request or burst, and describes the time it was asked for" {
-  with_slow_reports(() => {
+  with_slow_answers(() => {
     add_ring("ann", 20, ["call 30 all"])
     expect ask("developer", "report ann") == ""
     expect publish("call mum") == "+pub 1 0\n"
@@ -50,7 +50,7 @@ test "a slow report holds up no request or burst, and describes the time it was 
 
 test "a slow try or plan holds up no burst, and describes the time it was asked for" {
   question = each("try ann call 5", "plan ann 0 call 5")
-  with_slow_reports(() => {
+  with_slow_answers(() => {
     add_ring("ann", 20, ["call 30 all"])
     expect ask("developer", question) == ""
     expect publish("call mum") == "+pub 1 0\n"
@@ -62,7 +62,7 @@ test "a slow try or plan holds up no burst, and describes the time it was asked 
 }
 
 test "a report that's pending when its ring is forgotten still arrives, as it would have been" {
-  with_slow_reports(after: 10s, () => {
+  with_slow_answers(after: 10s, () => {
     add_ring("a", 20, ["log 60000 all"])
     _ = publish("log 1")
     kept = ask("developer", "report a")
@@ -77,7 +77,7 @@ test "a report that's pending when its ring is forgotten still arrives, as it wo
 }
 
 test "256 reports may be pending, and another is refused until there's room" {
-  with_slow_reports(() => {
+  with_slow_answers(() => {
     add_ring("ann", 20, [])
     for _ in 0..256 { expect ask("developer", "report ann") == "" }
 
@@ -90,7 +90,7 @@ test "256 reports may be pending, and another is refused until there's room" {
 }
 
 test "reports, tries and plans share the limit of 256, and are answered in order" {
-  with_slow_reports(() => {
+  with_slow_answers(() => {
     add_ring("ann", 20, ["call 30 all"])
     for n in 0..256 { expect ask("developer", questions[n % 3]) == "" }
 
