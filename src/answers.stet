@@ -3,11 +3,11 @@ import unicode
 import ./causes { Causes, Costliest }
 import ./costs { Analysis, Cost, Saving }
 import ./history { History }
-import ./packing { Line }
+import ./packing
 import ./planning { Plan }
 import ./protocol { Question }
 import ./tally { Tally }
-import ./terms { DelayLimit, Margin, Name, Terms, max_datagram_size }
+import ./terms { DelayLimit, Line, Margin, Name, Terms, max_datagram_size }
 import ./traffic { Forecast, Traffic }
 
 // A replay that's cut short may have lost the very messages that woke the ring, so the costliest

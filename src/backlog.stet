@@ -1,6 +1,5 @@
 // The messages that are waiting under one subscription, in the order that they came.
-import ./packing { Line }
-import ./terms { DelayLimit, Keep }
+import ./terms { DelayLimit, Keep, Line }
 
 pub const max_messages = 1_000
 pub const max_bytes = 65_536

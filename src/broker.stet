@@ -1,12 +1,11 @@
 // All of the broker's state: the rings, and where each one is.
 import ./causes { Causes }
 import ./history { Arrival, History }
-import ./packing { Line }
 import ./protocol { Question, Refusal }
 import ./answers { Snapshot }
 import ./ring { Datagram, Outcome, Ring }
 import ./tally { Tally }
-import ./terms { Margin, Name, SizeLimit, Terms }
+import ./terms { Line, Margin, Name, SizeLimit, Terms }
 import ./turns { Load }
 
 pub const max_rings = 256
@@ -63,7 +62,7 @@ fn Client.offer(edit self, topic: Name, line: Line, now: MonotonicTime) -> Outco
   outcome
 }
 
-// `Address` is a net.Peer, except in tests, since only a socket can make one of those.
+// `Address` is a net.Peer, except in tests.
 pub type Broker<Address: Key + Plain> {
   pub readonly margin: Margin,
   pub readonly clients: Map<Name, Client<Address>>,
@@ -363,7 +362,8 @@ fn Broker.first_awake(self, from: Size) -> Size? {
   none
 }
 
-// Rings take turns, so that no burst stops for long enough to cost another wakeup.
+// Goes round the rings that are awake, so that a long burst doesn't hold up a short one. Any burst
+// still pauses for as long as other rings have something due.
 fn Broker.take_turn(edit self) -> Size? {
   claim identical(@clients, old @clients) and @margin == old @margin
   claim if result is some(position) {

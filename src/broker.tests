@@ -78,7 +78,7 @@ test "no publication takes much memory at once, whatever came before" {
   }
 }
 
-// The tests below count time in milliseconds. With few values, steps often meet and tie.
+// The model counts time in milliseconds. With few values, steps often meet and tie.
 type Wearer = ann | bo
 type Topic = a | b | c
 type Ms = Int where 0 <= it <= 12
@@ -303,7 +303,7 @@ fn run_traffic(terms: [Terms], traffic: [Publication]) -> (Analysis, Int) {
     driver.wait(250ms * each.pause)
     _ = driver.broker.publish(name_of(each.topic.name), line_of(each.topic.name), driver.now)
 
-    // The server sends such a message before it reads the next, even one that came with it.
+    // A server that isn't busy sends such a message before it reads the next.
     if terms[Int(each.topic)].limit <= 1ms * margin_ms { expect driver.send_bursts() == 1 }
   }
 

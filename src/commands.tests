@@ -1,5 +1,5 @@
-// These tests speak the protocol to a broker with one ring, and compare its reports with all that
-// was published and all that the ring was sent.
+// These tests speak the protocol to a broker with one ring. They check its answers to questions,
+// and how much memory a request takes.
 import sim
 import ./terms { Keep }
 import ./testing/driver { Driver }

@@ -1,7 +1,6 @@
-// Puts lines into datagrams.
+// Splits the answer to a question into datagrams. A burst's datagrams are filled in ring.stet.
 
-// A message as it's sent. Its only newline is its last byte.
-pub type Line = List<u8> where it.size > 0 and it.find('\n') == it.size - 1
+import ./terms { Line }
 
 // Returns the lines in order, and begins a new datagram only when the next line doesn't fit.
 pub fn pack(lines: [Line], size_limit: Int) -> List<List<u8>> {

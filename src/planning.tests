@@ -28,7 +28,8 @@ table Setting | margin_ms: Int {
   wide        | 200
 }
 
-// The ticket's words, in milliseconds. It tries every level and every choice in turn.
+// The two steps of a plan as README.md gives them, in milliseconds. It tries every level and every
+// choice.
 type Model { subscriptions: [Subscription; 3], publications: Publications, margin_ms: Int }
 
 // No traffic is this long, so it stands for a day.

@@ -1,6 +1,5 @@
 // Reads requests. Each is one datagram, which holds one line.
-import ./packing { Line }
-import ./terms { DelayLimit, Keep, Name, Rate, SizeLimit, Terms }
+import ./terms { DelayLimit, Keep, Line, Name, Rate, SizeLimit, Terms }
 
 const max_pairs = 32
 

@@ -1,9 +1,8 @@
 // One ring's subscriptions and waiting messages, and the rule for when to wake it.
 import ./backlog { Backlog, Message }
 import ./numbering { Number }
-import ./packing { Line }
 import ./protocol { Refusal }
-import ./terms { Name, SizeLimit, Terms }
+import ./terms { Line, Name, SizeLimit, Terms }
 
 pub const max_subscriptions = 32
 

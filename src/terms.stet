@@ -33,3 +33,6 @@ pub data Terms { limit: DelayLimit, keep: Keep }
 
 // The wakeups an hour that a developer can afford.
 pub type Rate = Int where 0 <= it <= 3_600_000
+
+// A message as it's sent, or a line of an answer. Its only newline is its last byte.
+pub type Line = List<u8> where it.size > 0 and it.find('\n') == it.size - 1

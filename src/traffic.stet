@@ -56,8 +56,8 @@ fn Traffic.window(self, at: Size, limits: [DelayLimit]) -> Window {
   arrived = Instant { time: message.time, order: at }
   wait = limits[message.subscription] - @margin
 
-  // A message that can't wait is sent before the next is read, even if the clock hasn't moved. Any
-  // other is joined by those that come just as it's due.
+  // Sending takes no time in a replay, so a message that can't wait leaves before the next comes,
+  // even if the clock hasn't moved. Any other is joined by those that come just as it's due.
   due = if wait <= 0s {
     arrived
   } else {

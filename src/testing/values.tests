@@ -1,6 +1,5 @@
 // Makes the values that a test knows to be valid.
-import /src/packing { Line }
-import /src/terms { DelayLimit, Keep, Name, Terms }
+import /src/terms { DelayLimit, Keep, Line, Name, Terms }
 
 pub fn name_of(text: Str) -> Name { Name.of(text) else panic("not a name") }
 
