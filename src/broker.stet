@@ -233,14 +233,6 @@ pub data Receipt { accepted: Size = 0, skipped: Size = 0 }
 pub fn Broker.publish(edit self, topic: Name, line: Line, now: MonotonicTime) -> Receipt {
   claim result.accepted + result.skipped <= max_rings
 
-  // Every subscriber that can hold the message does, and its wait begins now, if not earlier.
-  claim every name, client in old @clients {
-    if client.ring.can_hold(topic, line) {
-      @clients.get(name) is some(after)
-        and ring.ends_with(topic, line, now, client.ring, after.ring)
-    }
-  }
-
   // Whatever is published, nothing that's already waiting has its deadline moved.
   claim every name, client in old @clients {
     every waiting_topic, before in client.ring.backlogs {
@@ -248,7 +240,8 @@ pub fn Broker.publish(edit self, topic: Name, line: Line, now: MonotonicTime) ->
     }
   }
 
-  // No ring is left out, and none loses an earlier message unless it asked for only the newest.
+  // Every subscriber that can hold the message does, and none loses an earlier one unless it asked
+  // for only the newest.
   claim every name, before in old @clients {
     @clients.get(name) is some(after) and was_offered(topic, line, now, before, after)
   }

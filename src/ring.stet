@@ -145,7 +145,7 @@ pub spec fn Ring.can_hold(self, topic: Name, line: Line) -> Bool {
 }
 
 // Says that the line is the topic's newest, and that its wait began now unless it replaced another.
-pub spec fn ends_with(topic: Name, line: Line, now: MonotonicTime, was: Ring, ring: Ring) -> Bool {
+spec fn ends_with(topic: Name, line: Line, now: MonotonicTime, was: Ring, ring: Ring) -> Bool {
   newest = ring.waiting_on(topic).last() else return false
   newest.line == line
     and if was.subscriptions.get(topic)?.keep == :latest {
