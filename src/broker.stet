@@ -1,4 +1,4 @@
-// All of the broker's state: the rings, and where each one is.
+// Keeps the rings, and where each one is. dispatch.stet chooses which of them is sent to next.
 import ./causes { Causes }
 import ./history { Arrival, History }
 import ./protocol { Question, Refusal }
@@ -6,12 +6,8 @@ import ./answers { Snapshot }
 import ./ring { Datagram, Outcome, Ring }
 import ./tally { Tally }
 import ./terms { Line, Margin, Name, SizeLimit, Terms }
-import ./turns { Load }
 
 pub const max_rings = 256
-
-// Filling a datagram with the shortest messages takes up to a third of this.
-const time_to_fill = 500us
 
 pub data Client<Address> {
   address: Address,
@@ -66,7 +62,6 @@ fn Client.offer(edit self, topic: Name, line: Line, now: MonotonicTime) -> Outco
 pub type Broker<Address: Key + Plain> {
   pub readonly margin: Margin,
   pub readonly clients: Map<Name, Client<Address>>,
-  turn: Size = 0,  // where the search for a ring that's awake begins
 }
   claim @clients.size <= max_rings
 
@@ -267,193 +262,22 @@ pub fn Broker.publish(edit self, topic: Name, line: Line, now: MonotonicTime) ->
   receipt
 }
 
-data Deadline { position: Size, time: MonotonicTime, rings_due: Size = 0 }
-
-spec fn Broker.is_due_at(self, position: Int, now: MonotonicTime) -> Bool {
-  0 <= position < @clients.size
-    and @clients.value_at(position).ring.deadline is some(time)
-    and time <= now + @margin
-}
-
-// Says that the count tells whether one ring before `end` is due, and whether two are.
-spec fn Broker.has_counted_due(self, count: Int, end: Int, now: MonotonicTime) -> Bool {
-  every a in 0..end {
-    if @is_due_at(a, now) {
-      count >= 1 and every b in 0..a { count >= 2 or not @is_due_at(b, now) }
-    }
-  }
-}
-
-// The earliest deadline of any ring. This runs for each datagram, so it counts the rings that are
-// due in the same pass.
-fn Broker.next_deadline(self, now: MonotonicTime) -> Deadline? {
-  claim if result is some(first) {
-    first.position < @clients.size and @clients.value_at(first.position).ring.deadline == first.time
-  }
-
-  claim every _, client in @clients {
-    if client.ring.deadline is some(time) { result is some(first) and first.time <= time }
-  }
-
-  claim if result is some(first) { @has_counted_due(first.rings_due, @clients.size, now) }
-
-  horizon = now + @margin
-  var next: Deadline? = none, rings_due: Size = 0
-  for position in 0..@clients.size {
-    invariant @has_counted_due(rings_due, position, now)
-
-    time = @clients.value_at(position).ring.deadline else continue
-    if time <= horizon { rings_due += 1 }
-    if next is some(earlier) and earlier.time <= time { continue }
-    next = Deadline { position, time }
-  }
-
-  Deadline { ..try next, rings_due }
-}
-
-// Returns none if nothing is waiting.
-pub fn Broker.time_until_due(self, now: MonotonicTime) -> Duration? {
-  // Sleeping for this long oversleeps no deadline.
-  claim every _, client in @clients {
-    every _, backlog in client.ring.backlogs {
-      result is some(wait) and wait <= max(backlog.deadline - now - @margin, 0s)
-    }
-  }
-
-  max((try @next_deadline(now)).time - now - @margin, 0s)
-}
-
-// Returns none if nothing is due. Otherwise it counts each backlog that falls due by the earliest
-// deadline.
-pub fn Broker.load(self, now: MonotonicTime) -> Load? {
-  claim (result is not none) == any _, client in @clients { client.ring.is_due_by(now + @margin) }
-
-  deadline = (try @next_deadline(now)).time
-  if deadline > now + @margin { return none }
-
-  var messages = i128(0)
-  for _, client in @clients {
-    for _, backlog in client.ring.backlogs {
-      if backlog.deadline <= deadline + @margin { messages += backlog.messages.size }
-    }
-  }
-
-  Load { time_left: deadline - now, reserve: @margin / 3, messages }
-}
-
-fn Broker.first_awake(self, from: Size) -> Size? {
-  claim if result is some(position) {
-    position < @clients.size and @clients.value_at(position).ring.is_awake
-  } else {
-    every position in from..@clients.size { not @clients.value_at(position).ring.is_awake }
-  }
-
-  for position in from..@clients.size {
-    if @clients.value_at(position).ring.is_awake { return position }
-  }
-
-  none
-}
-
-// Goes round the rings that are awake, so that a long burst doesn't hold up a short one. Any burst
-// still pauses for as long as other rings have something due.
-fn Broker.take_turn(edit self) -> Size? {
-  claim identical(@clients, old @clients) and @margin == old @margin
-  claim if result is some(position) {
-    position < @clients.size and @clients.value_at(position).ring.is_awake
-  } else {
-    every _, client in @clients { not client.ring.is_awake }
-  }
-
-  position = try (@first_awake(@turn) else @first_awake(0))
-  @turn = position + 1
-  position
-}
-
-// Whether filling a datagram for each ring that's due might make one of them late, other than the
-// first.
-fn Broker.is_short_of_time(self, first: Deadline, now: MonotonicTime) -> Bool {
-  claim if result {
-    any at in 0..@clients.size { at != first.position and @is_due_at(at, now) }
-  }
-
-  claim every at in 0..@clients.size {
-    if at != first.position and @clients.value_at(at).ring.deadline is some(time) {
-      result or first.rings_due <= 1 or time < first.time or time > now - 1ms
-    }
-  }
-
-  end = now + min(time_to_fill * (first.rings_due - 1) - tally.resolution, @margin)
-  if first.rings_due <= 1 or first.time > end { return false }
-  for at in 0..@clients.size {
-    deadline = @clients.value_at(at).ring.deadline else continue
-    if at != first.position and deadline <= end { return true }
-  }
-
-  false
-}
-
 pub data Outgoing<Address> { ring: Name, address: Address, datagram: Datagram, is_due: Bool }
 
-// Returns the most urgent datagram that's due, or else one from a burst that's under way. So a
-// message that can wait holds up one that can't for a datagram at most.
-pub fn Broker.take_datagram(edit self, now: MonotonicTime) -> Outgoing<Address>? {
-  claim (result is not none) == any _, client in old @clients {
-    client.ring.is_awake or client.ring.is_due_by(now + @margin)
-  }
+// Takes the next datagram from the ring at that position, if it's awake or has something due.
+pub fn Broker.take_from(
+  edit self,
+  position: Size,
+  now: MonotonicTime,
+  is_hurried: Bool,
+) -> Outgoing<Address>? {
+  proved require position < @clients.size
 
-  // Whatever is due, in any ring, nothing with a later deadline goes ahead of it.
-  claim every _, client in old @clients {
-    every _, backlog in client.ring.backlogs {
-      if backlog.deadline <= now + @margin {
-        result is some(outgoing) and outgoing.datagram.deadline <= backlog.deadline
-      }
-    }
-  }
-
-  claim if result is some(outgoing) {
-    outgoing.is_due == (outgoing.datagram.deadline <= now + @margin)
-  }
-
-  // The ring at the datagram's address was awake or had something due, and no other is touched.
-  claim every name, before in old @clients {
-    @clients.get(name) is some(after)
-      and if result is some(outgoing) and outgoing.address == before.address {
-        outgoing.ring == name
-          and (before.ring.is_awake or before.ring.is_due_by(now + @margin))
-          and identical(after, Client { ..before, ring: after.ring })
-          and ring.has_sent(outgoing.datagram, now + @margin, before.ring, after.ring)
-      } else {
-        identical(after, before)
-      }
-  }
-
-  // A datagram is full, unless another ring has something due.
-  claim if result is some(outgoing) and @clients.get(outgoing.ring) is some(after) {
-    ring.is_full(outgoing.datagram, after.ring)
-      or (ring.leaves_what_can_wait(outgoing.datagram, after.ring)
-        and any name, other in old @clients {
-          name != outgoing.ring and other.ring.is_due_by(now + @margin)
-        })
-  }
-
-  // It's brief if another ring is already late.
-  claim every name, other in old @clients {
-    if result is some(outgoing) and name != outgoing.ring and other.ring.is_due_by(now - 1ms) {
-      ring.is_brief(outgoing.datagram)
-    }
-  }
-
-  claim @clients.size == old @clients.size and @margin == old @margin
-  claim if result is some(outgoing) { @clients.get(outgoing.ring)?.address == outgoing.address }
-
-  next = try @next_deadline(now)
-  is_due = next.time <= now + @margin
-  position = if is_due { next.position } else { try @take_turn() }
-  is_hurried = @is_short_of_time(next, now)
+  horizon = now + @margin
   name = copy @clients.key_at(position)
   edit client = @clients.value_at(position)
-  datagram = try client.ring.take_datagram(now + @margin, is_hurried)
+  datagram = try client.ring.take_datagram(horizon, is_hurried)
+  is_due = datagram.deadline <= horizon
   Outgoing { ring: name, address: client.address, datagram, is_due }
 }
 

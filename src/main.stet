@@ -12,6 +12,7 @@ import tasks
 import ./broker { Broker }
 import ./commands
 import ./costs
+import ./dispatch { Dispatcher }
 import ./history { History }
 import ./replay
 import ./questions { Answer, Asked, Questions }
@@ -24,7 +25,8 @@ claim never uses costs.analyze except [questions.write_on_helper_thread]
 claim never uses replay.wakeups except [questions.write_on_helper_thread]
 
 // There's no other way to take a ring's messages, or to send a datagram.
-claim never uses Broker.take_datagram except [send_bursts]
+claim never uses Broker.take_from except [Dispatcher.take_datagram]
+claim never uses Dispatcher.take_datagram except [send_bursts]
 claim never uses Udp except [net.listen_udp, receive, send_bursts, send_answer, respond]
 
 // This is more than UDP can carry, so a request that's too long is refused and not dropped.
@@ -43,22 +45,27 @@ type Progress =
 
 // Sends what's due, and then one more datagram of a burst that's under way, for as long as the
 // bursts' turn lasts. A datagram that the system refuses doesn't stop the others from being tried.
-fn send_bursts(socket: net.Socket, edit broker: Broker<net.Peer>, edit turns: Turns) -> Progress {
+fn send_bursts(
+  socket: net.Socket,
+  edit broker: Broker<net.Peer>,
+  edit dispatcher: Dispatcher,
+  edit turns: Turns,
+) -> Progress {
   // Each datagram that's taken is sent once, and only counts as sent if it was.
   claim before Udp.reply(_, address, bytes) {
-    last Broker<net.Peer>.take_datagram returned some(outgoing)
+    last Dispatcher.take_datagram<net.Peer> returned some(outgoing)
       and address == outgoing.address
       and bytes == outgoing.datagram.bytes
-      and Udp.reply.calls.size == Broker<net.Peer>.take_datagram.calls.size - 1
+      and Udp.reply.calls.size == Dispatcher.take_datagram<net.Peer>.calls.size - 1
   }
 
   claim Udp.reply.calls.size
-    == Broker<net.Peer>.take_datagram.calls.size - (if result is :finished { 1 } else { 0 })
+    == Dispatcher.take_datagram<net.Peer>.calls.size - (if result is :finished { 1 } else { 0 })
 
   claim Broker<net.Peer>.count.calls.size
     == Udp.reply.calls.size - (if result is :interrupted(_) { 1 } else { 0 })
   claim before Broker<net.Peer>.count(_, counted, ended, was_sent) {
-    last Broker<net.Peer>.take_datagram returned some(outgoing)
+    last Dispatcher.take_datagram<net.Peer> returned some(outgoing)
       and identical(counted, outgoing)
       and last Udp.reply returned outcome
       and was_sent == (outcome is :sent)
@@ -66,10 +73,10 @@ fn send_bursts(socket: net.Socket, edit broker: Broker<net.Peer>, edit turns: Tu
       and time == ended
   }
 
-  claim if result is :finished { last Broker<net.Peer>.take_datagram returned none }
+  claim if result is :finished { last Dispatcher.take_datagram<net.Peer> returned none }
 
   // No message is taken from the broker once it can't be sent.
-  claim before Broker<net.Peer>.take_datagram {
+  claim before Dispatcher.take_datagram<net.Peer> {
     every Udp.reply returned outcome { outcome is not :canceled | :closed }
   }
 
@@ -77,22 +84,22 @@ fn send_bursts(socket: net.Socket, edit broker: Broker<net.Peer>, edit turns: Tu
   claim (result is :interrupted(_))
     == any Udp.reply returned outcome { outcome is :canceled | :closed }
   claim if result is :interrupted(unsent) {
-    last Broker<net.Peer>.take_datagram returned some(outgoing)
+    last Dispatcher.take_datagram<net.Peer> returned some(outgoing)
       and unsent == outgoing.datagram.message_count
   }
 
   // It only leaves something that's due when its turn is over.
   claim result is :interrupted(_)
     or turns.left < 0s
-    or (last Broker<net.Peer>.take_datagram returned taken and taken?.is_due != true)
+    or (last Dispatcher.take_datagram<net.Peer> returned taken and taken?.is_due != true)
 
   // It goes by the clock, and only carries on for as long as what it takes is due, and for 2 ms.
-  claim before Broker<net.Peer>.take_datagram(_, now) {
+  claim before Dispatcher.take_datagram<net.Peer>(_, _, now) {
     last Clock.monotonic returned time
       and time == now
       and Clock.monotonic.calls[0].result is some(began)
       and now - began <= 2ms
-      and every Broker<net.Peer>.take_datagram returned taken { taken?.is_due == true }
+      and every Dispatcher.take_datagram<net.Peer> returned taken { taken?.is_due == true }
   }
 
   var now = Clock.monotonic()
@@ -100,7 +107,7 @@ fn send_bursts(socket: net.Socket, edit broker: Broker<net.Peer>, edit turns: Tu
     invariant Clock.monotonic.calls[0].result is some(began)
       and (turns.left < 0s or now - began + turns.left <= 2ms)
 
-    outgoing = broker.take_datagram(now) else return :finished
+    outgoing = dispatcher.take_datagram(edit broker, now) else return :finished
     outcome = Udp.reply(socket, outgoing.address, outgoing.datagram.bytes)
     if outcome is :canceled | :closed { return :interrupted(outgoing.datagram.message_count) }
     ended = Clock.monotonic()
@@ -196,11 +203,11 @@ fn serve(socket: net.Socket, edit broker: Broker<net.Peer>) -> i128 {
     send_bursts.calls.size > receive.calls.size + send_answer.calls.size
       and (wait == 0s
         or (last send_bursts returned :finished
-          and last Broker<net.Peer>.time_until_due returned longest
+          and last dispatch.time_until_due<net.Peer> returned longest
           and if longest is some(time) { wait <= sleep_for(time) }))
   }
 
-  claim before Broker<net.Peer>.time_until_due(_, now) {
+  claim before dispatch.time_until_due<net.Peer>(_, now) {
     last Clock.monotonic returned time and time == now
   }
 
@@ -216,16 +223,16 @@ fn serve(socket: net.Socket, edit broker: Broker<net.Peer>) -> i128 {
     Questions.take_answer.calls.size == send_answer.calls.size + receive.calls.size
   }
 
-  var request = List<u8>(), turns = Turns()
+  var request = List<u8>(), dispatcher = Dispatcher(), turns = Turns()
   while tasks.yield_now() {
-    is_sending = match send_bursts(socket, edit broker, edit turns) {
+    is_sending = match send_bursts(socket, edit broker, edit dispatcher, edit turns) {
       :paused => true
       :finished => false
       :interrupted(unsent) => return broker.waiting_count() + unsent
     }
 
     started = Clock.monotonic()
-    until_due = broker.time_until_due(started)
+    until_due = dispatch.time_until_due(broker, started)
     if not is_sending { turns = Turns() }
 
     if Questions.take_answer() is some(answer) {
@@ -243,7 +250,7 @@ fn serve(socket: net.Socket, edit broker: Broker<net.Peer>) -> i128 {
     }
 
     if is_sending {
-      load = broker.load(Clock.monotonic())
+      load = dispatch.load(broker, Clock.monotonic())
       turns.count_request(Clock.monotonic() - started, until_due == 0s, load)
     }
   }

@@ -1,11 +1,13 @@
 // Takes a broker through time as the server does, but with exact timers and instant sending.
 import /src/broker { Broker, Outgoing }
+import /src/dispatch { Dispatcher }
 import /src/terms { Margin }
 
 pub data Burst<Address> { time: MonotonicTime, address: Address, datagrams: List<Text> }
 
 pub type Driver<Address: Key + Plain> {
   pub broker: Broker<Address>,
+  dispatcher: Dispatcher = Dispatcher(),
   pub readonly now: MonotonicTime,
   pub readonly bursts: List<Burst<Address>> = [],  // those since the last `take_bursts`
 }
@@ -17,7 +19,7 @@ pub fn Driver.new<Address: Key + Plain>(margin: Margin) -> Driver<Address> {
 // Sends each burst that's due to its end, and returns how many there were.
 pub fn Driver.send_bursts(edit self) -> Int {
   var sent = List<Outgoing<Address>>()
-  while @broker.take_datagram(@now) is some(outgoing) {
+  while @dispatcher.take_datagram(edit @broker, @now) is some(outgoing) {
     expect outgoing.datagram.bytes.size <= @broker.clients[outgoing.ring].ring.size_limit
     @broker.count(outgoing, @now, was_sent: true)
     sent.push(outgoing)
@@ -37,7 +39,7 @@ pub fn Driver.send_bursts(edit self) -> Int {
 // sent yet, so a message that's published then joins it.
 pub fn Driver.wait(edit self, length: Duration) {
   end = @now + length
-  while @broker.time_until_due(@now) is some(sleep) and @now + sleep < end {
+  while dispatch.time_until_due(@broker, @now) is some(sleep) and @now + sleep < end {
     @now += sleep
     if @send_bursts() == 0 { panic("it woke with nothing due") }
   }
