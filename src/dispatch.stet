@@ -1,11 +1,8 @@
 // Chooses which ring's datagram is sent next, and says when one will be due.
 import ./broker { Broker, Client, Outgoing }
+import ./hurry
 import ./ring
-import ./tally
 import ./turns { Load }
-
-// Filling a datagram with the shortest messages takes up to a third of this.
-const time_to_fill = 500us
 
 pub type Dispatcher {
   next_in_line: Size = 0,  // where the search for a ring that's awake begins
@@ -13,60 +10,21 @@ pub type Dispatcher {
 
 pub fn Dispatcher.new() -> Dispatcher { Dispatcher {} }
 
-data Deadline { position: Size, time: MonotonicTime, rings_due: Size = 0 }
-
-spec fn is_due_at<Address: Key + Plain>(
-  broker: Broker<Address>,
-  position: Int,
-  now: MonotonicTime,
-) -> Bool {
-  0 <= position < broker.clients.size
-    and broker.clients.value_at(position).ring.deadline is some(time)
-    and time <= now + broker.margin
-}
-
-// Says that the count tells whether one ring before `end` is due, and whether two are.
-spec fn has_counted_due<Address: Key + Plain>(
-  broker: Broker<Address>,
-  count: Int,
-  end: Int,
-  now: MonotonicTime,
-) -> Bool {
-  every a in 0..end {
-    if is_due_at(broker, a, now) {
-      count >= 1 and every b in 0..a { count >= 2 or not is_due_at(broker, b, now) }
-    }
-  }
-}
-
-// The earliest deadline of any ring. This runs for each datagram, so it counts the rings that are
-// due in the same pass.
-fn next_deadline<Address: Key + Plain>(broker: Broker<Address>, now: MonotonicTime) -> Deadline? {
-  claim if result is some(first) {
-    first.position < broker.clients.size
-      and broker.clients.value_at(first.position).ring.deadline == first.time
+fn next_deadline<Address: Key + Plain>(broker: Broker<Address>) -> MonotonicTime? {
+  claim if result is some(next) {
+    any _, client in broker.clients { client.ring.deadline == next }
   }
 
   claim every _, client in broker.clients {
-    if client.ring.deadline is some(time) { result is some(first) and first.time <= time }
+    if client.ring.deadline is some(time) { result is some(next) and next <= time }
   }
 
-  claim if result is some(first) {
-    has_counted_due(broker, first.rings_due, broker.clients.size, now)
+  var next: MonotonicTime? = none
+  for _, client in broker.clients {
+    if client.ring.deadline is some(time) { next = min(next else time, time) }
   }
 
-  horizon = now + broker.margin
-  var next: Deadline? = none, rings_due: Size = 0
-  for position in 0..broker.clients.size {
-    invariant has_counted_due(broker, rings_due, position, now)
-
-    time = broker.clients.value_at(position).ring.deadline else continue
-    if time <= horizon { rings_due += 1 }
-    if next is some(earlier) and earlier.time <= time { continue }
-    next = Deadline { position, time }
-  }
-
-  Deadline { ..try next, rings_due }
+  next
 }
 
 // Returns none if nothing is waiting.
@@ -81,7 +39,7 @@ pub fn time_until_due<Address: Key + Plain>(
     }
   }
 
-  max((try next_deadline(broker, now)).time - now - broker.margin, 0s)
+  max((try next_deadline(broker)) - now - broker.margin, 0s)
 }
 
 // Returns none if nothing is due. Otherwise it counts each backlog that falls due by the earliest
@@ -90,7 +48,7 @@ pub fn load<Address: Key + Plain>(broker: Broker<Address>, now: MonotonicTime) -
   claim (result is not none)
     == any _, client in broker.clients { client.ring.is_due_by(now + broker.margin) }
 
-  deadline = (try next_deadline(broker, now)).time
+  deadline = try next_deadline(broker)
   if deadline > now + broker.margin { return none }
 
   var messages = i128(0)
@@ -101,6 +59,72 @@ pub fn load<Address: Key + Plain>(broker: Broker<Address>, now: MonotonicTime) -
   }
 
   Load { time_left: deadline - now, reserve: broker.margin / 3, messages }
+}
+
+data Urgent { position: Size, deadline: MonotonicTime }
+
+// The rings that have messages waiting.
+data Survey {
+  first: Urgent,                    // the one with the earliest deadline
+  second_deadline: MonotonicTime?,  // the earliest of any other
+  rings_due: Size,
+}
+
+// Says that those are the first two deadlines of the rings before `end`.
+spec fn are_most_urgent<Address: Key + Plain>(
+  first: Urgent?,
+  second: MonotonicTime?,
+  broker: Broker<Address>,
+  end: Int,
+) -> Bool {
+  clients = broker.clients
+  if end > clients.size { return false }
+  best = first
+    else return second is none and every at in 0..end { clients.value_at(at).ring.deadline is none }
+  best.position < end
+    and clients.value_at(best.position).ring.deadline == best.deadline
+    and (every at in 0..end {
+      if at != best.position and clients.value_at(at).ring.deadline is some(time) {
+        second is some(next) and best.deadline <= next <= time
+      }
+    })
+    and (second is none or any at in 0..end {
+      at != best.position and clients.value_at(at).ring.deadline == second
+    })
+}
+
+// Returns none if nothing is waiting. This runs for each datagram, so it makes only one pass.
+fn survey<Address: Key + Plain>(broker: Broker<Address>, horizon: MonotonicTime) -> Survey? {
+  claim are_most_urgent(result?.first, result?.second_deadline, broker, broker.clients.size)
+  claim if result is some(found) {
+    (found.rings_due >= 1) == (found.first.deadline <= horizon)
+      and (found.rings_due >= 2) == (found.second_deadline is some(time) and time <= horizon)
+  }
+
+  var first: Urgent? = none, second_deadline: MonotonicTime? = none, rings_due: Size = 0
+  for position in 0..broker.clients.size {
+    invariant are_most_urgent(first, second_deadline, broker, position)
+    invariant (rings_due >= 1) == (first is some(best) and best.deadline <= horizon)
+    invariant (rings_due >= 2) == (second_deadline is some(time) and time <= horizon)
+
+    deadline = broker.clients.value_at(position).ring.deadline else continue
+    if deadline <= horizon { rings_due += 1 }
+    if second_deadline is some(second) and second <= deadline { continue }
+    if first is some(best) and best.deadline <= deadline {
+      second_deadline = deadline
+    } else {
+      second_deadline = first?.deadline
+      first = Urgent { position, deadline }
+    }
+  }
+
+  Survey { first: try first, second_deadline, rings_due }
+}
+
+// A hurry is for the other rings that are due. At worst, the most urgent of them goes last.
+fn Survey.needs_hurry(self, now: MonotonicTime) -> Bool {
+  deadline = @second_deadline else return false
+  @rings_due >= 2 and hurry.is_needed(datagrams_ahead: @rings_due - 1, deadline, now)
 }
 
 fn first_awake<Address: Key + Plain>(broker: Broker<Address>, from: Size) -> Size? {
@@ -131,33 +155,6 @@ fn Dispatcher.next_awake<Address: Key + Plain>(edit self, broker: Broker<Address
   position = try (first_awake(broker, @next_in_line) else first_awake(broker, 0))
   @next_in_line = position + 1
   position
-}
-
-// Whether filling a datagram for each ring that's due might make one of them late, other than the
-// first.
-fn is_short_of_time<Address: Key + Plain>(
-  broker: Broker<Address>,
-  first: Deadline,
-  now: MonotonicTime,
-) -> Bool {
-  claim if result {
-    any at in 0..broker.clients.size { at != first.position and is_due_at(broker, at, now) }
-  }
-
-  claim every at in 0..broker.clients.size {
-    if at != first.position and broker.clients.value_at(at).ring.deadline is some(time) {
-      result or first.rings_due <= 1 or time < first.time or time > now - 1ms
-    }
-  }
-
-  end = now + min(time_to_fill * (first.rings_due - 1) - tally.resolution, broker.margin)
-  if first.rings_due <= 1 or first.time > end { return false }
-  for at in 0..broker.clients.size {
-    deadline = broker.clients.value_at(at).ring.deadline else continue
-    if at != first.position and deadline <= end { return true }
-  }
-
-  false
 }
 
 // Returns the most urgent datagram that's due, or else one from a burst that's under way. So a
@@ -200,16 +197,16 @@ pub fn Dispatcher.take_datagram<Address: Key + Plain>(
   // A datagram is full, unless another ring has something due.
   claim if result is some(outgoing) and broker.clients.get(outgoing.ring) is some(after) {
     ring.is_full(outgoing.datagram, after.ring)
-      or (ring.leaves_what_can_wait(outgoing.datagram, after.ring)
+      or (hurry.leaves_only_what_can_wait(outgoing.datagram, after.ring)
         and any name, other in old broker.clients {
           name != outgoing.ring and other.ring.is_due_by(now + broker.margin)
         })
   }
 
-  // It's brief if another ring is already late.
+  // It's filled in a hurry if another ring is already late.
   claim every name, other in old broker.clients {
     if result is some(outgoing) and name != outgoing.ring and other.ring.is_due_by(now - 1ms) {
-      ring.is_brief(outgoing.datagram)
+      hurry.takes_only_what_is_urgent(outgoing.datagram)
     }
   }
 
@@ -218,9 +215,7 @@ pub fn Dispatcher.take_datagram<Address: Key + Plain>(
     broker.clients.get(outgoing.ring)?.address == outgoing.address
   }
 
-  next = try next_deadline(broker, now)
-  is_due = next.time <= now + broker.margin
-  position = if is_due { next.position } else { try @next_awake(broker) }
-  is_hurried = is_short_of_time(broker, next, now)
-  broker.take_from(position, now, is_hurried)
+  waiting = try survey(broker, now + broker.margin)
+  position = if waiting.rings_due > 0 { waiting.first.position } else { try @next_awake(broker) }
+  broker.take_from(position, now, is_hurried: waiting.needs_hurry(now))
 }

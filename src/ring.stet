@@ -1,17 +1,11 @@
 // One ring's subscriptions and waiting messages, and the rule for when to wake it.
 import ./backlog { Backlog, Message }
+import ./hurry
 import ./numbering { Number }
 import ./protocol { Refusal }
 import ./terms { Line, Name, SizeLimit, Terms }
 
 pub const max_subscriptions = 32
-
-// When time is short, a datagram stops at a message that can wait this much longer than its first,
-// which is enough for every other ring to be sent one.
-const time_for_a_round = 3ms
-
-// But it takes this many anyway, which costs about as much as sending another datagram would.
-const min_hurried_messages = 8
 
 pub type Ring {
   pub readonly size_limit: SizeLimit,
@@ -278,23 +272,11 @@ spec fn is_packed(datagram: Datagram, was: Ring, ring: Ring) -> Bool {
     and is_most_urgent_first(datagram.entries, ring)
 }
 
-// Says that no message after the eighth could have waited much longer than the first.
-pub spec fn is_brief(datagram: Datagram) -> Bool {
-  every at, entry in datagram.entries {
-    at < 8 or entry.message.deadline <= datagram.deadline + 3ms
-  }
-}
-
-// Says that the datagram has eight messages or more, and that the rest of its burst can wait.
-pub spec fn leaves_what_can_wait(datagram: Datagram, ring: Ring) -> Bool {
-  datagram.entries.size >= 8 and every _, backlog in ring.backlogs {
-    backlog.leaving == 0 or backlog.deadline > datagram.deadline + 3ms
-  }
-}
-
-spec fn is_filled(datagram: Datagram, is_hurried: Bool, ring: Ring) -> Bool {
+// Says that the datagram is full, or in a hurry that it ends where the urgent messages do.
+spec fn ends_where_it_should(datagram: Datagram, is_hurried: Bool, ring: Ring) -> Bool {
   if is_hurried {
-    is_brief(datagram) and (is_full(datagram, ring) or leaves_what_can_wait(datagram, ring))
+    hurry.takes_only_what_is_urgent(datagram)
+      and (is_full(datagram, ring) or hurry.leaves_only_what_can_wait(datagram, ring))
   } else {
     is_full(datagram, ring)
   }
@@ -386,14 +368,10 @@ fn Ring.drop_first(edit self, position: Size) {
 // Returns the next datagram of a burst. One begins if any deadline comes by `horizon`, and is over
 // when all that was waiting then has gone. What comes meanwhile stays unless something is due, or
 // a steady stream could keep the ring awake.
-pub fn Ring.take_datagram(
-  edit self,
-  horizon: MonotonicTime,
-  is_hurried: Bool = false,
-) -> Datagram? {
+pub fn Ring.take_datagram(edit self, horizon: MonotonicTime, is_hurried: Bool) -> Datagram? {
   claim (result is not none) == (old @is_awake or (old self).is_due_by(horizon))
   claim if result is some(datagram) {
-    has_sent(datagram, horizon, old self, self) and is_filled(datagram, is_hurried, self)
+    has_sent(datagram, horizon, old self, self) and ends_where_it_should(datagram, is_hurried, self)
   } else {
     identical(self, old self)
   }
@@ -414,14 +392,14 @@ pub fn Ring.take_datagram(
   datagram
 }
 
-// Takes the burst's most urgent messages, until the next doesn't fit or there's no time for it.
+// Takes the burst's most urgent messages, until the next doesn't fit or a hurry leaves it out.
 fn Ring.fill_datagram(edit self, begins_burst: Bool, is_hurried: Bool) -> Datagram? {
   claim if result is none { not @is_awake and identical(self, old self) } else { old @is_awake }
   claim @next_number == old @next_number
   claim every topic: Name { @staying_on(topic) == (old self).staying_on(topic) }
   claim if result is some(datagram) {
     is_packed(datagram, old self, self)
-      and is_filled(datagram, is_hurried, self)
+      and ends_where_it_should(datagram, is_hurried, self)
       and datagram.begins_burst == begins_burst
       and (any _, first in old @backlogs { first.deadline == datagram.deadline })
       and every _, other in old @backlogs {
@@ -447,7 +425,7 @@ fn Ring.fill_datagram(edit self, begins_burst: Bool, is_hurried: Bool) -> Datagr
     invariant datagram.message_count <= datagram.bytes.size <= @size_limit
     invariant datagram.message_count == datagram.entries.size
     invariant @waiting_count() == (old self).waiting_count() - datagram.message_count
-    invariant not is_hurried or is_brief(datagram)
+    invariant not is_hurried or hurry.takes_only_what_is_urgent(datagram)
     invariant is_most_urgent_first(datagram.entries, self)
     invariant every topic: Name { @staying_on(topic) == (old self).staying_on(topic) }
     invariant if datagram.entries.is_empty() {
@@ -460,8 +438,7 @@ fn Ring.fill_datagram(edit self, begins_burst: Bool, is_hurried: Bool) -> Datagr
 
     message = @backlogs.value_at(at).messages[0]
     if datagram.bytes.size + message.line.size > @size_limit { break }
-    can_wait = message.deadline > datagram.deadline + time_for_a_round
-    if is_hurried and can_wait and datagram.message_count >= min_hurried_messages { break }
+    if is_hurried and hurry.leaves_out(message, datagram) { break }
     datagram.bytes.extend(message.line)
     datagram.message_count += 1
     datagram.entries =

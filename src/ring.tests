@@ -15,7 +15,7 @@ fn Ring.put(edit self, topic: Name, value: Str, time: Duration) -> Outcome {
 }
 
 fn Ring.datagram_at(edit self, time: Duration) -> Text? {
-  @take_datagram(at(time))?.bytes.utf8_lossy()
+  @take_datagram(at(time), is_hurried: false)?.bytes.utf8_lossy()
 }
 
 fn Ring.burst_at(edit self, time: Duration) -> List<Text>? {
@@ -68,7 +68,7 @@ test "what falls due during a burst goes ahead of the rest, and brings what else
   var ring = ring_in_a_burst()
   _ = ring.put("log", "x", 2s)
   _ = ring.put("call", "dad", 2s)
-  datagram = ring.take_datagram(at(3s)) else panic("a call is due")
+  datagram = ring.take_datagram(at(3s), is_hurried: false) else panic("a call is due")
   expect datagram.bytes == "call dad\n" and not datagram.begins_burst
   expect ring.burst_at(3s) == ["log the second\n", "log x\nsteps 1000\n"]
 }
@@ -79,7 +79,7 @@ test "a burst ends if its topics are unsubscribed from" {
   ring.unsubscribe("log")
   ring.unsubscribe("steps")
   expect not ring.is_awake and ring.burst_at(2s) is none
-  expect ring.take_datagram(at(3s))?.begins_burst == true
+  expect ring.take_datagram(at(3s), is_hurried: false)?.begins_burst == true
 }
 
 test "a stream of replacements can't put off a burst" {

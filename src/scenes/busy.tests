@@ -148,7 +148,7 @@ test "a call is on time for any number of rings, whatever else they have waiting
   }
 }
 
-test "datagrams are full unless time is short, and the rest then follows in the same burst" {
+test "datagrams are full unless the broker has to hurry, and the rest then follows in the same burst" {
   (rings, margin, limit, first_lines) = each(
     (1, 10ms, 0, 101),
     (2, 10ms, 0, 101),
