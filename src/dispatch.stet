@@ -2,7 +2,6 @@
 import ./broker { Broker, Client, Outgoing }
 import ./hurry
 import ./ring
-import ./turns { Load }
 
 pub type Dispatcher {
   next_in_line: Size = 0,  // where the search for a ring that's awake begins
@@ -42,9 +41,18 @@ pub fn time_until_due<Address: Key + Plain>(
   max((try next_deadline(broker)) - now - broker.margin, 0s)
 }
 
-// Returns none if nothing is due. Otherwise it counts each backlog that falls due by the earliest
-// deadline.
-pub fn load<Address: Key + Plain>(broker: Broker<Address>, now: MonotonicTime) -> Load? {
+pub fn is_anything_due<Address: Key + Plain>(broker: Broker<Address>, now: MonotonicTime) -> Bool {
+  next_deadline(broker) is some(deadline) and deadline <= now + broker.margin
+}
+
+// What the broker has to send soon, once something is due.
+pub data Workload {
+  time_left: Duration,  // until the earliest deadline
+  messages: i128,       // of each backlog that's due by then, so no fewer than it needs datagrams
+}
+
+// Returns none if nothing is due.
+pub fn workload<Address: Key + Plain>(broker: Broker<Address>, now: MonotonicTime) -> Workload? {
   claim (result is not none)
     == any _, client in broker.clients { client.ring.is_due_by(now + broker.margin) }
 
@@ -58,7 +66,7 @@ pub fn load<Address: Key + Plain>(broker: Broker<Address>, now: MonotonicTime) -
     }
   }
 
-  Load { time_left: deadline - now, reserve: broker.margin / 3, messages }
+  Workload { time_left: deadline - now, messages }
 }
 
 data Urgent { position: Size, deadline: MonotonicTime }

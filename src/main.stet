@@ -90,7 +90,7 @@ fn send_bursts(
 
   // It only leaves something that's due when its turn is over.
   claim result is :interrupted(_)
-    or turns.left < 0s
+    or turns.turn is :requests(_)
     or (last Dispatcher.take_datagram<net.Peer> returned taken and taken?.is_due != true)
 
   // It goes by the clock, and only carries on for as long as what it takes is due, and for 2 ms.
@@ -103,16 +103,16 @@ fn send_bursts(
   }
 
   var now = Clock.monotonic()
-  while turns.left >= 0s {
+  while turns.turn is :bursts(_) {
     invariant Clock.monotonic.calls[0].result is some(began)
-      and (turns.left < 0s or now - began + turns.left <= 2ms)
+      and if turns.turn is :bursts(left) { now - began + left <= 2ms }
 
     outgoing = dispatcher.take_datagram(edit broker, now) else return :finished
     outcome = Udp.reply(socket, outgoing.address, outgoing.datagram.bytes)
     if outcome is :canceled | :closed { return :interrupted(outgoing.datagram.message_count) }
     ended = Clock.monotonic()
     broker.count(outgoing, ended, outcome is :sent)
-    turns.count_datagram(ended - now, outgoing.is_due)
+    turns.record(if outgoing.is_due { :sent_due(ended - now) } else { :sent_rider(ended - now) })
     if not outgoing.is_due { break }
     now = ended
   }
@@ -189,9 +189,54 @@ fn receive(socket: net.Socket, edit request: List<u8>, wait: Duration) -> Udp.re
   })
 }
 
+type Served = one | nothing | socket_failed
+
+// Sends an answer if one has been written, and otherwise waits that long for a request.
+fn serve_request(
+  socket: net.Socket,
+  edit broker: Broker<net.Peer>,
+  edit buffer: List<u8>,
+  wait: Duration,
+) -> Served {
+  if Questions.take_answer() is some(answer) {
+    send_answer(socket, broker, answer)
+    return :one
+  }
+
+  match receive(socket, edit buffer, wait) {
+    :ok(_, sender) => respond(socket, edit broker, sender, buffer)
+    :refused | :timed_out | :canceled => return :nothing
+    :closed | :malformed => return :socket_failed
+  }
+
+  :one
+}
+
+// There's more to send, so this doesn't wait, and it records the time that it takes.
+fn serve_request_mid_burst(
+  socket: net.Socket,
+  edit broker: Broker<net.Peer>,
+  edit buffer: List<u8>,
+  edit turns: Turns,
+) -> Served {
+  started = Clock.monotonic()
+  was_anything_due = dispatch.is_anything_due(broker, started)
+  served = serve_request(socket, edit broker, edit buffer, wait: 0s)
+  if served is not :one {
+    turns.record(:nothing_to_read)
+    return served
+  }
+
+  workload = dispatch.workload(broker, Clock.monotonic())
+  became_due = workload is not none and not was_anything_due
+  turns.record(
+    if became_due { :became_due } else { :served(Clock.monotonic() - started, workload) }
+  )
+  served
+}
+
 // Runs until it's canceled or the socket fails, and returns how many messages were still to be
-// sent. Bursts take turns with requests, since a message's wait only begins when it's read. Sending
-// an answer counts as a request.
+// sent. Bursts take turns with requests, as turns.stet decides.
 fn serve(socket: net.Socket, edit broker: Broker<net.Peer>) -> i128 {
   claim if last send_bursts returned :interrupted(unsent) {
     result == broker.waiting_count() + unsent
@@ -223,36 +268,19 @@ fn serve(socket: net.Socket, edit broker: Broker<net.Peer>) -> i128 {
     Questions.take_answer.calls.size == send_answer.calls.size + receive.calls.size
   }
 
-  var request = List<u8>(), dispatcher = Dispatcher(), turns = Turns()
+  var buffer = List<u8>(), dispatcher = Dispatcher(), turns = Turns(broker.margin)
   while tasks.yield_now() {
-    is_sending = match send_bursts(socket, edit broker, edit dispatcher, edit turns) {
-      :paused => true
-      :finished => false
+    served = match send_bursts(socket, edit broker, edit dispatcher, edit turns) {
+      :paused => serve_request_mid_burst(socket, edit broker, edit buffer, edit turns)
+      :finished => {
+        turns.record(:nothing_to_send)
+        wait = dispatch.time_until_due(broker, Clock.monotonic()).map(sleep_for) else forever
+        serve_request(socket, edit broker, edit buffer, wait)
+      }
       :interrupted(unsent) => return broker.waiting_count() + unsent
     }
 
-    started = Clock.monotonic()
-    until_due = dispatch.time_until_due(broker, started)
-    if not is_sending { turns = Turns() }
-
-    if Questions.take_answer() is some(answer) {
-      send_answer(socket, broker, answer)
-    } else {
-      wait = if is_sending { 0s } else { until_due.map(sleep_for) else forever }
-      match receive(socket, edit request, wait) {
-        :ok(_, sender) => respond(socket, edit broker, sender, request)
-        :refused | :timed_out | :canceled => {
-          turns.pass()
-          continue
-        }
-        :closed | :malformed => break
-      }
-    }
-
-    if is_sending {
-      load = dispatch.load(broker, Clock.monotonic())
-      turns.count_request(Clock.monotonic() - started, until_due == 0s, load)
-    }
+    if served is :socket_failed { break }
   }
 
   broker.waiting_count()
