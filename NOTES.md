@@ -39,11 +39,15 @@ A question is a report, a try or a plan.
 ### Bursts
 - A limit that's no longer than the margin makes each message due at once. It has a burst of its own, unless the next one is read while the broker is still sending what's due.
 - A message that comes during a burst waits for the next one, unless it replaces a value that's still to go, or something is due for that ring before the burst ends. Then it's part of the same burst.
+- If filling a datagram for each ring that's due might make one of them late, the broker hurries. A datagram that has 8 messages then takes no more that can wait over 3 ms longer than its first, and the rest follow in the same burst.
+- When nothing is due, the broker goes round the rings whose bursts are under way, with a datagram for each.
+- However much is due, the broker looks for a request about every 2 ms. Requests get up to half the time, but a flood gets about a twentieth if what's due has no time to spare.
 - A burst is late if any of its messages leaves at least 1 ms after its own deadline.
 - A shutdown sends neither waiting messages nor the rest of a burst that's under way. Its log counts each of those once for each ring, and leaves out any that the system had already refused to send.
 
 ### Questions
 - An answer describes the moment when its question was read. It's dropped if the address that asked has become a ring's by the time it's written.
+- With only one CPU, the broker rests after each answer for four times as long as it took.
 - A replay includes messages that were skipped for lack of room, but not those that were too large when they came, or those of a subscription that has ended.
 - A replay takes timers to be exact and sending to take no time, and lets a message that comes just as a burst is due join it. So an answer can be off by a wakeup, or miss a `*`, for each message that comes while a real burst is due or being sent.
 - If two messages are due at the same moment, a replay charges the wakeup to the one that came first. Subscriptions that cost the same are listed by name.
