@@ -112,6 +112,8 @@ fn survey<Address: Key + Plain>(broker: Broker<Address>, horizon: MonotonicTime)
   var first: Urgent? = none, second_deadline: MonotonicTime? = none, rings_due: Size = 0
   for position in 0..broker.clients.size {
     invariant are_most_urgent(first, second_deadline, broker, position)
+
+    // The count reaches 1 when the first deadline is due, and 2 when the second is.
     invariant (rings_due >= 1) == (first is some(best) and best.deadline <= horizon)
     invariant (rings_due >= 2) == (second_deadline is some(time) and time <= horizon)
 
